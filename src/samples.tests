@@ -1,0 +1,11 @@
+// Short ways to write a test's guests and dishes.
+import ./amounts { Positive }
+import ./diet { Need }
+import ./menu { Course, Dish }
+
+// Reads needs that are separated by spaces.
+pub fn needs(labels: Str) -> List<Need> { labels.words().map(label => Need(label)) }
+
+pub fn dish(name: Str, course: Course, serves: Positive = 10, suits: Str = "") -> Dish {
+  Dish { name, course, serves, price: 100, suits: needs(suits) }
+}
