@@ -1,7 +1,29 @@
-// The kinds of number in a quote.
+// The kinds of number in a quote. None has an upper limit, so arithmetic that could overflow goes
+// through the functions here, which refuse the quote.
 
 pub type Count = Int where it >= 0
 pub type Positive = Int where it >= 1
 
 pub type Dollars = Decimal(2)
 pub type Price = Dollars where it >= 0
+
+pub data TooLarge {}
+
+pub TooLarge is Shown {
+  fn text(self) -> LogLine { "the numbers are too large to quote" }
+}
+
+pub fn plus(a: Count, b: Count) -> Count {
+  claim if a + b <= Int.max_value() { succeeds and result == a + b } else { fails TooLarge }
+
+  a.checked_add(b) else fail TooLarge {}
+}
+
+pub fn times(a: Count, b: Count) -> Count {
+  claim if a * b <= Int.max_value() { succeeds and result == a * b } else { fails TooLarge }
+
+  a.checked_mul(b) else fail TooLarge {}
+}
+
+expect plus(Int.max_value(), 1) fails TooLarge {}
+expect times(1 << 32, 1 << 31) fails TooLarge {}

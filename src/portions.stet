@@ -1,0 +1,108 @@
+// Exact amounts of food. An appetite that's spread over three dishes leaves thirds, and any
+// rounding of those would sometimes buy a needless tray, or leave one short.
+import big { Nat }
+import ./amounts { Count, Positive, TooLarge }
+
+// What a party eats in one course, in adult portions.
+pub type Appetite = Decimal(4) where it >= 0
+
+const units_per_portion = 10_000
+
+// What one party eats of one dish, which is `appetite / ways` portions.
+pub data Share {
+  party: Size,  // its position in the guest list
+  appetite: Appetite,
+  ways: Positive,  // how many dishes the appetite is spread over
+}
+
+// A number of portions, as a fraction. The common denominator of a long menu's shares can outgrow
+// an Int, even for a small dinner.
+pub type Portions { pub readonly numerator: Nat, pub readonly denominator: Nat }
+  claim @denominator.value() > 0
+
+// Says that `total` is the sum of the shares, with nothing lost to rounding.
+pub spec fn is_sum_of(total: Portions, shares: [Share]) -> Bool {
+  common = total.denominator.value() / 10_000
+  total.denominator.value() % 10_000 == 0
+    and (every share in shares { common % share.ways == 0 })
+    and total.numerator.value() == shares.sum(share => share.appetite.units * (common / share.ways))
+}
+
+pub spec fn fits_in(portions: Portions, capacity: Int) -> Bool {
+  portions.numerator.value() <= capacity * portions.denominator.value()
+}
+
+pub fn Portions.sum_of(shares: [Share]) -> Portions {
+  claim is_sum_of(result, shares)
+
+  common = common_denominator(shares)
+  var numerator = Nat.zero()
+  for at, share in shares {
+    invariant numerator.value()
+      == shares[..at].sum(done => done.appetite.units * (common.value() / done.ways))
+
+    numerator = numerator.add(nat(share.appetite.units).mul(quotient(common, nat(share.ways))))
+  }
+
+  Portions { numerator, denominator: common.mul(nat(units_per_portion)) }
+}
+
+// Returns the fewest trays that hold these portions.
+pub fn Portions.whole_trays(self, serves: Positive) -> Count {
+  claim if succeeds {
+    fits_in(self, result * serves) and not fits_in(self, (result - 1) * serves)
+  }
+
+  tray = @denominator.mul(nat(serves))
+  division = @numerator.div_rem(tray) else never
+  to_count(division.quotient.add(nat(if division.remainder.is_zero() { 0 } else { 1 })))
+}
+
+// Shows two decimal places, rounded up, so that portions that just overflow a tray never seem to
+// fit in it.
+pub Portions is Shown {
+  fn text(self) -> Text {
+    almost_one = @denominator.checked_sub(nat(1)) else never
+    hundredths = quotient(@numerator.mul(nat(100)).add(almost_one), @denominator)
+    division = hundredths.div_rem(nat(100)) else never
+    "{division.quotient}.{division.remainder.decimal().pad_start(2, '0')}"
+  }
+}
+
+// Returns the least number that every share's `ways` divides.
+fn common_denominator(shares: [Share]) -> Nat {
+  claim result.value() > 0 and every share in shares { result.value() % share.ways == 0 }
+
+  var common = nat(1)
+  for at, share in shares {
+    invariant common.value() > 0 and every done in shares[..at] { common.value() % done.ways == 0 }
+
+    common = common.mul(nat(missing_factor(common, share.ways)))
+  }
+
+  common
+}
+
+// Returns what `number` has to be multiplied by for `divisor` to divide it.
+fn missing_factor(number: Nat, divisor: Positive) -> Positive {
+  claim (number.value() * result) % divisor == 0
+
+  division = number.div_rem(nat(divisor)) else never
+  remainder = Int(division.remainder.to_u64() else never)
+  divisor / divisor.gcd(remainder)
+}
+
+fn nat(number: Count) -> Nat { Nat.from_u64(u64(number)) }
+
+fn quotient(dividend: Nat, divisor: Nat) -> Nat {
+  require not divisor.is_zero()
+  claim result.value() == dividend.value() / divisor.value()
+
+  (dividend.div_rem(divisor) else never).quotient
+}
+
+fn to_count(number: Nat) -> Count {
+  claim if succeeds { result == number.value() }
+
+  Int.of(number.to_u64() else fail TooLarge {}) else fail TooLarge {}
+}

@@ -1,0 +1,36 @@
+fn share(appetite: Appetite, ways: Positive) -> Share { Share { party: 0, appetite, ways } }
+
+test "no shares need no trays" {
+  expect Portions.sum_of([]).whole_trays(10) == 0
+  expect "{Portions.sum_of([])}" == "0.00"
+}
+
+test "thirds that add up to a full tray don't start another" {
+  total = Portions.sum_of([share(10, 3), share(10, 3), share(10, 3)])
+  expect "{total}" == "10.00"
+  expect total.whole_trays(10) == 1
+}
+
+test "the least bit more than a tray starts another, and shows" {
+  total = Portions.sum_of([share(10, 1), share(0.0001, 7)])
+  expect "{total}" == "10.01"
+  expect total.whole_trays(10) == 2
+}
+
+test "shares stay exact when their common denominator outgrows an Int" {
+  var shares = List<Share>()
+  for ways in 1..=100 {
+    shares.push(share(1, ways))
+    shares.push(share(Appetite.units((ways - 1) * 10_000), ways))
+  }
+
+  total = Portions.sum_of(shares)
+  expect total.denominator.to_u64() is none
+  expect "{total}" == "100.00"
+  expect total.whole_trays(25) == 4
+}
+
+test "too many trays to count are refused" {
+  huge = share(900_000_000_000_000, 1)
+  expect Portions.sum_of(List.filled(11_000, huge)).whole_trays(1) fails TooLarge {}
+}
