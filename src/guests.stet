@@ -1,0 +1,41 @@
+// Who is coming, and how much they eat.
+import ./amounts { Count, plus, times }
+import ./diet { Need }
+import ./menu { Course }
+import ./portions { Appetite }
+
+// One or more guests who all have the same dietary needs.
+pub data Party { name: Text, adults: Count = 0, children: Count = 0, needs: List<Need> = [] }
+  where adults > 0 or children > 0, "needs at least one adult or child"
+
+pub type Helping = Decimal(2) where it > 0
+
+// How many portions an adult eats in each course.
+pub data Appetites {
+  starter: Helping = 1,
+  main: Helping = 1,
+  side: Helping = 1,
+  dessert: Helping = 1,
+  child: Helping = 0.5,  // how much of an adult's helping a child eats
+}
+
+pub fn Appetites.of_adult(self, course: Course) -> Helping {
+  match course {
+    :starter => @starter
+    :main => @main
+    :side => @side
+    :dessert => @dessert
+  }
+}
+
+// This is in ten-thousandths of a portion, as an Appetite's units are.
+pub spec fn units_eaten(party: Party, course: Course, appetites: Appetites) -> Int {
+  (party.adults * 100 + party.children * appetites.child.units) * appetites.of_adult(course).units
+}
+
+pub fn Party.appetite(self, course: Course, appetites: Appetites) -> Appetite {
+  claim if succeeds { result.units == units_eaten(self, course, appetites) }
+
+  hundredths_of_adults = plus(times(@adults, 100), times(@children, appetites.child.units))
+  Appetite.units(times(hundredths_of_adults, appetites.of_adult(course).units))
+}

@@ -1,0 +1,16 @@
+import ./amounts { TooLarge }
+import ./samples { party }
+
+test "unless it's set, an adult eats one portion of each course, and a child half" {
+  expect party(4, 3).appetite(each(Course.all), Appetites {}) == 5.5
+}
+
+test "each course has its own helping, and a child eats a part of it" {
+  appetites = Appetites { starter: 0.5, main: 1.25, side: 2, dessert: 3, child: 0.75 }
+  expect Course.all.map(course => party(1, 1).appetite(course, appetites))
+    == [0.875, 2.1875, 3.5, 5.25]
+}
+
+test "an appetite that's too large to count is refused" {
+  expect party(Int.max_value()).appetite(:main, Appetites {}) fails TooLarge {}
+}

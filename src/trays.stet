@@ -1,0 +1,130 @@
+// Spreads each guest's appetite over the dishes that they can eat, and orders whole trays.
+import ./amounts { Count }
+import ./guests { Appetites, Party, units_eaten }
+import ./menu { Course, Dish, count_choices, is_safe, safe_count }
+import ./portions { Portions, Share, fits_in, is_sum_of }
+
+// What's ordered of one dish, and for whom.
+pub type Order {
+  pub readonly dish: Dish,
+  pub readonly shares: List<Share>,
+  pub readonly portions: Portions,
+  pub readonly trays: Count,
+}
+  // The trays cover the guests' shares, and one tray fewer wouldn't.
+  claim is_sum_of(@portions, @shares)
+  claim fits_in(@portions, @trays * @dish.serves)
+  claim not fits_in(@portions, (@trays - 1) * @dish.serves)
+
+// The share is its party's appetite for the course, spread evenly over what they can eat in it.
+pub spec fn is_even_share(
+  share: Share,
+  course: Course,
+  parties: [Party],
+  dishes: [Dish],
+  appetites: Appetites,
+) -> Bool {
+  share.party < parties.size
+    and share.appetite.units == units_eaten(parties[share.party], course, appetites)
+    and share.ways == safe_count(dishes, course, parties[share.party].needs)
+}
+
+// Each party that can eat the dish has one even share of it, and nobody else has any.
+pub spec fn is_spread(
+  order: Order,
+  parties: [Party],
+  dishes: [Dish],
+  appetites: Appetites,
+) -> Bool {
+  (every share in order.shares {
+    is_even_share(share, order.dish.course, parties, dishes, appetites)
+  })
+    and every at, party in parties {
+      order.shares.count(share => share.party == at)
+        == if is_safe(order.dish, party.needs) { 1 } else { 0 }
+    }
+}
+
+// Each party that can eat anything in the course has one even share, and nobody else has any.
+spec fn are_course_shares(
+  shares: [Share],
+  course: Course,
+  parties: [Party],
+  dishes: [Dish],
+  appetites: Appetites,
+) -> Bool {
+  (every share in shares { is_even_share(share, course, parties, dishes, appetites) })
+    and every at, party in parties {
+      shares.count(share => share.party == at)
+        == if safe_count(dishes, course, party.needs) > 0 { 1 } else { 0 }
+    }
+}
+
+// Returns an order for each dish, in the menu's order. A dish that nobody can eat gets no trays.
+pub fn order_trays(parties: [Party], dishes: [Dish], appetites: Appetites) -> List<Order> {
+  claim if succeeds { result.map(order => order.dish) == dishes }
+  claim if succeeds {
+    every order in result { is_spread(order, parties, dishes, appetites) }
+  }
+
+  shares_by_course = Course.all.map(course => course_shares(course, parties, dishes, appetites))
+  var orders = List<Order>()
+  for at, dish in dishes {
+    invariant orders.map(done => done.dish) == dishes[..at]
+    invariant every done in orders { is_spread(done, parties, dishes, appetites) }
+
+    in_course = shares_by_course[Int(dish.course)]
+    prove are_course_shares(in_course, dish.course, parties, dishes, appetites)
+    order = Order(dish, shares_of(dish, in_course, parties))
+    prove every party in parties {
+      if is_safe(dish, party.needs) { safe_count(dishes, dish.course, party.needs) > 0 }
+    }
+
+    prove is_spread(order, parties, dishes, appetites)
+    orders.push(order)
+  }
+
+  orders
+}
+
+fn Order.new(take dish: Dish, take shares: List<Share>) -> Order {
+  claim if succeeds { result.dish == old dish and result.shares == old shares }
+
+  portions = Portions.sum_of(shares)
+  trays = portions.whole_trays(dish.serves)
+  Order { dish, shares, portions, trays }
+}
+
+// Keeps the shares of the parties that can eat the dish.
+fn shares_of(dish: Dish, in_course: [Share], parties: [Party]) -> List<Share> {
+  proved require every share in in_course { share.party < parties.size }
+  claim every share in result { in_course.has(share) }
+  claim every at, party in parties {
+    result.count(share => share.party == at)
+      == if is_safe(dish, party.needs) { in_course.count(share => share.party == at) } else { 0 }
+  }
+
+  in_course.filter(share => dish.is_edible_with(parties[share.party].needs))
+}
+
+// Returns what each party takes of every dish that they can eat in a course.
+fn course_shares(
+  course: Course,
+  parties: [Party],
+  dishes: [Dish],
+  appetites: Appetites,
+) -> List<Share> {
+  claim if succeeds {
+    are_course_shares(result, course, parties, dishes, appetites)
+  }
+
+  var shares = List<Share>()
+  for at, party in parties {
+    ways = count_choices(dishes, course, party.needs)
+    if ways > 0 {
+      shares.push(Share { party: at, appetite: party.appetite(course, appetites), ways })
+    }
+  }
+
+  shares
+}

@@ -1,0 +1,36 @@
+import ./samples { dish, party }
+
+fn summary(parties: [Party], dishes: [Dish]) -> Text {
+  orders = order_trays(parties, dishes, Appetites {})
+  orders.map(order => "{order.dish.name} {order.portions} in {order.trays}").join(", ")
+}
+
+test "an appetite is spread over the dishes that the guest can eat" {
+  dishes = [dish("Turkey", :main), dish("Squash", :main, suits: "vegan")]
+  expect summary([party(18, 4), party(3, diet: "vegan")], dishes)
+    == "Turkey 10.00 in 1, Squash 13.00 in 2"
+}
+
+test "each course is spread by itself" {
+  dishes = [dish("Pie", :dessert), dish("Turkey", :main), dish("Cake", :dessert)]
+  expect summary([party(15)], dishes) == "Pie 7.50 in 1, Turkey 15.00 in 2, Cake 7.50 in 1"
+}
+
+test "a dish that nobody can eat isn't ordered, and a guest with no dish adds to none" {
+  dishes = [dish("Turkey", :main), dish("Squash", :main, suits: "vegan")]
+  expect summary([party(2, diet: "vegan"), party(50, diet: "nut-free")], dishes)
+    == "Turkey 0.00 in 0, Squash 2.00 in 1"
+}
+
+test "listing guests one at a time buys the same trays" {
+  dishes = [dish("A", :main), dish("B", :main), dish("C", :main)]
+  expect summary(List.filled(30, party(1)), dishes) == "A 10.00 in 1, B 10.00 in 1, C 10.00 in 1"
+}
+
+test "an order says whose shares it holds" {
+  dishes = [dish("Turkey", :main), dish("Squash", :main, suits: "vegan")]
+  orders = order_trays([party(3, diet: "vegan"), party(8)], dishes, Appetites {})
+  expect orders[0].shares == [Share { party: 1, appetite: 8, ways: 2 }]
+  expect orders[1].shares
+    == [Share { party: 0, appetite: 3, ways: 1 }, Share { party: 1, appetite: 8, ways: 2 }]
+}
