@@ -25,5 +25,19 @@ pub fn times(a: Count, b: Count) -> Count {
   a.checked_mul(b) else fail TooLarge {}
 }
 
+pub fn total<T>(items: [T], amount_of: pure fn(T) -> Count) -> Count {
+  claim if succeeds { result == items.sum(amount_of) }
+
+  var sum: Count = 0
+  for item in items { sum = plus(sum, amount_of(item)) }
+  sum
+}
+
+pub fn cost_of(count: Count, price: Price) -> Price {
+  claim if succeeds { result.units == count * price.units }
+
+  Dollars.units(times(count, price.units))
+}
+
 expect plus(Int.max_value(), 1) fails TooLarge {}
 expect times(1 << 32, 1 << 31) fails TooLarge {}

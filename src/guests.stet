@@ -1,5 +1,5 @@
 // Who is coming, and how much they eat.
-import ./amounts { Count, plus, times }
+import ./amounts { Count, plus, times, total }
 import ./diet { Need }
 import ./menu { Course }
 import ./portions { Appetite }
@@ -7,6 +7,20 @@ import ./portions { Appetite }
 // One or more guests who all have the same dietary needs.
 pub data Party { name: Text, adults: Count = 0, children: Count = 0, needs: List<Need> = [] }
   where adults > 0 or children > 0, "needs at least one adult or child"
+
+pub data Headcount { adults: Count, children: Count }
+
+pub fn Headcount.of(parties: [Party]) -> Headcount {
+  claim if succeeds { result.adults == parties.sum(party => party.adults) }
+  claim if succeeds { result.children == parties.sum(party => party.children) }
+
+  Headcount {
+    adults: total(parties, party => party.adults),
+    children: total(parties, party => party.children),
+  }
+}
+
+pub fn Headcount.guests(self) -> Count { plus(@adults, @children) }
 
 pub type Helping = Decimal(2) where it > 0
 

@@ -14,3 +14,9 @@ test "each course has its own helping, and a child eats a part of it" {
 test "an appetite that's too large to count is refused" {
   expect party(Int.max_value()).appetite(:main, Appetites {}) fails TooLarge {}
 }
+
+test "the headcount covers every party" {
+  headcount = Headcount.of([party(4, 3), party(0, 2, "vegan"), party(1)])
+  expect headcount == Headcount { adults: 5, children: 5 }
+  expect headcount.guests() == 10
+}

@@ -10,6 +10,7 @@ pub data Dish {
   serves: Positive,  // portions in a tray
   price: Price,      // of a tray
   suits: List<Need> = [],
+  is_hot: Bool = false,
 }
 
 pub spec fn is_safe(dish: Dish, needs: [Need]) -> Bool {
