@@ -17,7 +17,10 @@ pub spec fn goes_without(party: Party, course: Course, dishes: [Dish]) -> Bool {
 
 // Returns the gaps in the order of the guest list.
 pub fn find_gaps(parties: [Party], dishes: [Dish]) -> List<Gap> {
-  claim every gap in result { gap.party < parties.size }
+  claim every gap in result {
+    gap.party < parties.size and goes_without(parties[gap.party], gap.course, dishes)
+  }
+
   claim every at, party in parties {
     every course: Course {
       result.has(Gap { party: at, course }) == goes_without(party, course, dishes)

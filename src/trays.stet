@@ -1,5 +1,5 @@
 // Spreads each guest's appetite over the dishes that they can eat, and orders whole trays.
-import ./amounts { Count }
+import ./amounts { Count, Price, cost_of }
 import ./guests { Appetites, Party, units_eaten }
 import ./menu { Course, Dish, count_choices, is_safe, safe_count }
 import ./portions { Portions, Share, fits_in, is_sum_of }
@@ -10,11 +10,13 @@ pub type Order {
   pub readonly shares: List<Share>,
   pub readonly portions: Portions,
   pub readonly trays: Count,
+  pub readonly cost: Price,
 }
   // The trays cover the guests' shares, and one tray fewer wouldn't.
   claim is_sum_of(@portions, @shares)
   claim fits_in(@portions, @trays * @dish.serves)
   claim not fits_in(@portions, (@trays - 1) * @dish.serves)
+  claim @cost.units == @trays * @dish.price.units
 
 // The share is its party's appetite for the course, spread evenly over what they can eat in it.
 pub spec fn is_even_share(
@@ -92,7 +94,8 @@ fn Order.new(take dish: Dish, take shares: List<Share>) -> Order {
 
   portions = Portions.sum_of(shares)
   trays = portions.whole_trays(dish.serves)
-  Order { dish, shares, portions, trays }
+  cost = cost_of(trays, dish.price)
+  Order { dish, shares, portions, trays, cost }
 }
 
 // Keeps the shares of the parties that can eat the dish.

@@ -1,0 +1,90 @@
+// The library's entry point, which turns a guest list, a menu and a caterer's rates into a quote.
+import ./amounts { Dollars, TooLarge, total }
+import ./bill { Bill, Rates, adds_up }
+import ./gaps { Gap, find_gaps, goes_without }
+import ./guests { Appetites, Headcount, Party }
+import ./menu { Dish, is_safe }
+import ./rentals { Rental }
+import ./staff { Crew }
+import ./trays { Order, is_spread, order_trays }
+
+pub type GuestList = List<Party> where not it.is_empty(), "can't be empty"
+
+pub data Event {
+  guests: GuestList,
+  menu: List<Dish>,
+  appetites: Appetites = Appetites {},
+  rates: Rates,
+}
+
+pub data Quote {
+  headcount: Headcount,
+  orders: List<Order>,  // one for each dish, in the menu's order
+  gaps: List<Gap>,
+  crew: Crew,
+  rentals: List<Rental>,
+  bill: Bill,
+}
+
+// An event is quoted even if it leaves someone without a main course, so ask `is_anyone_unfed`.
+pub fn quote(event: Event) -> Quote fails TooLarge {
+  // Nobody is given a dish that they can't eat.
+  claim if succeeds {
+    every order in result.orders {
+      every share in order.shares {
+        share.party < event.guests.size and is_safe(order.dish, event.guests[share.party].needs)
+      }
+    }
+  }
+
+  // Every dish is ordered for all who can eat it. Order's own claims say that the trays cover that.
+  claim if succeeds { result.orders.map(order => order.dish) == event.menu }
+  claim if succeeds {
+    every order in result.orders { is_spread(order, event.guests, event.menu, event.appetites) }
+  }
+
+  // The guests who are flagged are exactly those who have no main course.
+  claim if succeeds {
+    every at, party in event.guests {
+      result.gaps.has(Gap { party: at, course: :main })
+        == not any dish in event.menu { dish.course == :main and is_safe(dish, party.needs) }
+    }
+  }
+
+  claim if succeeds {
+    result.is_anyone_unfed() == any party in event.guests { goes_without(party, :main, event.menu) }
+  }
+
+  // Nothing but the trays counts toward the food minimum.
+  claim if succeeds {
+    result.bill.food.units == result.orders.sum(order => order.cost.units)
+      and result.bill.food + result.bill.top_up == max(result.bill.food, event.rates.food_minimum)
+  }
+
+  // The bill charges for what's listed, and adds up.
+  claim if succeeds {
+    result.bill.staff == result.crew.cost
+      and result.bill.rentals.units == result.rentals.sum(rental => rental.cost.units)
+      and adds_up(result.bill, event.rates)
+  }
+
+  headcount = Headcount.of(event.guests)
+  orders = order_trays(event.guests, event.menu, event.appetites)
+  crew = match event.rates.staff {
+    some(staff) => staff.crew_for(headcount.guests())
+    none => Crew { servers: 0, cost: 0 }
+  }
+
+  rentals = event.rates.rentals.map(rate => rate.rent_for(headcount, orders))
+  bill = Bill(
+    food: Dollars.units(total(orders, order => order.cost.units)),
+    staff: crew.cost,
+    rentals: Dollars.units(total(rentals, rental => rental.cost.units)),
+    rates: event.rates,
+  )
+
+  Quote { headcount, orders, gaps: find_gaps(event.guests, event.menu), crew, rentals, bill }
+}
+
+// Returns true if any guest is left without a main course.
+pub fn Quote.is_anyone_unfed(self) -> Bool { @gaps.any(gap => gap.course == :main) }

@@ -1,0 +1,101 @@
+import ./menu { Course }
+import ./rentals { RentalRate }
+import ./samples { dish, party }
+import ./staff { StaffRates }
+
+test "a dinner is priced from its trays, crew and rentals" {
+  quoted = quote(Event {
+    guests: [party(20, 4), party(3, diet: "vegan")],
+    menu: [dish("Turkey", :main), dish("Squash", :main, suits: "vegan")],
+    rates: Rates {
+      staff: StaffRates { guests_per_server: 25, hours: 4, hourly_rate: 25 },
+      rentals: [RentalRate { name: "Plate", price: 10, per: :guest }],
+      food_minimum: 500,
+      delivery: 30,
+      service_percent: 20,
+      tax_percent: 10,
+    },
+  })
+
+  expect quoted.orders.map(order => order.trays) == [2, 2]
+  expect quoted.crew.servers == 2
+  expect not quoted.is_anyone_unfed()
+  expect quoted.bill == Bill {
+    food: 400,
+    top_up: 100,
+    staff: 200,
+    rentals: 270,
+    delivery: 30,
+    service: 100,
+    tax: 110,
+    total: 1210,
+  }
+}
+
+// These are small, so that generated guests share diets, and dishes share courses.
+type Few = Int where 0 <= it <= 12
+data Diet { is_vegan: Bool, is_vegetarian: Bool, is_nut_free: Bool }
+data SmallParty { adults: Few, children: Few, diet: Diet } where adults + children > 0
+data SmallDish { course: Course, serves: Few, diet: Diet } where serves > 0
+type SmallGuests = List<SmallParty> where 1 <= it.size <= 6
+type SmallMenu = List<SmallDish> where it.size <= 8
+
+fn Diet.labels(self) -> Text {
+  (if @is_vegan { "vegan " } else { "" })
+    + (if @is_vegetarian { "vegetarian " } else { "" })
+    + (if @is_nut_free { "nut-free" } else { "" })
+}
+
+fn small_event(guests: SmallGuests, menu: SmallMenu) -> Event {
+  Event {
+    guests: guests.map(small => party(small.adults, small.children, small.diet.labels())),
+    menu: menu.map(small => dish("Dish", small.course, small.serves, small.diet.labels())),
+    appetites: Appetites { side: 2 },
+    rates: Rates { staff: none },
+  }
+}
+
+fn model_can_eat(guest: Diet, food: Diet) -> Bool {
+  (food.is_vegan or not guest.is_vegan)
+    and (food.is_vegan or food.is_vegetarian or not guest.is_vegetarian)
+    and (food.is_nut_free or not guest.is_nut_free)
+}
+
+// Half a portion of this many crumbs can be split evenly over up to 8 dishes.
+const crumbs_per_portion = 1680
+
+// Serves a party one crumb at a time, going round the dishes that they can eat.
+fn model_serve(edit crumbs: List<Int>, guests: SmallParty, menu: SmallMenu) {
+  for course in Course.all {
+    var left = guests.adults * crumbs_per_portion + guests.children * crumbs_per_portion / 2
+    if course == :side { left *= 2 }
+    var edible = List<Int>()
+    for at, food in menu {
+      if food.course == course and model_can_eat(guests.diet, food.diet) { edible.push(at) }
+    }
+
+    if edible.is_empty() { continue }
+    for crumb in 0..left { crumbs[edible[crumb % edible.size]] += 1 }
+  }
+}
+
+test "trays and flags match a plain model" (guests: SmallGuests, menu: SmallMenu) {
+  var crumbs = List.filled(menu.size, 0)
+  for small in guests { model_serve(edit crumbs, small, menu) }
+
+  quoted = quote(small_event(guests, menu))
+  for at, food in menu {
+    var trays = 0
+    while trays * food.serves * crumbs_per_portion < crumbs[at] { trays += 1 }
+    expect quoted.orders[at].trays == trays
+  }
+
+  expect quoted.is_anyone_unfed() == guests.any(small => {
+    not menu.any(food => food.course == :main and model_can_eat(small.diet, food.diet))
+  })
+}
+
+test "any event is either quoted or refused as too large" (event: Event) {
+  quoted = quote(event) catch TooLarge(_) { return }
+  expect quoted.bill.total >= event.rates.food_minimum
+}
