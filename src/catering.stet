@@ -2,9 +2,10 @@
 import ./amounts { Dollars, TooLarge, total }
 import ./bill { Bill, Rates, adds_up }
 import ./gaps { Gap, find_gaps, goes_without }
-import ./guests { Appetites, Headcount, Party }
+import ./guests { Appetites, Headcount, Party, list_diets }
 import ./menu { Dish, is_safe }
 import ./rentals { Rental }
+import ./room { Room, find_room, is_exact_room }
 import ./staff { Crew }
 import ./trays { Order, is_spread, order_trays }
 
@@ -24,6 +25,7 @@ pub data Quote {
   crew: Crew,
   rentals: List<Rental>,
   bill: Bill,
+  room: List<Room>,  // for guests with no needs, and then for each diet on the guest list
 }
 
 // An event is quoted even if it leaves someone without a main course, so ask `is_anyone_unfed`.
@@ -68,6 +70,10 @@ pub fn quote(event: Event) -> Quote fails TooLarge {
       and adds_up(result.bill, event.rates)
   }
 
+  claim if succeeds {
+    every room in result.room { is_exact_room(room, result.orders, event.appetites) }
+  }
+
   headcount = Headcount.of(event.guests)
   orders = order_trays(event.guests, event.menu, event.appetites)
   crew = match event.rates.staff {
@@ -83,7 +89,9 @@ pub fn quote(event: Event) -> Quote fails TooLarge {
     rates: event.rates,
   )
 
-  Quote { headcount, orders, gaps: find_gaps(event.guests, event.menu), crew, rentals, bill }
+  gaps = find_gaps(event.guests, event.menu)
+  room = list_diets(event.guests).map(needs => find_room(needs, orders, event.appetites))
+  Quote { headcount, orders, gaps, crew, rentals, bill, room }
 }
 
 // Returns true if any guest is left without a main course.

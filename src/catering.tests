@@ -95,6 +95,27 @@ test "trays and flags match a plain model" (guests: SmallGuests, menu: SmallMenu
   })
 }
 
+fn trays_with_more(take event: Event, room: Room, adults: Int) -> List<Int> {
+  if adults > 0 {
+    event.guests.push(Party { name: "More", adults, needs: room.needs })
+  }
+
+  quote(event).orders.map(order => order.trays)
+}
+
+test "the extra guests need no other tray, and one more does" (
+  guests: SmallGuests,
+  menu: SmallMenu,
+) {
+  event = small_event(guests, menu)
+  for room in quote(event).room {
+    full = room.first_to_run_out else continue
+    trays = trays_with_more(event, room, 0)
+    expect trays_with_more(event, room, room.adults) == trays
+    expect trays_with_more(event, room, room.adults + 1)[full] > trays[full]
+  }
+}
+
 test "any event is either quoted or refused as too large" (event: Event) {
   quoted = quote(event) catch TooLarge(_) { return }
   expect quoted.bill.total >= event.rates.food_minimum

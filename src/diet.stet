@@ -11,6 +11,8 @@ pub fn Need.new(label: Str) -> Need {
   Need { key: spaced.words().list().join("-") }
 }
 
+pub Need is Ordered
+
 pub Need is Shown, FromText {
   misfit = "must name a dietary need"
 

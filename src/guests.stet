@@ -22,6 +22,19 @@ pub fn Headcount.of(parties: [Party]) -> Headcount {
 
 pub fn Headcount.guests(self) -> Count { plus(@adults, @children) }
 
+// Returns each different set of needs once, beginning with the empty one.
+pub fn list_diets(parties: [Party]) -> List<List<Need>> {
+  var diets = Set<List<Need>>()
+  _ = diets.add([])
+  for party in parties {
+    var needs = party.needs.sorted()
+    needs.dedup()
+    _ = diets.add(needs)
+  }
+
+  diets.keys()
+}
+
 pub type Helping = Decimal(2) where it > 0
 
 // How many portions an adult eats in each course.

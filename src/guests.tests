@@ -1,5 +1,5 @@
 import ./amounts { TooLarge }
-import ./samples { party }
+import ./samples { needs, party }
 
 test "unless it's set, an adult eats one portion of each course, and a child half" {
   expect party(4, 3).appetite(each(Course.all), Appetites {}) == 5.5
@@ -19,4 +19,9 @@ test "the headcount covers every party" {
   headcount = Headcount.of([party(4, 3), party(0, 2, "vegan"), party(1)])
   expect headcount == Headcount { adults: 5, children: 5 }
   expect headcount.guests() == 10
+}
+
+test "a diet is listed once, however its needs are ordered or repeated" {
+  parties = [party(1, diet: "vegan halal"), party(1, diet: "halal vegan halal"), party(1)]
+  expect list_diets(parties) == [needs(""), needs("halal vegan")]
 }

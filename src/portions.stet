@@ -32,6 +32,14 @@ pub spec fn fits_in(portions: Portions, capacity: Int) -> Bool {
   portions.numerator.value() <= capacity * portions.denominator.value()
 }
 
+// The spare portions divided by a share of `units / ways` ten-thousandths, and rounded down.
+pub spec fn shares_that_fit(portions: Portions, capacity: Int, units: Int, ways: Int) -> Int {
+  require units > 0
+
+  spare = capacity * portions.denominator.value() - portions.numerator.value()
+  spare * ways * 10_000 / (portions.denominator.value() * units)
+}
+
 pub fn Portions.sum_of(shares: [Share]) -> Portions {
   claim is_sum_of(result, shares)
 
@@ -56,6 +64,19 @@ pub fn Portions.whole_trays(self, serves: Positive) -> Count {
   tray = @denominator.mul(nat(serves))
   division = @numerator.div_rem(tray) else never
   to_count(division.quotient.add(nat(if division.remainder.is_zero() { 0 } else { 1 })))
+}
+
+// Returns how many more shares of `appetite / ways` fit beside these portions.
+pub fn Portions.room_in(self, capacity: Count, appetite: Appetite, ways: Count) -> Count {
+  proved require fits_in(self, capacity)
+  require appetite > 0
+  claim if succeeds {
+    result == shares_that_fit(self, capacity, appetite.units, ways)
+  }
+
+  spare = @denominator.mul(nat(capacity)).checked_sub(@numerator) else never
+  scaled = spare.mul(nat(ways)).mul(nat(units_per_portion))
+  to_count(quotient(scaled, @denominator.mul(nat(appetite.units))))
 }
 
 // Shows two decimal places, rounded up, so that portions that just overflow a tray never seem to
