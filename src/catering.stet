@@ -1,4 +1,5 @@
 // The library's entry point, which turns a guest list, a menu and a caterer's rates into a quote.
+import json { Json }
 import ./amounts { Dollars, TooLarge, total }
 import ./bill { Bill, Rates, adds_up }
 import ./gaps { Gap, find_gaps, goes_without }
@@ -17,6 +18,11 @@ pub data Event {
   appetites: Appetites = Appetites {},
   rates: Rates,
 }
+
+pub Event is Json
+
+// An unknown field is refused, since skipping a misspelled "needs" would hide an allergy.
+pub fn Event.from_json(source: [u8]) -> Event { json.decode_strict<Event>(source) }
 
 pub data Quote {
   headcount: Headcount,

@@ -1,6 +1,6 @@
 import ./menu { Course }
 import ./rentals { RentalRate }
-import ./samples { dish, party }
+import ./samples { dish, feast_json, needs, party }
 import ./staff { StaffRates }
 
 test "a dinner is priced from its trays, crew and rentals" {
@@ -29,6 +29,46 @@ test "a dinner is priced from its trays, crew and rentals" {
     service: 100,
     tax: 110,
     total: 1210,
+  }
+}
+
+test "an event is read from JSON" {
+  event = Event.from_json(feast_json)
+  expect event.guests[3] == Party { name: "Theo", adults: 1, needs: needs("vegan nut-free") }
+  expect event.menu[4].price == 42.50
+  expect event.appetites == Appetites { side: 2 }
+  expect event.rates.tax_percent == 8.875
+}
+
+// Returns why the sample is refused after this edit.
+fn refusal(from: Str, to: Str) -> Text {
+  _ = Event.from_json(feast_json.replace(from, to)) catch e { return "{e.path}: {e.reason}" }
+  "accepted"
+}
+
+test "a mistake in an event is refused, with where it is" {
+  expect refusal(`"needs"`, `"need"`)
+    == "guests[1].need: line 4: need isn't allowed here. Did you mean needs?"
+  expect refusal(`["vegetarian"]`, `null`) == "guests[1].needs: is null"
+  expect refusal(`["vegetarian"]`, `[" "]`) == "guests[1].needs[0]: must name a dietary need"
+  expect refusal(`["vegetarian"]`, `["vegetarian"], "needs": []`)
+    == "guests[1].needs: appears twice"
+  expect refusal(`"adults": 1, `, "") == "guests[2]: needs at least one adult or child"
+  expect refusal(`"adults": 38`, `"adults": -38`) == "guests[0].adults: must be at least 0"
+  expect refusal(`"starter"`, `"soup"`) == "menu[0].course: must be starter, main, side or dessert"
+  expect refusal(`"serves": 8`, `"serves": 0`) == "menu[5].serves: must be at least 1"
+  expect refusal(`42.50`, `42.505`) == "menu[4].price: must have at most 2 digits after the point"
+  expect refusal(`42.50`, `-42.50`) == "menu[4].price: must be at least 0"
+  expect refusal(`"side": 2`, `"side": 0`) == "appetites.side: must be more than 0"
+  expect refusal(`8.875`, `101`) == "rates.tax_percent: must be 0 to 100"
+  expect refusal(`"delivery": 75`, `"service_on": ["service"]`)
+    == "rates: can't charge service on service"
+}
+
+test "an event needs guests" {
+  expect Event.from_json(`{"guests": [], "menu": [], "rates": {}}`) fails json.Error {
+    path: "guests",
+    ..,
   }
 }
 

@@ -4,6 +4,8 @@ import ./diet { Need }
 import ./guests { Party }
 import ./menu { Course, Dish }
 
+pub const feast_json: [u8] = embed "../examples/feast.json"
+
 // Reads needs that are separated by spaces.
 pub fn needs(labels: Str) -> List<Need> { labels.words().map(label => Need(label)) }
 
