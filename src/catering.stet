@@ -36,6 +36,9 @@ pub data Quote {
 
 // An event is quoted even if it leaves someone without a main course, so ask `is_anyone_unfed`.
 pub fn quote(event: Event) -> Quote fails TooLarge {
+  // The only recursion is in big's multiplication and division, which halve their numbers.
+  claim never panics except ["deep recursion"]
+
   // Nobody is given a dish that they can't eat.
   claim if succeeds {
     every order in result.orders {
