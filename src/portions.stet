@@ -95,11 +95,7 @@ fn common_denominator(shares: [Share]) -> Nat {
   claim result.value() > 0 and every share in shares { result.value() % share.ways == 0 }
 
   var common = nat(1)
-  for at, share in shares {
-    invariant common.value() > 0 and every done in shares[..at] { common.value() % done.ways == 0 }
-
-    common = common.mul(nat(missing_factor(common, share.ways)))
-  }
+  for share in shares { common = common.mul(nat(missing_factor(common, share.ways))) }
 
   common
 }

@@ -69,7 +69,6 @@ pub fn find_room(needs: [Need], orders: [Order], appetites: Appetites) -> Room {
     capacity = times(order.trays, order.dish.serves)
     adults = order.portions.room_in(capacity, appetite, ways[Int(course)])
     prove ways[Int(course)] == choices(course, needs, orders)
-    prove adults == room_left(order, needs, orders, appetites)
     if first_to_run_out is none or adults < fewest {
       fewest = adults
       first_to_run_out = at

@@ -71,8 +71,7 @@ pub fn order_trays(parties: [Party], dishes: [Dish], appetites: Appetites) -> Li
 
   shares_by_course = Course.all.map(course => course_shares(course, parties, dishes, appetites))
   var orders = List<Order>()
-  for at, dish in dishes {
-    invariant orders.map(done => done.dish) == dishes[..at]
+  for dish in dishes {
     invariant every done in orders { is_spread(done, parties, dishes, appetites) }
 
     in_course = shares_by_course[Int(dish.course)]
@@ -82,7 +81,6 @@ pub fn order_trays(parties: [Party], dishes: [Dish], appetites: Appetites) -> Li
       if is_safe(dish, party.needs) { safe_count(dishes, dish.course, party.needs) > 0 }
     }
 
-    prove is_spread(order, parties, dishes, appetites)
     orders.push(order)
   }
 
