@@ -14,3 +14,15 @@
 5. Only food counts toward the food minimum. Rentals and tax never do.
 6. The total is the sum of the lines that I'm shown.
 7. If the quote says that more guests fit, I can invite them without another tray.
+
+## Other rules
+- Needs match whatever their case, and whether their words are joined by spaces, hyphens or underscores. Any other difference makes them different needs, so the dish is withheld.
+- An event needs at least one party, and a party at least one guest. An empty menu is quoted, with everyone flagged.
+- A guest who can eat nothing in another course that's served gets a note, which doesn't change the exit code.
+- Guests who can eat nothing still count for servers and rentals, and a child counts as a whole guest for both.
+- A dish that no guest can eat is listed with no trays. It then leaves no room for extra guests who would eat it.
+- A dish that's listed twice is two dishes, and gets two shares of an appetite.
+- Room for more guests is shown for adults with no needs, and for each diet on the list. The rows are alternatives, and don't add up. They're about food alone, so those guests may still need more servers or rentals.
+- A top-up to the food minimum buys no food. It bears service and tax as food does.
+- Wages, service and tax are each rounded once, to the nearest cent, and half a cent rounds up. Portions are exact, and are shown rounded up to two places.
+- Prices are in dollars, with at most two decimal places. Percentages are from 0 to 100, with at most four.
