@@ -57,6 +57,8 @@ For every quote that the library returns:
 - The guests who are flagged as having no main course are exactly those who can eat none.
 - Each guest's appetite for a course is divided evenly among the dishes that they can eat in it, with nothing lost to rounding.
 - Each dish's trays cover those portions, and one tray fewer wouldn't.
+- Every guest is counted. The servers are the fewest that meet the caterer's ratio and minimum, and their wages are right to the nearest cent.
+- Each rental in the rates is on the quote, in the smallest number that covers its guests or trays, and at its price.
 - The top-up is just what the trays' cost falls short of the food minimum by, so rentals and tax never count toward it.
 - Service and tax are right to the nearest cent, and the total is the sum of the bill's lines.
 - The number of extra adults is the most whose shares fit in the spare portions of every dish that they can eat, or 0 if they could eat no main course.
@@ -67,5 +69,5 @@ No numbers can overflow or crash `quote`, short of running out of memory or stac
 
 - That an event of any ordinary size gets a quote, and isn't refused as too large.
 - Reading JSON, matching a need's spellings, looking up a course's appetite, and printing the quote.
-- The number and cost of servers and rentals, and which diets are shown room for more guests.
+- Which diets are shown room for more guests.
 - That quoting again with the extra guests orders the same trays, and that one more guest doesn't.

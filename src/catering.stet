@@ -5,9 +5,9 @@ import ./bill { Bill, Rates, adds_up }
 import ./gaps { Gap, find_gaps, goes_without }
 import ./guests { Appetites, Headcount, Party, list_diets }
 import ./menu { Dish, is_safe }
-import ./rentals { Rental }
+import ./rentals { Rental, is_rental_for }
 import ./room { Room, find_room, is_exact_room }
-import ./staff { Crew }
+import ./staff { Crew, is_crew_for }
 import ./trays { Order, is_spread, order_trays }
 
 pub type GuestList = List<Party> where not it.is_empty(), "can't be empty"
@@ -64,6 +64,26 @@ pub fn quote(event: Event) -> Quote fails TooLarge {
 
   claim if succeeds {
     result.is_anyone_unfed() == any party in event.guests { goes_without(party, :main, event.menu) }
+  }
+
+  // Every guest is counted, and the servers and rentals go by that count and by the trays.
+  claim if succeeds {
+    result.headcount.adults == event.guests.sum(party => party.adults)
+      and result.headcount.children == event.guests.sum(party => party.children)
+  }
+
+  claim if succeeds {
+    match event.rates.staff {
+      some(staff) =>
+        is_crew_for(result.crew, staff, result.headcount.adults + result.headcount.children)
+      none => result.crew.servers == 0 and result.crew.cost == 0
+    }
+  }
+
+  claim if succeeds {
+    result.rentals.size == event.rates.rentals.size and every at, rate in event.rates.rentals {
+      is_rental_for(result.rentals[at], rate, result.headcount, result.orders)
+    }
   }
 
   // Nothing but the trays counts toward the food minimum.

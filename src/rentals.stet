@@ -15,7 +15,33 @@ pub data RentalRate {
 
 pub data Rental { name: Text, quantity: Count, cost: Price }
 
+spec fn number_to_cover(per: Basis, headcount: Headcount, orders: [Order]) -> Int {
+  match per {
+    :guest => headcount.adults + headcount.children
+    :adult => headcount.adults
+    :child => headcount.children
+    :tray => orders.sum(order => order.trays)
+    :hot_tray => orders.filter(order => order.dish.is_hot).sum(order => order.trays)
+    :event => 1
+  }
+}
+
+// There are enough of the item, one fewer wouldn't do, and each is charged at its price.
+pub spec fn is_rental_for(
+  rental: Rental,
+  rate: RentalRate,
+  headcount: Headcount,
+  orders: [Order],
+) -> Bool {
+  needed = number_to_cover(rate.per, headcount, orders)
+  rental.name == rate.name
+    and (rental.quantity - 1) * rate.covers < needed <= rental.quantity * rate.covers
+    and rental.cost.units == rental.quantity * rate.price.units
+}
+
 pub fn RentalRate.rent_for(self, headcount: Headcount, orders: [Order]) -> Rental {
+  claim if succeeds { is_rental_for(result, self, headcount, orders) }
+
   needed = match @per {
     :guest => headcount.guests()
     :adult => headcount.adults
