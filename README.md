@@ -61,6 +61,7 @@ For every quote that the library returns:
 - Each rental in the rates is on the quote, in the smallest number that covers its guests or trays, and at its price.
 - The top-up is just what the trays' cost falls short of the food minimum by, so rentals and tax never count toward it.
 - Service and tax are right to the nearest cent, and the total is the sum of the bill's lines.
+- Room for more guests is shown for adults with no needs, for every diet on the guest list, and for no other.
 - The number of extra adults is the most whose shares fit in the spare portions of every dish that they can eat, or 0 if they could eat no main course.
 
 No numbers can overflow or crash `quote`, short of running out of memory or stack. It fails with `TooLarge` instead.
@@ -69,5 +70,5 @@ No numbers can overflow or crash `quote`, short of running out of memory or stac
 
 - That an event of any ordinary size gets a quote, and isn't refused as too large.
 - Reading JSON, matching a need's spellings, looking up a course's appetite, and printing the quote.
-- Which diets are shown room for more guests.
+- That no diet is shown room twice.
 - That quoting again with the extra guests orders the same trays, and that one more guest doesn't.

@@ -2,6 +2,7 @@
 import json { Json }
 import ./amounts { Dollars, TooLarge, total }
 import ./bill { Bill, Rates, adds_up }
+import ./diet { is_same_diet }
 import ./gaps { Gap, find_gaps, goes_without }
 import ./guests { Appetites, Headcount, Party, list_diets }
 import ./menu { Dish, is_safe }
@@ -97,6 +98,20 @@ pub fn quote(event: Event) -> Quote fails TooLarge {
     result.bill.staff == result.crew.cost
       and result.bill.rentals.units == result.rentals.sum(rental => rental.cost.units)
       and adds_up(result.bill, event.rates)
+  }
+
+  // Room is shown first for guests with no needs, and then for just the diets on the guest list.
+  claim if succeeds { result.room.size > 0 and result.room[0].needs.is_empty() }
+  claim if succeeds {
+    every party in event.guests {
+      any room in result.room { is_same_diet(room.needs, party.needs) }
+    }
+  }
+
+  claim if succeeds {
+    every room in result.room {
+      room.needs.is_empty() or any party in event.guests { is_same_diet(room.needs, party.needs) }
+    }
   }
 
   claim if succeeds {

@@ -33,6 +33,11 @@ pub spec fn is_met(need: Need, labels: [Need]) -> Bool {
   }
 }
 
+// Neither order nor repeats make a different diet.
+pub spec fn is_same_diet(needs: [Need], others: [Need]) -> Bool {
+  (every need in needs { others.has(need) }) and every need in others { needs.has(need) }
+}
+
 pub fn Need.is_met_by(self, labels: [Need]) -> Bool {
   claim result == is_met(self, labels)
 

@@ -1,6 +1,6 @@
 // Who is coming, and how much they eat.
 import ./amounts { Count, plus, times, total }
-import ./diet { Need }
+import ./diet { Need, is_same_diet }
 import ./menu { Course }
 import ./portions { Appetite }
 
@@ -24,15 +24,36 @@ pub fn Headcount.guests(self) -> Count { plus(@adults, @children) }
 
 // Returns each different set of needs once, beginning with the empty one.
 pub fn list_diets(parties: [Party]) -> List<List<Need>> {
+  claim result.size > 0 and result[0].is_empty()
+  claim every party in parties {
+    any diet in result { is_same_diet(diet, party.needs) }
+  }
+
+  claim every diet in result {
+    diet.is_empty() or any party in parties { is_same_diet(diet, party.needs) }
+  }
+
   var diets = Set<List<Need>>()
   _ = diets.add([])
-  for party in parties {
-    var needs = party.needs.sorted()
-    needs.dedup()
-    _ = diets.add(needs)
+  for at, party in parties {
+    invariant diets.keys().size > 0 and diets.keys()[0].is_empty()
+    invariant every done in parties[..at] { diets.has(diet_of(done)) }
+    invariant every diet in diets {
+      diet.is_empty() or any done in parties { diet == diet_of(done) }
+    }
+
+    _ = diets.add(diet_of(party))
   }
 
   diets.keys()
+}
+
+fn diet_of(party: Party) -> List<Need> {
+  claim is_same_diet(result, party.needs)
+
+  var needs = party.needs.sorted()
+  needs.dedup()
+  needs
 }
 
 pub type Helping = Decimal(2) where it > 0
