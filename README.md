@@ -69,6 +69,6 @@ No numbers can overflow or crash `quote`, short of running out of memory or stac
 ## What's only tested
 
 - That an event of any ordinary size gets a quote, and isn't refused as too large.
-- Reading JSON, matching a need's spellings, looking up a course's appetite, and printing the quote.
+- Reading JSON, matching a need's spellings, and printing the quote.
 - That no diet is shown room twice.
 - That quoting again with the extra guests orders the same trays, and that one more guest doesn't.

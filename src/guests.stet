@@ -68,6 +68,12 @@ pub data Appetites {
 }
 
 pub fn Appetites.of_adult(self, course: Course) -> Helping {
+  // The claims about portions call this too, so they wouldn't notice a mixed-up course.
+  claim if course == :starter { result == @starter }
+  claim if course == :main { result == @main }
+  claim if course == :side { result == @side }
+  claim if course == :dessert { result == @dessert }
+
   match course {
     :starter => @starter
     :main => @main
