@@ -63,6 +63,7 @@ For every quote that the library returns:
 - Service and tax are right to the nearest cent, and the total is the sum of the bill's lines.
 - Room for more guests is shown for adults with no needs, for every diet on the guest list, and for no other.
 - The number of extra adults is the most whose shares fit in the spare portions of every dish that they can eat, or 0 if they could eat no main course.
+- Inviting up to that many adults of the row's diet, and quoting again, orders the same trays. Inviting more needs another tray of the dish that the row names. They can join parties on the list, or come in new ones at its end.
 
 No numbers can overflow or crash `quote`, short of running out of memory or stack. It fails with `TooLarge` instead.
 
@@ -71,4 +72,3 @@ No numbers can overflow or crash `quote`, short of running out of memory or stac
 - That an event of any ordinary size gets a quote, and isn't refused as too large.
 - Reading JSON, matching a need's spellings, and printing the quote.
 - That no diet is shown room twice.
-- That quoting again with the extra guests orders the same trays, and that one more guest doesn't.

@@ -7,7 +7,9 @@ import ./gaps { Gap, find_gaps, goes_without }
 import ./guests { Appetites, Headcount, Party, list_diets }
 import ./menu { Dish, is_safe }
 import ./rentals { Rental, is_rental_for }
-import ./room { Room, find_room, is_exact_room }
+import ./room {
+  Room, extra_adults, find_room, is_exact_room, only_adds_adults, room_is_just_what_fits,
+}
 import ./staff { Crew, is_crew_for }
 import ./trays { Order, is_spread, order_trays }
 
@@ -140,3 +142,26 @@ pub fn quote(event: Event) -> Quote fails TooLarge {
 
 // Returns true if any guest is left without a main course.
 pub fn Quote.is_anyone_unfed(self) -> Bool { @gaps.any(gap => gap.course == :main) }
+
+// If a row of the quote says that more guests fit, inviting any number up to that and quoting again
+// orders the same trays. Inviting more needs another tray of the dish that the row names.
+pub proof fn invited_guests_fit(event: Event, larger: Event, room: Room) {
+  require larger.menu == event.menu, larger.appetites == event.appetites
+  require only_adds_adults(event.guests, larger.guests, room.needs)
+
+  spec extra = extra_adults(event.guests, larger.guests)
+
+  claim if quote(event) returns before and quote(larger) returns after and before.room.has(room) {
+    if extra <= room.adults {
+      after.orders.map(order => order.trays) == before.orders.map(order => order.trays)
+    } else if room.first_to_run_out is some(full) {
+      after.orders[full].trays > before.orders[full].trays
+    }
+  }
+
+  if quote(event) returns before and quote(larger) returns after and before.room.has(room) {
+    room_is_just_what_fits(
+      room, before.orders, after.orders, event.guests, larger.guests, event.menu, event.appetites,
+    )
+  }
+}

@@ -1,10 +1,12 @@
 // How many more guests the trays would feed.
+part proofs/room
+
 import ./amounts { Count, times }
-import ./diet { Need }
-import ./guests { Appetites }
-import ./menu { Course, is_safe }
-import ./portions { Appetite, shares_that_fit }
-import ./trays { Order }
+import ./diet { Need, is_same_diet }
+import ./guests { Appetites, Party }
+import ./menu { Course, Dish, is_safe, safe_count }
+import ./portions { Appetite, Portions, fits_in, shares_that_fit }
+import ./trays { Order, crumbs_eaten, is_spread, multiple_divides, portions_by_party, scale_of }
 
 // How many more adults with these needs could come before any dish needs another tray.
 pub data Room {
@@ -39,6 +41,26 @@ pub spec fn is_exact_room(room: Room, orders: [Order], appetites: Appetites) -> 
     and full < orders.size
     and is_safe(orders[full].dish, room.needs)
     and room.adults == room_left(orders[full], room.needs, orders, appetites)
+}
+
+// `more` is the same guest list with any number of adults who have these needs. They may join the
+// parties that are on it, or come in new ones at its end.
+pub spec fn only_adds_adults(parties: [Party], more: [Party], needs: [Need]) -> Bool {
+  parties.size <= more.size and every at, party in more {
+    if at < parties.size {
+      listed = parties[at]
+      party.needs == listed.needs
+        and party.children == listed.children
+        and party.adults >= listed.adults
+        and (party.adults == listed.adults or is_same_diet(needs, party.needs))
+    } else {
+      party.children == 0 and is_same_diet(needs, party.needs)
+    }
+  }
+}
+
+pub spec fn extra_adults(parties: [Party], more: [Party]) -> Int {
+  more.sum(party => party.adults) - parties.sum(party => party.adults)
 }
 
 pub fn find_room(needs: [Need], orders: [Order], appetites: Appetites) -> Room {

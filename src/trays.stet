@@ -1,4 +1,6 @@
 // Spreads each guest's appetite over the dishes that they can eat, and orders whole trays.
+part proofs/trays
+
 import ./amounts { Count, Price, cost_of }
 import ./guests { Appetites, Party, units_eaten }
 import ./menu { Course, Dish, count_choices, is_safe, safe_count }

@@ -1,0 +1,202 @@
+// Shows that the room in an order's trays is just the number of adults who need no other tray.
+part of room
+
+// The extra adults can eat the dish, and there are more of them than its trays have room for.
+spec fn outgrows(
+  order: Order,
+  extra: Int,
+  needs: [Need],
+  orders: [Order],
+  appetites: Appetites,
+) -> Bool {
+  is_safe(order.dish, needs) and extra > room_left(order, needs, orders, appetites)
+}
+
+spec fn crumbs_per_adult(
+  needs: [Need],
+  dish: Dish,
+  dishes: [Dish],
+  appetites: Appetites,
+  scale: Int,
+) -> Int {
+  ways = safe_count(dishes, dish.course, needs)
+  if ways == 0 or not is_safe(dish, needs) { return 0 }
+  appetites.of_adult(dish.course).units * 100 * (scale / ways)
+}
+
+proof fn same_diet_eats_the_same(needs: [Need], others: [Need], dish: Dish, dishes: [Dish]) {
+  require is_same_diet(needs, others)
+  claim is_safe(dish, needs) == is_safe(dish, others)
+  claim safe_count(dishes, dish.course, needs) == safe_count(dishes, dish.course, others)
+
+  prove every each in dishes { is_safe(each, needs) == is_safe(each, others) }
+}
+
+proof fn extra_adults_add_crumbs(
+  parties: [Party],
+  more: [Party],
+  needs: [Need],
+  dish: Dish,
+  dishes: [Dish],
+  appetites: Appetites,
+  scale: Int,
+) {
+  require only_adds_adults(parties, more, needs)
+  decreases more.size
+  claim extra_adults(parties, more) >= 0
+  claim extra_adults(parties, more) == 0 or any party in more { is_same_diet(needs, party.needs) }
+  claim more.sum(party => crumbs_eaten(party, dish, dishes, appetites, scale))
+    == parties.sum(party => crumbs_eaten(party, dish, dishes, appetites, scale))
+      + extra_adults(parties, more) * crumbs_per_adult(needs, dish, dishes, appetites, scale)
+
+  if more.size > 0 {
+    last = more.size - 1
+    each = crumbs_per_adult(needs, dish, dishes, appetites, scale)
+    if is_same_diet(needs, more[last].needs) {
+      same_diet_eats_the_same(needs, more[last].needs, dish, dishes)
+    }
+
+    if last < parties.size {
+      extra_adults_add_crumbs(parties[..last], more[..last], needs, dish, dishes, appetites, scale)
+      added = more[last].adults - parties[last].adults
+      prove crumbs_eaten(more[last], dish, dishes, appetites, scale)
+        == crumbs_eaten(parties[last], dish, dishes, appetites, scale) + added * each
+      prove extra_adults(parties, more) == extra_adults(parties[..last], more[..last]) + added
+    } else {
+      extra_adults_add_crumbs(parties, more[..last], needs, dish, dishes, appetites, scale)
+      prove crumbs_eaten(more[last], dish, dishes, appetites, scale) == more[last].adults * each
+      prove extra_adults(parties, more) == extra_adults(parties, more[..last]) + more[last].adults
+    }
+  }
+}
+
+proof fn requoted_order(
+  before: Order,
+  after: Order,
+  parties: [Party],
+  more: [Party],
+  needs: [Need],
+  dishes: [Dish],
+  appetites: Appetites,
+) {
+  require only_adds_adults(parties, more, needs), before.dish == after.dish, dishes.has(before.dish)
+  require is_spread(before, parties, dishes, appetites), is_spread(after, more, dishes, appetites)
+
+  spec dish = before.dish
+  spec units = appetites.of_adult(dish.course).units * 100
+  spec ways = safe_count(dishes, dish.course, needs)
+  spec extra = extra_adults(parties, more)
+  spec capacity = before.trays * dish.serves
+  claim after.trays >= before.trays
+  claim (after.trays > before.trays)
+    == (is_safe(dish, needs) and extra > shares_that_fit(before.portions, capacity, units, ways))
+
+  a = scale_of(before)
+  b = scale_of(after)
+  portions_by_party(before, parties, dishes, appetites, b)
+  portions_by_party(after, more, dishes, appetites, a)
+  extra_adults_add_crumbs(parties, more, needs, dish, dishes, appetites, a * b)
+  added = extra * crumbs_per_adult(needs, dish, dishes, appetites, a * b)
+  prove a * after.portions.numerator.value() == b * before.portions.numerator.value() + added
+  prove added >= 0
+  prove not fits_in(after.portions, (before.trays - 1) * dish.serves) by {
+    fits_when_scaled(before.portions, (before.trays - 1) * dish.serves, b)
+    fits_when_scaled(after.portions, (before.trays - 1) * dish.serves, a)
+  }
+
+  trays_are_fewest(after, before.trays - 1)
+  trays_are_fewest(after, before.trays)
+  fits_when_scaled(before.portions, capacity, b)
+  fits_when_scaled(after.portions, capacity, a)
+  if is_safe(dish, needs) {
+    prove ways > 0
+    if extra > 0 {
+      prove b % ways == 0 by {
+        prove every at, party in more {
+          if is_same_diet(needs, party.needs) { b % ways == 0 }
+        } by {
+          same_diet_eats_the_same(needs, party.needs, dish, dishes)
+          prove after.shares.count(share => share.party == at) == 1
+        }
+      }
+
+      multiple_divides(b, a, ways)
+      prove added * ways == extra * units * a * b
+    }
+
+    fits_as_shares(before.portions, capacity, units, ways, extra, b, added)
+  }
+}
+
+proof fn fits_when_scaled(portions: Portions, capacity: Int, factor: Int) {
+  require factor > 0
+  claim fits_in(portions, capacity)
+    == (factor * portions.numerator.value() <= capacity * portions.denominator.value() * factor)
+}
+
+proof fn trays_are_fewest(order: Order, trays: Int) {
+  claim fits_in(order.portions, trays * order.dish.serves) == (trays >= order.trays)
+}
+
+proof fn fits_as_shares(
+  portions: Portions,
+  capacity: Int,
+  units: Int,
+  ways: Int,
+  extra: Int,
+  factor: Int,
+  added: Int,
+) {
+  require fits_in(portions, capacity), units > 0, ways > 0, factor > 0, extra >= 0
+  require added * ways * 10_000 == extra * units * portions.denominator.value() * factor
+  claim (extra <= shares_that_fit(portions, capacity, units, ways))
+    == (factor * portions.numerator.value() + added
+      <= capacity * portions.denominator.value() * factor)
+
+  denominator = portions.denominator.value()
+  spare = capacity * denominator - portions.numerator.value()
+  within_quotient(extra, spare * ways * 10_000, denominator * units)
+  scaling_keeps_order(extra * (denominator * units), spare * ways * 10_000, factor)
+  scaling_keeps_order(added, spare * factor, ways * 10_000)
+}
+
+proof fn within_quotient(number: Int, dividend: Int, divisor: Int) {
+  require dividend >= 0, divisor > 0
+  claim (number <= dividend / divisor) == (number * divisor <= dividend)
+}
+
+// The orders are those of a guest list, and of the same list with more adults of the room's diet.
+pub proof fn room_is_just_what_fits(
+  room: Room,
+  before: [Order],
+  after: [Order],
+  parties: [Party],
+  more: [Party],
+  dishes: [Dish],
+  appetites: Appetites,
+) {
+  require is_exact_room(room, before, appetites), only_adds_adults(parties, more, room.needs)
+  require before.map(order => order.dish) == dishes, after.map(order => order.dish) == dishes
+  require every order in before { is_spread(order, parties, dishes, appetites) }
+  require every order in after { is_spread(order, more, dishes, appetites) }
+  claim if extra_adults(parties, more) <= room.adults {
+    every at, order in before { after[at].trays == order.trays }
+  }
+
+  claim if room.first_to_run_out is some(full) and extra_adults(parties, more) > room.adults {
+    after[full].trays > before[full].trays
+  }
+
+  extra = extra_adults(parties, more)
+  prove every course: Course {
+    choices(course, room.needs, before) == safe_count(dishes, course, room.needs)
+  }
+
+  prove every at, order in before {
+    after[at].trays >= order.trays
+      and (after[at].trays > order.trays) == outgrows(order, extra, room.needs, before, appetites)
+  } by {
+    prove dishes[at] == order.dish and dishes[at] == after[at].dish
+    requoted_order(order, after[at], parties, more, room.needs, dishes, appetites)
+  }
+}
