@@ -14,6 +14,7 @@
 5. Only food counts toward the food minimum. Rentals and tax never do.
 6. The total is the sum of the lines that I'm shown.
 7. If the quote says that more guests fit, I can invite them without another tray.
+8. An event of ordinary size gets a quote. README.md gives that size.
 
 ## Other rules
 - Needs match whatever their case, and whether their words are joined by spaces, hyphens or underscores. Any other difference makes them different needs, so the dish is withheld.

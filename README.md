@@ -65,10 +65,13 @@ For every quote that the library returns:
 - The number of extra adults is the most whose shares fit in the spare portions of every dish that they can eat, or 0 if they could eat no main course.
 - Inviting up to that many adults of the row's diet, and quoting again, orders the same trays. Inviting more needs another tray of the dish that the row names. They can join parties on the list, or come in new ones at its end.
 
-No numbers can overflow or crash `quote`, short of running out of memory or stack. It fails with `TooLarge` instead.
+`quote` always ends, and no numbers can overflow or crash it, short of running out of memory or stack. It fails with `TooLarge` instead, and never does so for an event of ordinary size. That's one with at most:
+- 100,000 guests, 500 dishes and 100 kinds of rental
+- 10 portions for an adult in each course, twice an adult's helping for a child, and 2,000,000 portions in a tray
+- $100,000 for a tray, a rented item or a server's hour, 1,000 hours, and a minimum of 100,000 servers
+- $1,000,000,000 each for the food minimum and delivery
 
 ## What's only tested
 
-- That an event of any ordinary size gets a quote, and isn't refused as too large.
 - Reading JSON, matching a need's spellings, and printing the quote.
 - That no diet is shown room twice.

@@ -26,6 +26,7 @@ pub fn times(a: Count, b: Count) -> Count {
 }
 
 pub fn total<T>(items: [T], amount_of: pure fn(T) -> Count) -> Count {
+  claim fails == (items.sum(amount_of) > Int.max_value())
   claim if succeeds { result == items.sum(amount_of) }
 
   var sum: Count = 0
@@ -34,6 +35,7 @@ pub fn total<T>(items: [T], amount_of: pure fn(T) -> Count) -> Count {
 }
 
 pub fn cost_of(count: Count, price: Price) -> Price {
+  claim fails == (count * price.units > Int.max_value())
   claim if succeeds { result.units == count * price.units }
 
   Dollars.units(times(count, price.units))

@@ -59,6 +59,11 @@ pub spec fn adds_up(bill: Bill, rates: Rates) -> Bool {
 }
 
 pub fn Bill.new(food: Price, staff: Price, rentals: Price, rates: Rates) -> Bill {
+  // Service can at most double the rest, and so can tax.
+  spec before_fees =
+    max(food.units, rates.food_minimum.units) + staff.units + rentals.units + rates.delivery.units
+
+  claim if before_fees * 4 <= Int.max_value() { succeeds }
   claim if succeeds {
     result.food == food and result.staff == staff and result.rentals == rentals
   }
@@ -87,6 +92,7 @@ pub fn Bill.new(food: Price, staff: Price, rentals: Price, rates: Rates) -> Bill
 
 // A charge that's listed twice counts once.
 fn Bill.subtotal(self, charges: [Charge]) -> Price {
+  claim fails == (cents_charged_on(self, charges) > Int.max_value())
   claim if succeeds { result.units == cents_charged_on(self, charges) }
 
   lines: [(Charge, Price); 6] = [
@@ -103,6 +109,7 @@ fn Bill.subtotal(self, charges: [Charge]) -> Price {
 
 fn percent_of(amount: Price, percent: Percent) -> Price {
   claim is_percent_of(result, percent, amount.units)
+  claim result <= amount
 
   amount.mul_div(percent.units, 1_000_000, :half_up) else never
 }

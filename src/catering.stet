@@ -6,6 +6,9 @@ import ./diet { is_same_diet }
 import ./gaps { Gap, find_gaps, goes_without }
 import ./guests { Appetites, Headcount, Party, list_diets }
 import ./menu { Dish, is_safe }
+import ./ordinary {
+  are_ordinary_rates, is_ordinary_meal, most_cents, most_dishes, most_portions, most_rentals,
+}
 import ./rentals { Rental, is_rental_for }
 import ./room {
   Room, extra_adults, find_room, is_exact_room, only_adds_adults, room_is_just_what_fits,
@@ -41,6 +44,13 @@ pub data Quote {
 pub fn quote(event: Event) -> Quote fails TooLarge {
   // The only recursion is in big's multiplication and division, which halve their numbers.
   claim never panics except ["deep recursion"]
+  claim terminates
+
+  // An event of ordinary size is never refused.
+  claim if is_ordinary_meal(event.guests, event.menu, event.appetites)
+      and are_ordinary_rates(event.rates) {
+    succeeds
+  }
 
   // Nobody is given a dish that they can't eat.
   claim if succeeds {
@@ -122,12 +132,30 @@ pub fn quote(event: Event) -> Quote fails TooLarge {
 
   headcount = Headcount.of(event.guests)
   orders = order_trays(event.guests, event.menu, event.appetites)
+  spec is_ordinary =
+    is_ordinary_meal(event.guests, event.menu, event.appetites) and are_ordinary_rates(event.rates)
+  prove if is_ordinary {
+    orders.size <= most_dishes
+      and orders.sum(order => order.trays) <= most_dishes * most_portions
+      and orders.sum(order => order.cost.units) <= most_dishes * most_portions * most_cents
+  } by {
+    sum_bounds(orders, order => order.trays, 0, most_portions)
+    sum_bounds(orders, order => order.cost.units, 0, most_portions * most_cents)
+  }
+
   crew = match event.rates.staff {
     some(staff) => staff.crew_for(headcount.guests())
     none => Crew { servers: 0, cost: 0 }
   }
 
   rentals = event.rates.rentals.map(rate => rate.rent_for(headcount, orders))
+  prove if is_ordinary {
+    rentals.sum(rental => rental.cost.units)
+      <= most_rentals * most_dishes * most_portions * most_cents
+  } by {
+    sum_bounds(rentals, rental => rental.cost.units, 0, most_dishes * most_portions * most_cents)
+  }
+
   bill = Bill(
     food: Dollars.units(total(orders, order => order.cost.units)),
     staff: crew.cost,

@@ -32,6 +32,36 @@ test "a dinner is priced from its trays, crew and rentals" {
   }
 }
 
+test "an event at every edge of ordinary size is quoted" {
+  quoted = quote(Event {
+    guests: [party(0, 100_000)],
+    menu: List.filled_by(500, at => Dish {
+      name: "Dish",
+      course: Course.all[at % 4],
+      serves: 1,
+      price: 100_000,
+    }),
+    appetites: Appetites { starter: 10, main: 10, side: 10, dessert: 10, child: 2 },
+    rates: Rates {
+      staff: StaffRates {
+        guests_per_server: 1,
+        minimum_servers: 100_000,
+        hours: 1000,
+        hourly_rate: 100_000,
+      },
+      rentals: List.filled(100, RentalRate { name: "Item", price: 100_000, per: :tray }),
+      food_minimum: 1_000_000_000,
+      delivery: 1_000_000_000,
+      service_percent: 100,
+      service_on: [:food, :staff, :rentals, :delivery],
+      tax_percent: 100,
+    },
+  })
+
+  expect quoted.orders.all(order => order.trays == 16_000)
+  expect quoted.bill.total == 363_204_000_000_000
+}
+
 test "an event is read from JSON" {
   event = Event.from_json(feast_json)
   expect event.guests[3] == Party { name: "Theo", adults: 1, needs: needs("vegan nut-free") }

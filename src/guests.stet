@@ -88,6 +88,7 @@ pub spec fn units_eaten(party: Party, course: Course, appetites: Appetites) -> I
 }
 
 pub fn Party.appetite(self, course: Course, appetites: Appetites) -> Appetite {
+  claim fails == (units_eaten(self, course, appetites) > Int.max_value())
   claim if succeeds { result.units == units_eaten(self, course, appetites) }
 
   hundredths_of_adults = plus(times(@adults, 100), times(@children, appetites.child.units))

@@ -1,5 +1,7 @@
 // Exact amounts of food. An appetite that's spread over three dishes leaves thirds, and any
 // rounding of those would sometimes buy a needless tray, or leave one short.
+part proofs/portions
+
 import big { Nat }
 import ./amounts { Count, Positive, TooLarge }
 
@@ -28,6 +30,8 @@ pub spec fn is_sum_of(total: Portions, shares: [Share]) -> Bool {
     and total.numerator.value() == shares.sum(share => share.appetite.units * (common / share.ways))
 }
 
+pub spec fn total_appetite(shares: [Share]) -> Int { shares.sum(share => share.appetite.units) }
+
 pub spec fn fits_in(portions: Portions, capacity: Int) -> Bool {
   portions.numerator.value() <= capacity * portions.denominator.value()
 }
@@ -42,12 +46,14 @@ pub spec fn shares_that_fit(portions: Portions, capacity: Int, units: Int, ways:
 
 pub fn Portions.sum_of(shares: [Share]) -> Portions {
   claim is_sum_of(result, shares)
+  claim result.numerator.value() * 10_000 <= total_appetite(shares) * result.denominator.value()
 
   common = common_denominator(shares)
   var numerator = Nat.zero()
   for at, share in shares {
     invariant numerator.value()
       == shares[..at].sum(done => done.appetite.units * (common.value() / done.ways))
+    invariant numerator.value() <= total_appetite(shares[..at]) * common.value()
 
     numerator = numerator.add(nat(share.appetite.units).mul(quotient(common, nat(share.ways))))
   }
@@ -57,25 +63,32 @@ pub fn Portions.sum_of(shares: [Share]) -> Portions {
 
 // Returns the fewest trays that hold these portions.
 pub fn Portions.whole_trays(self, serves: Positive) -> Count {
+  claim if fits_in(self, Int.max_value()) { succeeds }
   claim if succeeds {
     fits_in(self, result * serves) and not fits_in(self, (result - 1) * serves)
   }
 
   tray = @denominator.mul(nat(serves))
   division = @numerator.div_rem(tray) else never
-  to_count(division.quotient.add(nat(if division.remainder.is_zero() { 0 } else { 1 })))
+  trays = division.quotient.add(nat(if division.remainder.is_zero() { 0 } else { 1 }))
+  prove (trays.value() - 1) * tray.value() < @numerator.value()
+  proof scaling_keeps_order(trays.value() - 1, Int.max_value(), tray.value())
+  prove @denominator.value() <= tray.value()
+  to_count(trays)
 }
 
 // Returns how many more shares of `appetite / ways` fit beside these portions.
 pub fn Portions.room_in(self, capacity: Count, appetite: Appetite, ways: Count) -> Count {
   proved require fits_in(self, capacity)
   require appetite > 0
+  claim if capacity * ways * 10_000 <= Int.max_value() { succeeds }
   claim if succeeds {
     result == shares_that_fit(self, capacity, appetite.units, ways)
   }
 
   spare = @denominator.mul(nat(capacity)).checked_sub(@numerator) else never
   scaled = spare.mul(nat(ways)).mul(nat(units_per_portion))
+  proof few_shares_fit(self, capacity, appetite.units, ways)
   to_count(quotient(scaled, @denominator.mul(nat(appetite.units))))
 }
 
@@ -119,6 +132,7 @@ fn quotient(dividend: Nat, divisor: Nat) -> Nat {
 }
 
 fn to_count(number: Nat) -> Count {
+  claim fails == (number.value() > Int.max_value())
   claim if succeeds { result == number.value() }
 
   Int.of(number.to_u64() else fail TooLarge {}) else fail TooLarge {}

@@ -1,6 +1,7 @@
 // How many plates, tables and chafing dishes to rent.
 import ./amounts { Count, Positive, Price, cost_of, total }
 import ./guests { Headcount }
+import ./ordinary { most_cents, most_dishes, most_guests, most_portions }
 import ./trays { Order }
 
 // What the number of an item goes by.
@@ -40,6 +41,12 @@ pub spec fn is_rental_for(
 }
 
 pub fn RentalRate.rent_for(self, headcount: Headcount, orders: [Order]) -> Rental {
+  claim if @price.units <= most_cents
+      and headcount.adults + headcount.children <= most_guests
+      and orders.sum(order => order.trays) <= most_dishes * most_portions {
+    succeeds and result.cost.units <= most_dishes * most_portions * most_cents
+  }
+
   claim if succeeds { is_rental_for(result, self, headcount, orders) }
 
   needed = match @per {

@@ -5,7 +5,8 @@ import ./amounts { Count, times }
 import ./diet { Need, is_same_diet }
 import ./guests { Appetites, Party }
 import ./menu { Course, Dish, is_safe, safe_count }
-import ./portions { Appetite, Portions, fits_in, shares_that_fit }
+import ./ordinary { are_ordinary_appetites, is_ordinary_order, most_dishes }
+import ./portions { Appetite, Portions, fits_in, shares_that_fit, within_quotient }
 import ./trays { Order, crumbs_eaten, is_spread, multiple_divides, portions_by_party, scale_of }
 
 // How many more adults with these needs could come before any dish needs another tray.
@@ -64,6 +65,12 @@ pub spec fn extra_adults(parties: [Party], more: [Party]) -> Int {
 }
 
 pub fn find_room(needs: [Need], orders: [Order], appetites: Appetites) -> Room {
+  claim if are_ordinary_appetites(appetites)
+      and orders.size <= most_dishes
+      and every order in orders { is_ordinary_order(order) } {
+    succeeds
+  }
+
   claim if succeeds {
     result.needs == needs and is_exact_room(result, orders, appetites)
   }

@@ -1,5 +1,6 @@
 // How many servers the dinner needs, and what they cost.
 import ./amounts { Count, Positive, Price, TooLarge, cost_of }
+import ./ordinary { is_ordinary_staff, most_cents, most_guests }
 
 pub type Hours = Decimal(2) where it > 0
 
@@ -31,6 +32,10 @@ pub spec fn is_crew_for(crew: Crew, rates: StaffRates, guests: Int) -> Bool {
 
 // A child takes as much serving as an adult, so `guests` counts both.
 pub fn StaffRates.crew_for(self, guests: Count) -> Crew {
+  claim if is_ordinary_staff(self) and guests <= most_guests {
+    succeeds and result.cost.units <= most_guests * most_cents * 1000
+  }
+
   claim if succeeds { is_crew_for(result, self, guests) }
 
   servers = max(guests.ceil_div(@guests_per_server), @minimum_servers)

@@ -4,7 +4,11 @@ part proofs/trays
 import ./amounts { Count, Price, cost_of }
 import ./guests { Appetites, Party, units_eaten }
 import ./menu { Course, Dish, count_choices, is_safe, safe_count }
-import ./portions { Portions, Share, fits_in, is_sum_of }
+import ./ordinary {
+  are_ordinary_appetites, guest_count, is_ordinary_dish, is_ordinary_meal, is_ordinary_order,
+  most_guests, most_per_guest, most_portions,
+}
+import ./portions { Portions, Share, fits_in, is_sum_of, total_appetite }
 
 // What's ordered of one dish, and for whom.
 pub type Order {
@@ -66,6 +70,10 @@ spec fn are_course_shares(
 
 // Returns an order for each dish, in the menu's order. A dish that nobody can eat gets no trays.
 pub fn order_trays(parties: [Party], dishes: [Dish], appetites: Appetites) -> List<Order> {
+  claim if is_ordinary_meal(parties, dishes, appetites) {
+    succeeds and every order in result { is_ordinary_order(order) }
+  }
+
   claim if succeeds { result.map(order => order.dish) == dishes }
   claim if succeeds {
     every order in result { is_spread(order, parties, dishes, appetites) }
@@ -75,6 +83,9 @@ pub fn order_trays(parties: [Party], dishes: [Dish], appetites: Appetites) -> Li
   var orders = List<Order>()
   for dish in dishes {
     invariant every done in orders { is_spread(done, parties, dishes, appetites) }
+    invariant if is_ordinary_meal(parties, dishes, appetites) {
+      every done in orders { is_ordinary_order(done) }
+    }
 
     in_course = shares_by_course[Int(dish.course)]
     prove are_course_shares(in_course, dish.course, parties, dishes, appetites)
@@ -90,6 +101,10 @@ pub fn order_trays(parties: [Party], dishes: [Dish], appetites: Appetites) -> Li
 }
 
 fn Order.new(take dish: Dish, take shares: List<Share>) -> Order {
+  claim if is_ordinary_dish(old dish) and total_appetite(old shares) <= most_portions * 10_000 {
+    succeeds and is_ordinary_order(result)
+  }
+
   claim if succeeds { result.dish == old dish and result.shares == old shares }
 
   portions = Portions.sum_of(shares)
@@ -102,6 +117,7 @@ fn Order.new(take dish: Dish, take shares: List<Share>) -> Order {
 fn shares_of(dish: Dish, in_course: [Share], parties: [Party]) -> List<Share> {
   proved require every share in in_course { share.party < parties.size }
   claim every share in result { in_course.has(share) }
+  claim total_appetite(result) <= total_appetite(in_course)
   claim every at, party in parties {
     result.count(share => share.party == at)
       == if is_safe(dish, party.needs) { in_course.count(share => share.party == at) } else { 0 }
@@ -117,12 +133,26 @@ fn course_shares(
   dishes: [Dish],
   appetites: Appetites,
 ) -> List<Share> {
+  claim if guest_count(parties) <= most_guests and are_ordinary_appetites(appetites) {
+    succeeds and total_appetite(result) <= most_portions * 10_000
+  }
+
   claim if succeeds {
     are_course_shares(result, course, parties, dishes, appetites)
   }
 
   var shares = List<Share>()
   for at, party in parties {
+    invariant if are_ordinary_appetites(appetites) {
+      total_appetite(shares) <= guest_count(parties[..at]) * most_per_guest * 10_000
+    }
+
+    prove party.adults + party.children <= guest_count(parties)
+    prove if are_ordinary_appetites(appetites) {
+      units_eaten(party, course, appetites)
+        <= (party.adults + party.children) * most_per_guest * 10_000
+    }
+
     ways = count_choices(dishes, course, party.needs)
     if ways > 0 {
       shares.push(Share { party: at, appetite: party.appetite(course, appetites), ways })

@@ -160,11 +160,6 @@ proof fn fits_as_shares(
   scaling_keeps_order(added, spare * factor, ways * 10_000)
 }
 
-proof fn within_quotient(number: Int, dividend: Int, divisor: Int) {
-  require dividend >= 0, divisor > 0
-  claim (number <= dividend / divisor) == (number * divisor <= dividend)
-}
-
 // The orders are those of a guest list, and of the same list with more adults of the room's diet.
 pub proof fn room_is_just_what_fits(
   room: Room,
