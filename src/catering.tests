@@ -1,6 +1,8 @@
 import ./menu { Course }
 import ./rentals { RentalRate }
-import ./samples { dish, feast_json, needs, party }
+import ./samples {
+  SmallGuests, SmallMenu, SmallParty, dish, feast_json, model_can_eat, needs, party, small_event,
+}
 import ./staff { StaffRates }
 
 test "a dinner is priced from its trays, crew and rentals" {
@@ -100,35 +102,6 @@ test "an event needs guests" {
     path: "guests",
     ..,
   }
-}
-
-// These are small, so that generated guests share diets, and dishes share courses.
-type Few = Int where 0 <= it <= 12
-data Diet { is_vegan: Bool, is_vegetarian: Bool, is_nut_free: Bool }
-data SmallParty { adults: Few, children: Few, diet: Diet } where adults + children > 0
-data SmallDish { course: Course, serves: Few, diet: Diet } where serves > 0
-type SmallGuests = List<SmallParty> where 1 <= it.size <= 6
-type SmallMenu = List<SmallDish> where it.size <= 8
-
-fn Diet.labels(self) -> Text {
-  (if @is_vegan { "vegan " } else { "" })
-    + (if @is_vegetarian { "vegetarian " } else { "" })
-    + (if @is_nut_free { "nut-free" } else { "" })
-}
-
-fn small_event(guests: SmallGuests, menu: SmallMenu) -> Event {
-  Event {
-    guests: guests.map(small => party(small.adults, small.children, small.diet.labels())),
-    menu: menu.map(small => dish("Dish", small.course, small.serves, small.diet.labels())),
-    appetites: Appetites { side: 2 },
-    rates: Rates { staff: none },
-  }
-}
-
-fn model_can_eat(guest: Diet, food: Diet) -> Bool {
-  (food.is_vegan or not guest.is_vegan)
-    and (food.is_vegan or food.is_vegetarian or not guest.is_vegetarian)
-    and (food.is_nut_free or not guest.is_nut_free)
 }
 
 // Half a portion of this many crumbs can be split evenly over up to 8 dishes.

@@ -1,7 +1,9 @@
-// Short ways to write a test's guests and dishes.
+// Short ways to write a test's guests and dishes, and small events for tests to generate.
 import ./amounts { Count, Positive }
+import ./bill { Rates }
+import ./catering { Event }
 import ./diet { Need }
-import ./guests { Party }
+import ./guests { Appetites, Party }
 import ./menu { Course, Dish }
 
 pub const feast_json: [u8] = embed "../examples/feast.json"
@@ -15,4 +17,33 @@ pub fn dish(name: Str, course: Course, serves: Positive = 10, suits: Str = "") -
 
 pub fn party(adults: Count, children: Count = 0, diet: Str = "") -> Party {
   Party { name: "Guests", adults, children, needs: needs(diet) }
+}
+
+// These are small, so that generated guests share diets, and dishes share courses.
+pub type Few = Int where 0 <= it <= 12
+pub data Diet { is_vegan: Bool, is_vegetarian: Bool, is_nut_free: Bool }
+pub data SmallParty { adults: Few, children: Few, diet: Diet } where adults + children > 0
+pub data SmallDish { course: Course, serves: Few, diet: Diet } where serves > 0
+pub type SmallGuests = List<SmallParty> where 1 <= it.size <= 6
+pub type SmallMenu = List<SmallDish> where it.size <= 8
+
+fn Diet.labels(self) -> Text {
+  (if @is_vegan { "vegan " } else { "" })
+    + (if @is_vegetarian { "vegetarian " } else { "" })
+    + (if @is_nut_free { "nut-free" } else { "" })
+}
+
+pub fn small_event(guests: SmallGuests, menu: SmallMenu) -> Event {
+  Event {
+    guests: guests.map(small => party(small.adults, small.children, small.diet.labels())),
+    menu: menu.map(small => dish("Dish", small.course, small.serves, small.diet.labels())),
+    appetites: Appetites { side: 2 },
+    rates: Rates { staff: none },
+  }
+}
+
+pub fn model_can_eat(guest: Diet, food: Diet) -> Bool {
+  (food.is_vegan or not guest.is_vegan)
+    and (food.is_vegan or food.is_vegetarian or not guest.is_vegetarian)
+    and (food.is_nut_free or not guest.is_nut_free)
 }

@@ -1,0 +1,183 @@
+// These tests read the printed quote back, as the host would.
+import ./amounts { Dollars }
+import ./rentals { Basis, RentalRate }
+import ./samples { Few, SmallGuests, SmallMenu, model_can_eat, small_event }
+import ./staff { StaffRates }
+
+type Cents = Int where 0 <= it <= 10_000_000
+data SmallRental { name: Text, cents: Cents, per: Basis, covers: Few } where covers > 0
+type SmallRentals = List<SmallRental> where it.size <= 4
+
+data SmallRates {
+  hourly_cents: Cents?,
+  rentals: SmallRentals,
+  minimum_cents: Cents,
+  delivery_cents: Cents,
+  service_percent: Percent,
+  tax_percent: Percent,
+}
+
+fn priced_event(guests: SmallGuests, menu: SmallMenu, small: SmallRates) -> Event {
+  var event = small_event(guests, menu)
+  for at, edit dish in event.menu {
+    dish.name = "Dish {at}"
+    dish.price = Dollars.units(9_999 + at * 10_107)
+    dish.is_hot = at % 2 == 0
+  }
+
+  event.rates = Rates {
+    staff: small.hourly_cents.map(cents => StaffRates {
+      guests_per_server: 9,
+      hours: 4.25,
+      hourly_rate: Dollars.units(cents),
+    }),
+    rentals: small.rentals.map(rental => RentalRate {
+      name: rental.name,
+      price: Dollars.units(rental.cents),
+      per: rental.per,
+      covers: rental.covers,
+    }),
+    food_minimum: Dollars.units(small.minimum_cents),
+    delivery: Dollars.units(small.delivery_cents),
+    service_percent: small.service_percent,
+    tax_percent: small.tax_percent,
+  }
+
+  event
+}
+
+// Returns the lines of the section that begins with these words, or no lines if none does.
+fn section(page: Str, start: Str) -> List<Text> {
+  for block in page.split_text("\n\n") {
+    if block.starts_with(start) { return block.lines().map(line => Text(line)) }
+  }
+
+  []
+}
+
+fn cells(line: Str) -> List<Text> {
+  line.split_text("  ").filter(cell => not cell.is_blank()).map(cell => Text(cell.trim()))
+}
+
+// Reads the amount that ends a line.
+fn cents_on(line: Str) -> Int {
+  amount = line.cut_last('$').1 else panic("no amount in {line}")
+  (dollars, cents) = amount.cut('.')
+  expect cents is some(digits) and digits.size == 2
+  (dollars.replace(",", "") + (cents else "")).to_int() else panic("a bad amount in {line}")
+}
+
+test "the printed total is the sum of the printed lines" (
+  guests: SmallGuests,
+  menu: SmallMenu,
+  rates: SmallRates,
+) {
+  event = priced_event(guests, menu, rates)
+  quote = catering.quote(event)
+  page = render(event, quote)
+  lines = section(page, "Food")
+  expect lines.size == 8
+  expect lines[..7].sum(line => cents_on(line)) == cents_on(lines[7])
+
+  bill = quote.bill
+  labeled: [(Str, Price); 8] = [
+    ("Food", bill.food),
+    (if rates.minimum_cents > 0 { "Top-up" } else { "No food minimum" }, bill.top_up),
+    ("Staff", bill.staff),
+    ("Rentals", bill.rentals),
+    ("Delivery", bill.delivery),
+    ("Service at {rates.service_percent.text().without_trailing_zeros()}%", bill.service),
+    ("Tax at {rates.tax_percent.text().without_trailing_zeros()}%", bill.tax),
+    ("Total", bill.total),
+  ]
+  for at, (label, amount) in labeled {
+    expect lines[at].starts_with(label)
+    expect cents_on(lines[at]) == amount.units
+  }
+
+  // The itemized tables come to the bill's lines for food, and for staff and rentals.
+  expect section(page, "Course")[1..].sum(line => cents_on(line)) == cents_on(lines[0])
+  hired = section(page, "Staff and rentals").filter(line => line.has('$'))
+  expect hired.size == rates.rentals.size + Int(rates.hourly_cents is not none)
+  expect hired.sum(line => cents_on(line)) == cents_on(lines[2]) + cents_on(lines[3])
+}
+
+test "each dish, server, rental and diet has a row with its own numbers" (
+  guests: SmallGuests,
+  menu: SmallMenu,
+  rates: SmallRates,
+) {
+  var event = priced_event(guests, menu, rates)
+  for at, edit rental in event.rates.rentals { rental.name = "Item {at}" }
+  quote = catering.quote(event)
+  page = render(event, quote)
+
+  dishes = section(page, "Course")[1..].map(line => cells(line))
+  expect dishes.size == menu.size
+  for at, order in quote.orders {
+    expect dishes.has([
+      menu[at].course.name,
+      "Dish {at}",
+      "{order.portions}",
+      "{menu[at].serves}",
+      "{order.trays}",
+      money(order.cost),
+    ])
+  }
+
+  hired = section(page, "Staff and rentals").map(line => cells(line))
+  expect hired.has(["Server, 4.25 h", "{quote.crew.servers}", money(quote.crew.cost)])
+    == (rates.hourly_cents is not none)
+  for at, rental in quote.rentals {
+    expect hired.has(["Item {at}", "{rental.quantity}", money(rental.cost)])
+  }
+
+  diets = section(page, "Room")[1..].map(line => cells(line))
+  expect diets.size == quote.room.size
+  for at, room in quote.room {
+    limit = room.first_to_run_out.map(full => "Dish {full}") else "no main course"
+    expect diets[at] == [diet_name(room.needs), "{room.adults}", limit]
+  }
+}
+
+test "just the guests with no main course are warned about, before any note" (
+  guests: SmallGuests,
+  menu: SmallMenu,
+  surname: Text,
+) {
+  var event = small_event(guests, menu)
+  for at, edit party in event.guests { party.name = "Party {at} {surname}" }
+
+  var warnings = List<Text>(), notes = List<Text>()
+  for at, party in guests {
+    for course in Course.all {
+      served = menu.filter(food => food.course == course)
+      if served.any(food => model_can_eat(party.diet, food.diet)) { continue }
+      if course == :main {
+        warnings.push("WARNING: no main course for Party {at} ")
+      } else if not served.is_empty() {
+        notes.push("Note: no {course.name} for Party {at} ")
+      }
+    }
+  }
+
+  lines = render(event, catering.quote(event)).lines().map(line => Text(line))
+  expect lines.count(line => line.starts_with("WARNING")) == warnings.size
+  expect lines.count(line => line.starts_with("Note")) == notes.size
+  for at, start in warnings + notes { expect lines[2 + at].starts_with(start) }
+}
+
+test money {
+  0                         => "$0.00"
+  0.05                      => "$0.05"
+  999.9                     => "$999.90"
+  1000                      => "$1,000.00"
+  1_234_567.89              => "$1,234,567.89"
+  92_233_720_368_547_758.07 => "$92,233,720,368,547,758.07"
+}
+
+test people {
+  Headcount { adults: 1, children: 0 }    => "1 adult"
+  Headcount { adults: 0, children: 1 }    => "1 child"
+  Headcount { adults: 1200, children: 2 } => "1,200 adults and 2 children"
+}
