@@ -1,16 +1,23 @@
 // Lays a quote out for the host to read.
+part proofs/report
+
 import printf
 import unicode
 import ./amounts { Price }
 import ./bill { Bill, Percent, Rates }
 import ./catering { Event, Quote }
 import ./diet { Need }
-import ./guests { Headcount }
+import ./gaps { Gap, goes_without }
+import ./guests { Headcount, Party }
 import ./menu { Course }
 import ./trays { Order }
 
 // `quote` has to be this event's, since it refers to guests and dishes by their positions.
 pub fn render(event: Event, quote: Quote) -> Text {
+  claim every gap in quote.gaps {
+    result.contains(gap_line(event.guests[gap.party], gap.course))
+  }
+
   sections = [
     "Catering quote for {people(quote.headcount)}\n",
     gaps_section(event, quote),
@@ -19,26 +26,70 @@ pub fn render(event: Event, quote: Quote) -> Text {
     bill_section(event.rates, quote.bill),
     room_section(quote),
   ]
-  sections.filter(section => not section.is_empty()).join("\n")
+  shown = sections.filter(section => not section.is_empty())
+  page = shown.join("\n")
+  prove every gap in quote.gaps {
+    page.contains(gap_line(event.guests[gap.party], gap.course))
+  } by {
+    line = gap_line(event.guests[gap.party], gap.course)
+    prove sections[1].contains(line)
+    prove shown.has(sections[1])
+    joined_contains(shown, "\n", sections[1], line)
+  }
+
+  page
+}
+
+// Anyone who can eat no main course is warned about by name in the printed quote.
+pub proof fn unfed_guests_are_shown(event: Event, party: Party) {
+  require event.guests.has(party), goes_without(party, :main, event.menu)
+  claim if catering.quote(event) returns quote and render(event, quote) returns page {
+    page.contains(warning_about(party))
+  }
+
+  if catering.quote(event) returns quote and render(event, quote) returns page {
+    if event.guests.find(party) is some(at) {
+      prove quote.gaps.has(Gap { party: at, course: :main })
+      contains_start(page, gap_line(party, :main), warning_about(party))
+    }
+  }
+}
+
+spec fn warning_about(party: Party) -> [u8] {
+  "WARNING: no main course for " + printf.replace_control_chars(party.name) + " ("
 }
 
 // Those who have no main course come first.
 fn gaps_section(event: Event, quote: Quote) -> Text {
-  var text = ""
-  for gap in quote.gaps.sorted_by(gap => gap.course != :main) {
-    party = event.guests[gap.party]
-    problem = if gap.course == :main {
-      "WARNING: no main course"
-    } else {
-      "Note: no {gap.course.name}"
-    }
+  claim every gap in quote.gaps {
+    result.contains(gap_line(event.guests[gap.party], gap.course))
+  }
 
-    size = people(Headcount { adults: party.adults, children: party.children })
-    line = "{problem} for {party.name} ({size}; {diet_name(party.needs)})"
-    text.add("{printf.replace_control_chars(line)}\n")
+  gaps = quote.gaps.sorted_by(gap => gap.course != :main)
+  lines = gaps.map(gap => gap_line(event.guests[gap.party], gap.course))
+  text = lines.join("")
+  prove every gap in quote.gaps {
+    text.contains(gap_line(event.guests[gap.party], gap.course))
+  } by {
+    line = gap_line(event.guests[gap.party], gap.course)
+    prove gaps.has(gap)
+    prove lines.has(line)
+    prove appears_at(line, line, 0)
+    joined_contains(lines, "", line, line)
   }
 
   text
+}
+
+fn gap_line(party: Party, course: Course) -> Text {
+  claim result.size > 0
+  claim if course == :main { result.starts_with(warning_about(party)) }
+
+  problem = if course == :main { "WARNING: no main course" } else { "Note: no {course.name}" }
+  name = printf.replace_control_chars(party.name)
+  size = people(Headcount { adults: party.adults, children: party.children })
+  diet = printf.replace_control_chars(diet_name(party.needs))
+  "{problem} for {name} ({size}; {diet})\n"
 }
 
 fn trays_section(orders: [Order]) -> Text {
