@@ -4,7 +4,7 @@ part proofs/report
 import printf
 import unicode
 import ./amounts { Price }
-import ./bill { Bill, Percent, Rates }
+import ./bill { Bill, Percent, Rates, adds_up }
 import ./catering { Event, Quote }
 import ./diet { Need }
 import ./gaps { Gap, goes_without }
@@ -18,12 +18,14 @@ pub fn render(event: Event, quote: Quote) -> Text {
     result.contains(gap_line(event.guests[gap.party], gap.course))
   }
 
+  claim result.contains(bill_table(bill_lines(event.rates, quote.bill)))
+
   sections = [
     "Catering quote for {people(quote.headcount)}\n",
     gaps_section(event, quote),
     trays_section(quote.orders),
     hire_section(event.rates, quote),
-    bill_section(event.rates, quote.bill),
+    bill_table(bill_lines(event.rates, quote.bill)),
     room_section(quote),
   ]
   shown = sections.filter(section => not section.is_empty())
@@ -35,6 +37,15 @@ pub fn render(event: Event, quote: Quote) -> Text {
     prove sections[1].contains(line)
     prove shown.has(sections[1])
     joined_contains(shown, "\n", sections[1], line)
+  }
+
+  prove page.contains(sections[4]) by {
+    prove appears_at(sections[4], sections[4], 0)
+    prove appears_at(page, "", 0)
+    if not sections[4].is_empty() {
+      prove shown.has(sections[4])
+      joined_contains(shown, "\n", sections[4], sections[4])
+    }
   }
 
   page
@@ -52,6 +63,14 @@ pub proof fn unfed_guests_are_shown(event: Event, party: Party) {
       prove quote.gaps.has(Gap { party: at, course: :main })
       contains_start(page, gap_line(party, :main), warning_about(party))
     }
+  }
+}
+
+// The printed quote has a bill whose total is the sum of the lines above it.
+pub proof fn shown_total_is_the_sum(event: Event) {
+  claim if catering.quote(event) returns quote and render(event, quote) returns page {
+    lines = bill_lines(event.rates, quote.bill)
+    page.contains(bill_table(lines)) and ends_with_sum(lines, quote.bill)
   }
 }
 
@@ -126,24 +145,53 @@ fn hire_section(rates: Rates, quote: Quote) -> Text {
   if rows.size == 1 { "" } else { unicode.format_table(rows, [:left, :right, :right]) }
 }
 
+data BillLine { label: Text, amount: Price }
+
+// The last line is the bill's total, and the lines above it add up to that.
+spec fn ends_with_sum(lines: [BillLine], bill: Bill) -> Bool {
+  last = lines.last() else return false
+  last.label == "Total"
+    and last.amount == bill.total
+    and last.amount.units == lines[..lines.size - 1].sum(line => line.amount.units)
+}
+
 // A charge of nothing is shown too, so that a rate that was left out gets noticed.
-fn bill_section(rates: Rates, bill: Bill) -> Text {
+fn bill_lines(rates: Rates, bill: Bill) -> List<BillLine> {
+  claim if adds_up(bill, rates) { ends_with_sum(result, bill) }
+
   top_up = if rates.food_minimum > 0 {
     "Top-up to the {money(rates.food_minimum)} food minimum"
   } else {
     "No food minimum"
   }
 
-  rows: List<List<Text>> = [
-    ["Food", money(bill.food)],
-    [top_up, money(bill.top_up)],
-    ["Staff", money(bill.staff)],
-    ["Rentals", money(bill.rentals)],
-    ["Delivery", money(bill.delivery)],
-    ["Service at {percent(rates.service_percent)}", money(bill.service)],
-    ["Tax at {percent(rates.tax_percent)}", money(bill.tax)],
-    ["Total", money(bill.total)],
+  [
+    BillLine { label: "Food", amount: bill.food },
+    BillLine { label: top_up, amount: bill.top_up },
+    BillLine { label: "Staff", amount: bill.staff },
+    BillLine { label: "Rentals", amount: bill.rentals },
+    BillLine { label: "Delivery", amount: bill.delivery },
+    BillLine { label: "Service at {percent(rates.service_percent)}", amount: bill.service },
+    BillLine { label: "Tax at {percent(rates.tax_percent)}", amount: bill.tax },
+    BillLine { label: "Total", amount: bill.total },
   ]
+}
+
+// The table has a row for each line, with its label and its amount, and no other rows.
+spec fn are_rows_of(rows: [List<Text>], lines: [BillLine]) -> Bool {
+  rows.size == lines.size and every at, line in lines {
+    rows[at].size == 2
+      and rows[at][0] == line.label
+      and rows[at][1].bytes == in_dollars(line.amount.units)
+  }
+}
+
+fn bill_table(lines: [BillLine]) -> Text {
+  claim any unicode.format_table(rows, _) returned table {
+    result == table and are_rows_of(rows, lines)
+  }
+
+  rows: List<List<Text>> = lines.map(line => [line.label, money(line.amount)])
   unicode.format_table(rows, [:left, :right])
 }
 
@@ -173,6 +221,18 @@ fn diet_name(needs: [Need]) -> Text {
   if needs.is_empty() { "no dietary needs" } else { needs.map(need => need.text()).join(", ") }
 }
 
-fn money(amount: Price) -> Text { "${amount.text().with_commas()}" }
+spec fn in_dollars(cents: Int) -> [u8] {
+  "$"
+    + decimal_with_commas(cents / 100)
+    + "."
+    + signed_decimal(cents / 10 % 10)
+    + signed_decimal(cents % 10)
+}
+
+fn money(amount: Price) -> Text {
+  claim result.bytes == in_dollars(amount.units)
+
+  "${(amount.units / 100).with_commas()}.{(amount.units % 100).zero_pad(2)}"
+}
 
 fn percent(rate: Percent) -> Text { "{rate.text().without_trailing_zeros()}%" }
