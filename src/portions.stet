@@ -71,9 +71,7 @@ pub fn Portions.whole_trays(self, serves: Positive) -> Count {
   tray = @denominator.mul(nat(serves))
   division = @numerator.div_rem(tray) else never
   trays = division.quotient.add(nat(if division.remainder.is_zero() { 0 } else { 1 }))
-  prove (trays.value() - 1) * tray.value() < @numerator.value()
   proof scaling_keeps_order(trays.value() - 1, Int.max_value(), tray.value())
-  prove @denominator.value() <= tray.value()
   to_count(trays)
 }
 

@@ -30,22 +30,9 @@ pub fn render(event: Event, quote: Quote) -> Text {
   ]
   shown = sections.filter(section => not section.is_empty())
   page = shown.join("\n")
-  prove every gap in quote.gaps {
-    page.contains(gap_line(event.guests[gap.party], gap.course))
-  } by {
-    line = gap_line(event.guests[gap.party], gap.course)
-    prove sections[1].contains(line)
-    prove shown.has(sections[1])
-    joined_contains(shown, "\n", sections[1], line)
-  }
-
   prove page.contains(sections[4]) by {
-    prove appears_at(sections[4], sections[4], 0)
     prove appears_at(page, "", 0)
-    if not sections[4].is_empty() {
-      prove shown.has(sections[4])
-      joined_contains(shown, "\n", sections[4], sections[4])
-    }
+    if not sections[4].is_empty() { joined_contains(shown, "\n", sections[4], sections[4]) }
   }
 
   page
@@ -86,18 +73,7 @@ fn gaps_section(event: Event, quote: Quote) -> Text {
 
   gaps = quote.gaps.sorted_by(gap => gap.course != :main)
   lines = gaps.map(gap => gap_line(event.guests[gap.party], gap.course))
-  text = lines.join("")
-  prove every gap in quote.gaps {
-    text.contains(gap_line(event.guests[gap.party], gap.course))
-  } by {
-    line = gap_line(event.guests[gap.party], gap.course)
-    prove gaps.has(gap)
-    prove lines.has(line)
-    prove appears_at(line, line, 0)
-    joined_contains(lines, "", line, line)
-  }
-
-  text
+  lines.join("")
 }
 
 fn gap_line(party: Party, course: Course) -> Text {

@@ -6,7 +6,7 @@ import ./diet { Need, is_same_diet }
 import ./guests { Appetites, Party }
 import ./menu { Course, Dish, is_safe, safe_count }
 import ./ordinary { are_ordinary_appetites, is_ordinary_order, most_dishes }
-import ./portions { Appetite, Portions, fits_in, shares_that_fit, within_quotient }
+import ./portions { Appetite, Portions, fits_in, shares_that_fit }
 import ./trays { Order, crumbs_eaten, is_spread, multiple_divides, portions_by_party, scale_of }
 
 // How many more adults with these needs could come before any dish needs another tray.

@@ -28,10 +28,9 @@ proof fn same_diet_eats_the_same(needs: [Need], others: [Need], dish: Dish, dish
   require is_same_diet(needs, others)
   claim is_safe(dish, needs) == is_safe(dish, others)
   claim safe_count(dishes, dish.course, needs) == safe_count(dishes, dish.course, others)
-
-  prove every each in dishes { is_safe(each, needs) == is_safe(each, others) }
 }
 
+// Each extra adult adds the same amount to a dish, whichever party they come in.
 proof fn extra_adults_add_crumbs(
   parties: [Party],
   more: [Party],
@@ -64,12 +63,12 @@ proof fn extra_adults_add_crumbs(
       prove extra_adults(parties, more) == extra_adults(parties[..last], more[..last]) + added
     } else {
       extra_adults_add_crumbs(parties, more[..last], needs, dish, dishes, appetites, scale)
-      prove crumbs_eaten(more[last], dish, dishes, appetites, scale) == more[last].adults * each
-      prove extra_adults(parties, more) == extra_adults(parties, more[..last]) + more[last].adults
     }
   }
 }
 
+// A dish needs another tray just when the extra adults can eat it, and outnumber the shares that
+// fit.
 proof fn requoted_order(
   before: Order,
   after: Order,
@@ -91,6 +90,7 @@ proof fn requoted_order(
   claim (after.trays > before.trays)
     == (is_safe(dish, needs) and extra > shares_that_fit(before.portions, capacity, units, ways))
 
+  // The two orders have different denominators, so both are counted in crumbs of their product.
   a = scale_of(before)
   b = scale_of(after)
   portions_by_party(before, parties, dishes, appetites, b)
@@ -101,7 +101,6 @@ proof fn requoted_order(
   prove added >= 0
   prove not fits_in(after.portions, (before.trays - 1) * dish.serves) by {
     fits_when_scaled(before.portions, (before.trays - 1) * dish.serves, b)
-    fits_when_scaled(after.portions, (before.trays - 1) * dish.serves, a)
   }
 
   trays_are_fewest(after, before.trays - 1)
@@ -111,6 +110,7 @@ proof fn requoted_order(
   if is_safe(dish, needs) {
     prove ways > 0
     if extra > 0 {
+      // Some party on the longer list has this diet, so its share divides the new scale.
       prove b % ways == 0 by {
         prove every at, party in more {
           if is_same_diet(needs, party.needs) { b % ways == 0 }
@@ -155,9 +155,7 @@ proof fn fits_as_shares(
 
   denominator = portions.denominator.value()
   spare = capacity * denominator - portions.numerator.value()
-  within_quotient(extra, spare * ways * 10_000, denominator * units)
   scaling_keeps_order(extra * (denominator * units), spare * ways * 10_000, factor)
-  scaling_keeps_order(added, spare * factor, ways * 10_000)
 }
 
 // The orders are those of a guest list, and of the same list with more adults of the room's diet.
@@ -191,7 +189,6 @@ pub proof fn room_is_just_what_fits(
     after[at].trays >= order.trays
       and (after[at].trays > order.trays) == outgrows(order, extra, room.needs, before, appetites)
   } by {
-    prove dishes[at] == order.dish and dishes[at] == after[at].dish
     requoted_order(order, after[at], parties, more, room.needs, dishes, appetites)
   }
 }

@@ -64,9 +64,6 @@ proof fn first_parties(
     at = count - 1
     first_parties(order, parties, dishes, appetites, scale, at)
     crumbs = crumbs_eaten(parties[at], order.dish, dishes, appetites, scale)
-    prove every share in order.shares {
-      if share.party == at { share.appetite.units * (scale / share.ways) == crumbs }
-    }
 
     one_more_party(order.shares, scale, at, crumbs)
   }
