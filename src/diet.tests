@@ -15,3 +15,31 @@ test "vegan food is vegetarian, and nothing else is inferred" {
   expect not Need("vegan").is_met_by([Need("vegetarian")])
   expect not Need("dairy-free").is_met_by([Need("vegan")])
 }
+
+type Word = nut | peanut | nuts | free | vegan
+type Joiner = space | hyphen | underscore | spaced_hyphen
+data Typed { word: Word, is_upper: Bool, after: Joiner }
+type Label = List<Typed> where it.size <= 3
+
+fn spell(label: Label) -> Text {
+  var text = ""
+  for typed in label {
+    text.add(if typed.is_upper { typed.word.name.upper_ascii() } else { typed.word.name })
+    text.add([" ", "-", "_", " - "][Int(typed.after)])
+  }
+
+  text
+}
+
+// Every claim compares needs, so two that were wrongly taken for one would get past them all.
+test "two needs are the same only if they have the same words in order" (a: Label, b: Label) {
+  expect (Need(spell(a)) == Need(spell(b)))
+    == (a.map(typed => typed.word) == b.map(typed => typed.word))
+  expect "{Need(spell(a))}" == a.map(typed => typed.word.name).join("-")
+}
+
+test "digits and letters outside ASCII tell needs apart" {
+  expect Need("e220-free") != Need("e621-free")
+  expect Need("без орехов") != Need("без глютена")
+  expect Need("БЕЗ ОРЕХОВ") == Need("без-орехов")
+}

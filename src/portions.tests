@@ -34,3 +34,9 @@ test "too many trays to count are refused" {
   huge = share(900_000_000_000_000, 1)
   expect Portions.sum_of(List.filled(11_000, huge)).whole_trays(1) fails TooLarge {}
 }
+
+test "portions are shown rounded up to a hundredth" (units: u32, ways: u8) {
+  hundredths = Int(units).ceil_div(100 * (Int(ways) + 1))
+  expect "{Portions.sum_of([share(Appetite.units(units), Int(ways) + 1)])}"
+    == "{hundredths / 100}.{(hundredths % 100).zero_pad(2)}"
+}
