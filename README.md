@@ -71,7 +71,22 @@ For every quote that the library returns:
 - $100,000 for a tray, a rented item or a server's hour, 1,000 hours, and a minimum of 100,000 servers
 - $1,000,000,000 each for the food minimum and delivery
 
+For the printed quote:
+- It has a warning that names each party who can eat no main course, and a note for each other course that a party misses.
+- It has a bill whose last row is the quote's total, and the rows above add up to that. Each amount is written exactly, in dollars and cents. The proof stops where those rows go to `unicode.format_table`, which lines them up.
+
+For the command:
+- Once it has read an event, it asks for a quote. It prints exactly what `render` makes of that, and exits with 1 if anyone has no main course and 0 if not. If the writing fails, it exits with 3.
+- It exits with 2 if the event's JSON is refused, or its numbers are too large.
+
+The proofs about printing cover the calls that return, and don't rule out a crash in `render` or the command. All of the proofs rely on the claims of Stet's own libraries, such as its big integers.
+
 ## What's only tested
 
-- Reading JSON, matching a need's spellings, and printing the quote.
+- Reading JSON, with its defaults, and matching a need's spellings. The proofs start from the `Event` that those give.
 - That no diet is shown room twice.
+- That the printed quote warns about nobody else, and puts warnings before notes.
+- That each line of the bill has the right label, and still adds up once the table is laid out.
+- The rest of the printed quote: the heading, the wording of notes, and the tables of trays, staff, rentals and room. Tests read the tables back for generated events, and check that their costs come to the bill's lines.
+- That a name can't forge a line of the printed quote.
+- The command's arguments, and its error messages.
