@@ -54,7 +54,7 @@ fn main() {
 
 For every quote that the library returns:
 - No guest has a share of a dish that isn't labeled for all of their needs.
-- The guests who are flagged as having no main course are exactly those who can eat none.
+- The guests who are flagged as having no main course are exactly those who can eat none. The same goes for each other course that's served.
 - Each guest's appetite for a course is divided evenly among the dishes that they can eat in it, with nothing lost to rounding.
 - Each dish's trays cover those portions, and one tray fewer wouldn't.
 - Every guest is counted. The servers are the fewest that meet the caterer's ratio and minimum, and their wages are right to the nearest cent.
@@ -72,7 +72,7 @@ For every quote that the library returns:
 - $1,000,000,000 each for the food minimum and delivery
 
 For the printed quote:
-- It has a warning that names each party who can eat no main course, and a note for each other course that a party misses.
+- It has a warning that names each party who can eat no main course, and a line for each other course that a party misses.
 - It has a bill whose last row is the quote's total, and the rows above add up to that. Each amount is written exactly, in dollars and cents. The proof stops where those rows go to `unicode.format_table`, which lines them up.
 
 For the command:

@@ -5,7 +5,7 @@ import ./bill { Bill, Rates, adds_up }
 import ./diet { is_same_diet }
 import ./gaps { Gap, find_gaps, goes_without }
 import ./guests { Appetites, Headcount, Party, list_diets }
-import ./menu { Dish, is_safe }
+import ./menu { Course, Dish, is_safe }
 import ./ordinary {
   are_ordinary_rates, is_ordinary_meal, most_cents, most_dishes, most_portions, most_rentals,
 }
@@ -77,6 +77,15 @@ pub fn quote(event: Event) -> Quote fails TooLarge {
 
   claim if succeeds {
     result.is_anyone_unfed() == any party in event.guests { goes_without(party, :main, event.menu) }
+  }
+
+  // A gap is reported for just the courses in which a party has nothing to eat.
+  claim if succeeds {
+    every at, party in event.guests {
+      every course: Course {
+        result.gaps.has(Gap { party: at, course }) == goes_without(party, course, event.menu)
+      }
+    }
   }
 
   // Every guest is counted, and the servers and rentals go by that count and by the trays.
