@@ -28,14 +28,10 @@ A need can be any words. **A guest can eat a dish only if its `suits` lists ever
 
 ## The library
 
-`quote` in src/catering.stet does the whole job, and `render` in src/report.stet lays its answer out. This program, in src/, prints `2 trays, $270.00, room for 3 more`.
+Add it to your own project with `stet add DIR feast/catering`, where DIR is this folder. `quote` does the whole job, and `render` in `feast/catering/report` lays its answer out. This program prints `2 trays, $270.00, room for 3 more`.
 
 ```stet
-import ./bill { Rates }
-import ./catering { Event }
-import ./diet { Need }
-import ./guests { Party }
-import ./menu { Dish }
+import feast/catering { Dish, Event, Need, Party, Rates }
 
 fn main() {
   quote = catering.quote(Event {

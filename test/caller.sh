@@ -25,3 +25,8 @@ fn main() {
 END
 stet run > printed
 diff "$library/examples/feast.txt" printed
+
+# The program in README.md has to print what README.md says.
+sed -n '/^```stet$/,/^```$/p' "$library/README.md" | sed '1d;$d' > src/main.stet
+stet run > printed
+sed -n 's/.*This program prints `\([^`]*\)`.*/\1/p' "$library/README.md" | diff - printed
