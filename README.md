@@ -4,8 +4,8 @@ A Stet library, with a small command, that works out what catering a large dinne
 
 ## The command
 
-    stet build
-    tmp/main examples/feast.json
+    stet build src/feast/main.stet -o tmp/feast
+    tmp/feast examples/feast.json
 
 That reads [examples/feast.json](examples/feast.json) and prints [examples/feast.txt](examples/feast.txt), which warns that Theo has no main course. With no file, it reads standard input.
 

@@ -58,7 +58,7 @@ pub spec fn adds_up(bill: Bill, rates: Rates) -> Bool {
         + bill.tax
 }
 
-pub fn Bill.new(food: Price, staff: Price, rentals: Price, rates: Rates) -> Bill {
+pub fn Bill.new(food: Price, staff: Price, rentals: Price, rates: Rates) -> Bill fails TooLarge {
   // Service can at most double the rest, and so can tax.
   spec before_fees =
     max(food.units, rates.food_minimum.units) + staff.units + rentals.units + rates.delivery.units

@@ -1,5 +1,5 @@
 // Who is coming, and how much they eat.
-import ./amounts { Count, plus, times, total }
+import ./amounts { Count, TooLarge, plus, times, total }
 import ./diet { Need, is_same_diet }
 import ./menu { Course }
 import ./portions { Appetite }
@@ -10,7 +10,7 @@ pub data Party { name: Text, adults: Count = 0, children: Count = 0, needs: List
 
 pub data Headcount { adults: Count, children: Count }
 
-pub fn Headcount.of(parties: [Party]) -> Headcount {
+pub fn Headcount.of(parties: [Party]) -> Headcount fails TooLarge {
   claim if succeeds { result.adults == parties.sum(party => party.adults) }
   claim if succeeds { result.children == parties.sum(party => party.children) }
 
@@ -20,7 +20,7 @@ pub fn Headcount.of(parties: [Party]) -> Headcount {
   }
 }
 
-pub fn Headcount.guests(self) -> Count { plus(@adults, @children) }
+pub fn Headcount.guests(self) -> Count fails TooLarge { plus(@adults, @children) }
 
 // Returns each different set of needs once, beginning with the empty one.
 pub fn list_diets(parties: [Party]) -> List<List<Need>> {
@@ -87,7 +87,7 @@ pub spec fn units_eaten(party: Party, course: Course, appetites: Appetites) -> I
   (party.adults * 100 + party.children * appetites.child.units) * appetites.of_adult(course).units
 }
 
-pub fn Party.appetite(self, course: Course, appetites: Appetites) -> Appetite {
+internal fn Party.appetite(self, course: Course, appetites: Appetites) -> Appetite {
   claim fails == (units_eaten(self, course, appetites) > Int.max_value())
   claim if succeeds { result.units == units_eaten(self, course, appetites) }
 

@@ -44,7 +44,7 @@ pub spec fn shares_that_fit(portions: Portions, capacity: Int, units: Int, ways:
   spare * ways * 10_000 / (portions.denominator.value() * units)
 }
 
-pub fn Portions.sum_of(shares: [Share]) -> Portions {
+internal fn Portions.sum_of(shares: [Share]) -> Portions {
   claim is_sum_of(result, shares)
   claim result.numerator.value() * 10_000 <= total_appetite(shares) * result.denominator.value()
 
@@ -62,7 +62,7 @@ pub fn Portions.sum_of(shares: [Share]) -> Portions {
 }
 
 // Returns the fewest trays that hold these portions.
-pub fn Portions.whole_trays(self, serves: Positive) -> Count {
+internal fn Portions.whole_trays(self, serves: Positive) -> Count {
   claim if fits_in(self, Int.max_value()) { succeeds }
   claim if succeeds {
     fits_in(self, result * serves) and not fits_in(self, (result - 1) * serves)
@@ -76,7 +76,7 @@ pub fn Portions.whole_trays(self, serves: Positive) -> Count {
 }
 
 // Returns how many more shares of `appetite / ways` fit beside these portions.
-pub fn Portions.room_in(self, capacity: Count, appetite: Appetite, ways: Count) -> Count {
+internal fn Portions.room_in(self, capacity: Count, appetite: Appetite, ways: Count) -> Count {
   proved require fits_in(self, capacity)
   require appetite > 0
   claim if capacity * ways * 10_000 <= Int.max_value() { succeeds }

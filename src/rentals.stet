@@ -1,5 +1,5 @@
 // How many plates, tables and chafing dishes to rent.
-import ./amounts { Count, Positive, Price, cost_of, total }
+import ./amounts { Count, Positive, Price, TooLarge, cost_of, total }
 import ./guests { Headcount }
 import ./ordinary { most_cents, most_dishes, most_guests, most_portions }
 import ./trays { Order }
@@ -40,7 +40,7 @@ pub spec fn is_rental_for(
     and rental.cost.units == rental.quantity * rate.price.units
 }
 
-pub fn RentalRate.rent_for(self, headcount: Headcount, orders: [Order]) -> Rental {
+pub fn RentalRate.rent_for(self, headcount: Headcount, orders: [Order]) -> Rental fails TooLarge {
   claim if @price.units <= most_cents
       and headcount.adults + headcount.children <= most_guests
       and orders.sum(order => order.trays) <= most_dishes * most_portions {

@@ -1,7 +1,7 @@
 // Short ways to write a test's guests and dishes, and small events for tests to generate.
 import ./amounts { Count, Positive }
 import ./bill { Rates }
-import ./catering { Event }
+import ../catering { Event }
 import ./diet { Need }
 import ./guests { Appetites, Party }
 import ./menu { Course, Dish }

@@ -31,7 +31,7 @@ pub spec fn is_crew_for(crew: Crew, rates: StaffRates, guests: Int) -> Bool {
 }
 
 // A child takes as much serving as an adult, so `guests` counts both.
-pub fn StaffRates.crew_for(self, guests: Count) -> Crew {
+pub fn StaffRates.crew_for(self, guests: Count) -> Crew fails TooLarge {
   claim if is_ordinary_staff(self) and guests <= most_guests {
     succeeds and result.cost.units <= most_guests * most_cents * 1000
   }

@@ -2,6 +2,10 @@
 # Runs the built program, $PROGRAM, on a very large dinner and a full disk.
 set -eu
 
+work=$(mktemp -d)
+trap 'rm -rf "$work"' EXIT
+cd "$work"
+
 # 60,000 guests are listed one by one. The 30,000 with no needs share 30 mains, and the vegans
 # share the first 3 of them. So those 3 need 11,000 portions each, and the rest need 1,000.
 awk 'BEGIN {

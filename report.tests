@@ -1,8 +1,8 @@
 // These tests read the printed quote back, as the host would.
-import ./amounts { Dollars }
-import ./rentals { Basis, RentalRate }
-import ./samples { Few, SmallGuests, SmallMenu, model_can_eat, small_event }
-import ./staff { StaffRates }
+import ./src/amounts { Dollars }
+import ./src/rentals { Basis, RentalRate }
+import ./src/samples { Few, SmallGuests, SmallMenu, model_can_eat, small_event }
+import ./src/staff { StaffRates }
 
 type Cents = Int where 0 <= it <= 10_000_000
 data SmallRental { name: Text, cents: Cents, per: Basis, covers: Few } where covers > 0

@@ -1,20 +1,57 @@
 // The library's entry point, which turns a guest list, a menu and a caterer's rates into a quote.
+pub module
+
 import json { Json }
-import ./amounts { Dollars, TooLarge, total }
-import ./bill { Bill, Rates, adds_up }
-import ./diet { is_same_diet }
-import ./gaps { Gap, find_gaps, goes_without }
-import ./guests { Appetites, Headcount, Party, list_diets }
-import ./menu { Course, Dish, is_safe }
-import ./ordinary {
+import ./src/amounts { total }
+import ./src/bill { adds_up }
+import ./src/diet { is_same_diet }
+import ./src/gaps { find_gaps, goes_without }
+import ./src/guests { list_diets }
+import ./src/menu { is_safe }
+import ./src/ordinary {
   are_ordinary_rates, is_ordinary_meal, most_cents, most_dishes, most_portions, most_rentals,
 }
-import ./rentals { Rental, is_rental_for }
-import ./room {
-  Room, extra_adults, find_room, is_exact_room, only_adds_adults, room_is_just_what_fits,
+import ./src/portions
+import ./src/rentals { is_rental_for }
+import ./src/room {
+  extra_adults, find_room, is_exact_room, only_adds_adults, room_is_just_what_fits,
 }
-import ./staff { Crew, is_crew_for }
-import ./trays { Order, is_spread, order_trays }
+import ./src/staff { is_crew_for }
+import ./src/trays { is_spread, order_trays }
+
+// The modules in src/ are private, so callers get their types from here. These make up an event.
+pub type Party = guests.Party
+pub type Appetites = guests.Appetites
+pub type Helping = guests.Helping
+pub type Need = diet.Need
+pub type Dish = menu.Dish
+pub type Course = menu.Course
+pub type Rates = bill.Rates
+pub type Charge = bill.Charge
+pub type Percent = bill.Percent
+pub type StaffRates = staff.StaffRates
+pub type Hours = staff.Hours
+pub type RentalRate = rentals.RentalRate
+pub type Basis = rentals.Basis
+
+// These make up a quote.
+pub type Headcount = guests.Headcount
+pub type Order = trays.Order
+pub type Portions = portions.Portions
+pub type Share = portions.Share
+pub type Appetite = portions.Appetite
+pub type Gap = gaps.Gap
+pub type Crew = staff.Crew
+pub type Rental = rentals.Rental
+pub type Bill = bill.Bill
+pub type Room = room.Room
+
+// These are the numbers in both, and the failure when one overflows.
+pub type Count = amounts.Count
+pub type Positive = amounts.Positive
+pub type Dollars = amounts.Dollars
+pub type Price = amounts.Price
+pub type TooLarge = amounts.TooLarge
 
 pub type GuestList = List<Party> where not it.is_empty(), "can't be empty"
 
@@ -28,7 +65,7 @@ pub data Event {
 pub Event is Json
 
 // An unknown field is refused, since skipping a misspelled "needs" would hide an allergy.
-pub fn Event.from_json(source: [u8]) -> Event { json.decode_strict<Event>(source) }
+pub fn Event.from_json(source: [u8]) -> Event fails json.Error { json.decode_strict<Event>(source) }
 
 pub data Quote {
   headcount: Headcount,

@@ -1,10 +1,10 @@
 // feast [FILE]
 //
 // Reads an event as JSON, and prints its catering quote.
+import catering { Event }
 import cli
 import io
-import ./catering { Event }
-import ./report
+import catering/report
 
 // Prints a catering quote for the event in FILE, or on standard input. Exits with 1 if the menu
 // leaves a guest without a main course.

@@ -1,9 +1,9 @@
-import ./menu { Course }
-import ./rentals { RentalRate }
-import ./samples {
+import ./src/menu { Course }
+import ./src/rentals { RentalRate }
+import ./src/samples {
   SmallGuests, SmallMenu, SmallParty, dish, feast_json, model_can_eat, needs, party, small_event,
 }
-import ./staff { StaffRates }
+import ./src/staff { StaffRates }
 
 test "a dinner is priced from its trays, crew and rentals" {
   quoted = quote(Event {

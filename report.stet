@@ -1,16 +1,18 @@
 // Lays a quote out for the host to read.
-part proofs/report
+pub module
+
+part src/proofs/report
 
 import printf
 import unicode
-import ./amounts { Price }
-import ./bill { Bill, Percent, Rates, adds_up }
+import ./src/amounts { Price }
+import ./src/bill { Bill, Percent, Rates, adds_up }
 import ./catering { Event, Quote }
-import ./diet { Need }
-import ./gaps { Gap, goes_without }
-import ./guests { Headcount, Party }
-import ./menu { Course }
-import ./trays { Order }
+import ./src/diet { Need }
+import ./src/gaps { Gap, goes_without }
+import ./src/guests { Headcount, Party }
+import ./src/menu { Course }
+import ./src/trays { Order }
 
 // `quote` has to be this event's, since it refers to guests and dishes by their positions.
 pub fn render(event: Event, quote: Quote) -> Text {

@@ -1,8 +1,8 @@
 // These tests run the real main on a simulated machine.
 import server/scenarios { CommandResult, run_command }
-import ./samples { feast_json }
+import ../samples { feast_json }
 
-const feast_quote: [u8] = embed "../examples/feast.txt"
+const feast_quote: [u8] = embed "../../examples/feast.txt"
 
 const drop_off = """
   \{"guests": [\{"name": "Family", "adults": 7}],
