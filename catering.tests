@@ -72,6 +72,20 @@ test "an event is read from JSON" {
   expect event.rates.tax_percent == 8.875
 }
 
+test "a label that was pasted with a no-break space or hyphen still meets the need" {
+  label = each("nut\u{a0}free", "nut\u{2011}free")
+  quoted = quote(Event {
+    guests: [party(20, diet: "nut-free")],
+    menu: [
+      Dish { name: "Turkey", course: :main, serves: 10, price: 100, suits: [Need(label)] },
+      Dish { name: "Ham", course: :main, serves: 10, price: 300, suits: needs("nut-free") },
+    ],
+    rates: Rates { staff: none },
+  })
+
+  expect quoted.bill.total == 400
+}
+
 // Returns why the sample is refused after this edit.
 fn refusal(from: Str, to: Str) -> Text {
   _ = Event.from_json(feast_json.replace(from, to)) catch e { return "{e.path}: {e.reason}" }
