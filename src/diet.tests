@@ -38,6 +38,27 @@ test "two needs are the same only if they have the same words in order" (a: Labe
   expect "{Need(spell(a))}" == a.map(typed => typed.word.name).join("-")
 }
 
+// Needs are pasted from menus and mail, so a character that isn't on a keyboard may join their
+// words.
+test "every space, dash and underscore joins words, and no other character does" {
+  var joiners = Set<Int>()
+  for kind in ["White_Space", "Dash_Punctuation", "Connector_Punctuation"] {
+    ranges = unicode.property_ranges(kind) else panic("Unicode has no {kind}")
+    for range in ranges.chunks(2) {
+      for code in range[0]..=range[1] { _ = joiners.add(code) }
+    }
+  }
+
+  nut_free = Need("nut-free")
+  var wrong = List<Text>()
+  for code in 0..=0x10ffff {
+    c = Char.of(u32(code)) else continue
+    if (Need("nut{c}free") == nut_free) != joiners.has(code) { wrong.push("U+{code.hex(4)}") }
+  }
+
+  expect wrong == []
+}
+
 test "digits and letters outside ASCII tell needs apart" {
   expect Need("e220-free") != Need("e621-free")
   expect Need("без орехов") != Need("без глютена")
