@@ -17,7 +17,7 @@
 8. An event of ordinary size gets a quote. README.md gives that size.
 
 ## Other rules
-- Needs match whatever their case, and whether their words are joined by spaces, hyphens or underscores. Any other difference makes them different needs, so the dish is withheld.
+- Needs match whatever their case, and whether their words are joined by spaces, hyphens or underscores. That includes the no-break spaces, dashes and the like that pasted text has. Any other difference makes them different needs, so the dish is withheld.
 - An event needs at least one party, and a party at least one guest. An empty menu is quoted, with everyone flagged.
 - A guest who can eat nothing in another course that's served gets a note, which doesn't change the exit code.
 - Guests who can eat nothing still count for servers and rentals, and a child counts as a whole guest for both.

@@ -7,8 +7,14 @@ pub type Need { key: Text }
 
 // Case doesn't matter, and nor does whether words are joined by spaces, hyphens or underscores.
 pub fn Need.new(label: Str) -> Need {
-  spaced = unicode.name_key(label).replace("-", " ").replace("_", " ")
-  Need { key: spaced.words().list().join("-") }
+  key = unicode.name_key(label)
+  words = unicode.split_where(key, joins_words).filter(word => not word.is_empty())
+  Need { key: words.join("-") }
+}
+
+// Pasted text has spaces and hyphens that only look like a keyboard's, such as the no-break ones.
+fn joins_words(c: Char) -> Bool {
+  c.is_space() or unicode.category(c) is :dash_punctuation | :connector_punctuation
 }
 
 pub Need is Ordered

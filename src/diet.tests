@@ -4,7 +4,7 @@ test "a need is the same however it's typed" {
   expect "{Need(label)}" == "gluten-free"
 }
 
-test "a blank need isn't read" { expect Need.read(each("", "  ", "-")) is none }
+test "a blank need isn't read" { expect Need.read(each("", "  ", "-", "\u{2011}")) is none }
 
 test "a need isn't met by a label that only resembles it" {
   expect not Need("nut-free").is_met_by([Need("peanut-free"), Need("nut"), Need("nut-fre")])
