@@ -68,7 +68,7 @@ For every quote that the library returns:
 - $1,000,000,000 each for the food minimum and delivery
 
 For the printed quote:
-- It has a warning that names each party who can eat no main course, and a line for each other course that a party misses.
+- It has a warning that names each party who can eat no main course, and a note that names the party and the course for each other course that they miss.
 - It has a bill whose last row is the quote's total, and the rows above add up to that. Each amount is written exactly, in dollars and cents. The proof stops where those rows go to `unicode.format_table`, which lines them up.
 
 For the command:
@@ -83,6 +83,6 @@ The proofs about printing cover the calls that return, and don't rule out a cras
 - That no diet is shown room twice.
 - That the printed quote warns about nobody else, and puts warnings before notes.
 - That each line of the bill has the right label, and still adds up once the table is laid out.
-- The rest of the printed quote: the heading, the wording of notes, and the tables of trays, staff, rentals and room. Tests read the tables back for generated events, and check that their costs come to the bill's lines.
+- The rest of the printed quote: the heading, the headcount and needs in a warning or note, and the tables of trays, staff, rentals and room. Tests read the tables back for generated events, and check that their costs come to the bill's lines.
 - That a name can't forge a line of the printed quote.
 - The command's arguments, and its error messages.

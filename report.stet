@@ -55,6 +55,21 @@ pub proof fn unfed_guests_are_shown(event: Event, party: Party) {
   }
 }
 
+// The same goes for a note about any other course in which they have nothing to eat.
+pub proof fn missed_courses_are_shown(event: Event, party: Party, course: Course) {
+  require event.guests.has(party), course != :main, goes_without(party, course, event.menu)
+  claim if catering.quote(event) returns quote and render(event, quote) returns page {
+    page.contains(note_about(party, course))
+  }
+
+  if catering.quote(event) returns quote and render(event, quote) returns page {
+    if event.guests.find(party) is some(at) {
+      prove quote.gaps.has(Gap { party: at, course })
+      contains_start(page, gap_line(party, course), note_about(party, course))
+    }
+  }
+}
+
 // The printed quote has a bill whose total is the sum of the lines above it.
 pub proof fn shown_total_is_the_sum(event: Event) {
   claim if catering.quote(event) returns quote and render(event, quote) returns page {
@@ -65,6 +80,10 @@ pub proof fn shown_total_is_the_sum(event: Event) {
 
 spec fn warning_about(party: Party) -> [u8] {
   "WARNING: no main course for " + printf.replace_control_chars(party.name) + " ("
+}
+
+spec fn note_about(party: Party, course: Course) -> [u8] {
+  "Note: no " + course.name + " for " + printf.replace_control_chars(party.name) + " ("
 }
 
 // Those who have no main course come first.
@@ -81,6 +100,7 @@ fn gaps_section(event: Event, quote: Quote) -> Text {
 fn gap_line(party: Party, course: Course) -> Text {
   claim result.size > 0
   claim if course == :main { result.starts_with(warning_about(party)) }
+  claim if course != :main { result.starts_with(note_about(party, course)) }
 
   problem = if course == :main { "WARNING: no main course" } else { "Note: no {course.name}" }
   name = printf.replace_control_chars(party.name)
