@@ -9,7 +9,7 @@ A Stet library, with a small command, that works out what catering a large dinne
 
 That reads [examples/feast.json](examples/feast.json) and prints [examples/feast.txt](examples/feast.txt), which warns that Theo has no main course. With no file, it reads standard input.
 
-It exits with 0 for a quote, 1 for a quote that leaves someone without a main course, 2 for input that it can't use, and 3 if the quote couldn't be written.
+It exits with 0 for a quote, 1 for a quote that leaves someone without a main course, 2 for input that it can't use, and 3 if the quote couldn't be written. A closed pipe ends it at once, which a shell reports as 141.
 
 ## An event
 
@@ -67,12 +67,14 @@ For every quote that the library returns:
 - $100,000 for a tray, a rented item or a server's hour, 1,000 hours, and a minimum of 100,000 servers
 - $1,000,000,000 each for the food minimum and delivery
 
+Time and memory aren't proved, and grow with the number of parties times the number of dishes. 2,000 parties and 40 dishes are quoted at once, but 100,000 and 500 can take 2 GB, or half a minute.
+
 For the printed quote:
 - It has a warning that names each party who can eat no main course, and a note that names the party and the course for each other course that they miss.
 - It has a bill whose last row is the quote's total, and the rows above add up to that. Each amount is written exactly, in dollars and cents. The proof stops where those rows go to `unicode.format_table`, which lines them up.
 
 For the command:
-- Once it has read an event, it asks for a quote. It prints exactly what `render` makes of that, and exits with 1 if anyone has no main course and 0 if not. If the writing fails, it exits with 3.
+- Once it has read an event, it asks for a quote. It prints exactly what `render` makes of that, and exits with 1 if anyone has no main course and 0 if not. If the writing fails, other than by a closed pipe, it exits with 3.
 - It exits with 2 if the event's JSON is refused, or its numbers are too large.
 
 The proofs about printing cover the calls that return, and don't rule out a crash in `render` or the command. All of the proofs rely on the claims of Stet's own libraries, such as its big integers.
@@ -84,5 +86,6 @@ The proofs about printing cover the calls that return, and don't rule out a cras
 - That the printed quote warns about nobody else, and puts warnings before notes.
 - That each line of the bill has the right label, and still adds up once the table is laid out.
 - The rest of the printed quote: the heading, the headcount and needs in a warning or note, and the tables of trays, staff, rentals and room. Tests read the tables back for generated events, and check that their costs come to the bill's lines.
-- That a name can't forge a line of the printed quote.
+- That a name can't add a line to the printed quote. Its words aren't checked, so a rental may be called "Total".
+- That another project can add the library and call it.
 - The command's arguments, and its error messages.
