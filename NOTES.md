@@ -5,6 +5,9 @@
 - **What are service and tax charged on?** That differs by caterer and by place, so the rates say. Unless they do, service is charged on food, and tax on everything, service included.
 - **Do staff, delivery and service count toward the food minimum?** The spec only rules out rentals and tax. Here nothing but trays of food counts.
 - **Does a guest who can eat nothing in one course eat more of another?** Here they don't. The gap is reported, and nothing is ordered in its place.
+- **Should the quote point out a label that no guest needs, in case it's a typo?** Here it doesn't. A dish labeled "nut-fre", or with an invisible character in its label, is withheld from nut-free guests. If they have another dish in that course, nothing is flagged, though the trays and the price change. A warning would also name labels that are right but unused.
+- **Should a dish that nobody on the list can eat limit the room for more guests?** Here it does. Seven vegans with turkey on the menu and 43 spare portions of squash get room for 0 guests with no needs, since one would need a tray of turkey. Leaving the turkey out would give 43.
+- **Should a row of room say when those guests would miss a course?** Here only a missing main course shows. The sample has room for 7 gluten-free adults, who would get no dessert.
 
 ## Rules that must always hold
 1. No guest is given a portion of a dish that they can't eat.
