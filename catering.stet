@@ -25,6 +25,7 @@ pub type Appetites = guests.Appetites
 pub type Helping = guests.Helping
 pub type Need = diet.Need
 pub type Dish = menu.Dish
+pub type Popularity = menu.Popularity
 pub type Course = menu.Course
 pub type Rates = bill.Rates
 pub type Charge = bill.Charge

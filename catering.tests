@@ -111,6 +111,15 @@ test "a mistake in an event is refused, with where it is" {
     == "rates: can't charge service on service"
 }
 
+test "a popularity is a whole number from 1 to 100" {
+  pie = `"serves": 8`
+  expect refusal(pie, pie + `, "popularity": ` + each("1", "100")) == "accepted"
+  expect refusal(pie, pie + `, "popularity": ` + each("0", "101", "-1"))
+    == "menu[5].popularity: must be 1 to 100"
+  expect refusal(pie, pie + `, "popularity": ` + each("1.5", "null", `"2"`))
+    .starts_with("menu[5].popularity: ")
+}
+
 test "an event needs guests" {
   expect Event.from_json(`{"guests": [], "menu": [], "rates": {}}`) fails json.Error {
     path: "guests",
@@ -118,32 +127,40 @@ test "an event needs guests" {
   }
 }
 
-// Half a portion of this many crumbs can be split evenly over up to 8 dishes.
-const crumbs_per_portion = 1680
+// A number of half portions, as a fraction. A small event's can't outgrow an i128.
+data Halves { numerator: i128 = 0, denominator: i128 = 1 }
 
-// Serves a party one crumb at a time, going round the dishes that they can eat.
-fn model_serve(edit crumbs: List<Int>, guests: SmallParty, menu: SmallMenu) {
+fn Halves.add(edit self, numerator: i128, denominator: i128) {
+  @numerator = @numerator * denominator + numerator * @denominator
+  @denominator *= denominator
+}
+
+// Gives each dish that a party can eat a ticket for each point of its popularity, and divides the
+// party's appetite among the tickets.
+fn model_serve(edit eaten: List<Halves>, guests: SmallParty, menu: SmallMenu) {
   for course in Course.all {
-    var left = guests.adults * crumbs_per_portion + guests.children * crumbs_per_portion / 2
-    if course == :side { left *= 2 }
-    var edible = List<Int>()
+    halves = (guests.adults * 2 + guests.children) * if course == :side { 2 } else { 1 }
+    var tickets = List<Int>()
     for at, food in menu {
-      if food.course == course and model_can_eat(guests.diet, food.diet) { edible.push(at) }
+      if food.course == course and model_can_eat(guests.diet, food.diet) {
+        tickets.grow_by(food.settings?.popularity else 1, at)
+      }
     }
 
-    if edible.is_empty() { continue }
-    for crumb in 0..left { crumbs[edible[crumb % edible.size]] += 1 }
+    for at in Set.of(tickets) {
+      eaten[at].add(halves * tickets.count(ticket => ticket == at), tickets.size)
+    }
   }
 }
 
 test "trays and flags match a plain model" (guests: SmallGuests, menu: SmallMenu) {
-  var crumbs = List.filled(menu.size, 0)
-  for small in guests { model_serve(edit crumbs, small, menu) }
+  var eaten = List.filled(menu.size, Halves {})
+  for small in guests { model_serve(edit eaten, small, menu) }
 
   quoted = quote(small_event(guests, menu))
   for at, food in menu {
     var trays = 0
-    while trays * food.serves * crumbs_per_portion < crumbs[at] { trays += 1 }
+    while eaten[at].denominator * trays * food.serves * 2 < eaten[at].numerator { trays += 1 }
     expect quoted.orders[at].trays == trays
   }
 

@@ -1,6 +1,6 @@
 // Finds the guests whom the menu leaves out.
 import ./guests { Party }
-import ./menu { Course, Dish, count_choices, is_safe }
+import ./menu { Course, Dish, count_ways, is_safe }
 
 // A course in which a party has nothing to eat.
 pub data Gap {
@@ -40,6 +40,6 @@ fn missed_courses(party: Party, dishes: [Dish]) -> List<Course> {
 
   Course.all.filter(course => {
     is_expected = course == :main or dishes.any(dish => dish.course == course)
-    is_expected and count_choices(dishes, course, party.needs) == 0
+    is_expected and count_ways(dishes, course, party.needs) == 0
   })
 }

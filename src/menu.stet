@@ -1,8 +1,10 @@
 // The dishes that the host has chosen, and who can eat them.
-import ./amounts { Positive, Price }
+import ./amounts { Count, Positive, Price }
 import ./diet { Need, is_met }
 
 pub type Course = starter | main | side | dessert
+
+pub type Popularity = Int where 1 <= it <= 100
 
 pub data Dish {
   name: Text,
@@ -11,6 +13,7 @@ pub data Dish {
   price: Price,      // of a tray
   suits: List<Need> = [],
   is_hot: Bool = false,
+  popularity: Popularity = 1,
 }
 
 pub spec fn is_safe(dish: Dish, needs: [Need]) -> Bool {
@@ -23,13 +26,22 @@ pub fn Dish.is_edible_with(self, needs: [Need]) -> Bool {
   needs.all(need => need.is_met_by(@suits))
 }
 
-pub spec fn safe_count(dishes: [Dish], course: Course, needs: [Need]) -> Int {
-  dishes.count(dish => dish.course == course and is_safe(dish, needs))
+pub spec fn total_popularity(dishes: [Dish], course: Course, needs: [Need]) -> Int {
+  dishes.sum(dish => if dish.course == course and is_safe(dish, needs) {
+    dish.popularity
+  } else {
+    0
+  })
 }
 
-// Counts the dishes in a course that a guest with these needs can eat.
-pub fn count_choices(dishes: [Dish], course: Course, needs: [Need]) -> Size {
-  claim result == safe_count(dishes, course, needs)
+// Adds up the popularity of the dishes in a course that a guest with these needs can eat.
+pub fn count_ways(dishes: [Dish], course: Course, needs: [Need]) -> Count {
+  claim result == total_popularity(dishes, course, needs)
 
-  dishes.count(dish => dish.course == course and dish.is_edible_with(needs))
+  var ways: Count = 0
+  for dish in dishes {
+    if dish.course == course and dish.is_edible_with(needs) { ways += dish.popularity }
+  }
+
+  ways
 }

@@ -14,7 +14,7 @@ test "a dish with no labels is only for guests with no needs" {
 
 test "choices are counted within a course" {
   dishes = [dish("Turkey", :main), dish("Squash", :main, suits: "vegan"), dish("Pie", :dessert)]
-  expect count_choices(dishes, :main, []) == 2
-  expect count_choices(dishes, :main, needs("vegan")) == 1
-  expect count_choices(dishes, :dessert, needs("vegan")) == 0
+  expect count_ways(dishes, :main, []) == 2
+  expect count_ways(dishes, :main, needs("vegan")) == 1
+  expect count_ways(dishes, :dessert, needs("vegan")) == 0
 }

@@ -10,11 +10,11 @@ pub type Appetite = Decimal(4) where it >= 0
 
 const units_per_portion = 10_000
 
-// What one party eats of one dish, which is `appetite / ways` portions.
+// What one party eats of one dish, which is `appetite * popularity / ways` portions.
 pub data Share {
   party: Size,  // its position in the guest list
   appetite: Appetite,
-  ways: Positive,  // how many dishes the appetite is spread over
+  ways: Positive,  // the total popularity of the dishes that the appetite is spread over
 }
 
 // A number of portions, as a fraction. The common denominator of a long menu's shares can outgrow
@@ -23,11 +23,12 @@ pub type Portions { pub readonly numerator: Nat, pub readonly denominator: Nat }
   claim @denominator.value() > 0
 
 // Says that `total` is the sum of the shares, with nothing lost to rounding.
-pub spec fn is_sum_of(total: Portions, shares: [Share]) -> Bool {
+pub spec fn is_sum_of(total: Portions, shares: [Share], popularity: Int) -> Bool {
   common = total.denominator.value() / 10_000
   total.denominator.value() % 10_000 == 0
     and (every share in shares { common % share.ways == 0 })
-    and total.numerator.value() == shares.sum(share => share.appetite.units * (common / share.ways))
+    and total.numerator.value()
+      == popularity * shares.sum(share => share.appetite.units * (common / share.ways))
 }
 
 pub spec fn total_appetite(shares: [Share]) -> Int { shares.sum(share => share.appetite.units) }
@@ -44,21 +45,28 @@ pub spec fn shares_that_fit(portions: Portions, capacity: Int, units: Int, ways:
   spare * ways * 10_000 / (portions.denominator.value() * units)
 }
 
-internal fn Portions.sum_of(shares: [Share]) -> Portions {
-  claim is_sum_of(result, shares)
-  claim result.numerator.value() * 10_000 <= total_appetite(shares) * result.denominator.value()
+internal fn Portions.sum_of(shares: [Share], popularity: Positive) -> Portions {
+  claim is_sum_of(result, shares, popularity)
+  claim if every share in shares { popularity <= share.ways } {
+    result.numerator.value() * 10_000 <= total_appetite(shares) * result.denominator.value()
+  }
 
   common = common_denominator(shares)
   var numerator = Nat.zero()
   for at, share in shares {
     invariant numerator.value()
       == shares[..at].sum(done => done.appetite.units * (common.value() / done.ways))
-    invariant numerator.value() <= total_appetite(shares[..at]) * common.value()
+    invariant if every each in shares { popularity <= each.ways } {
+      numerator.value() * popularity <= total_appetite(shares[..at]) * common.value()
+    }
 
     numerator = numerator.add(nat(share.appetite.units).mul(quotient(common, nat(share.ways))))
   }
 
-  Portions { numerator, denominator: common.mul(nat(units_per_portion)) }
+  Portions {
+    numerator: numerator.mul(nat(popularity)),
+    denominator: common.mul(nat(units_per_portion)),
+  }
 }
 
 // Returns the fewest trays that hold these portions.

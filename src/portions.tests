@@ -1,18 +1,19 @@
 fn share(appetite: Appetite, ways: Positive) -> Share { Share { party: 0, appetite, ways } }
+fn sum(shares: [Share]) -> Portions { Portions.sum_of(shares, popularity: 1) }
 
 test "no shares need no trays" {
-  expect Portions.sum_of([]).whole_trays(10) == 0
-  expect "{Portions.sum_of([])}" == "0.00"
+  expect sum([]).whole_trays(10) == 0
+  expect "{sum([])}" == "0.00"
 }
 
 test "thirds that add up to a full tray don't start another" {
-  total = Portions.sum_of([share(10, 3), share(10, 3), share(10, 3)])
+  total = sum([share(10, 3), share(10, 3), share(10, 3)])
   expect "{total}" == "10.00"
   expect total.whole_trays(10) == 1
 }
 
 test "the least bit more than a tray starts another, and shows" {
-  total = Portions.sum_of([share(10, 1), share(0.0001, 7)])
+  total = sum([share(10, 1), share(0.0001, 7)])
   expect "{total}" == "10.01"
   expect total.whole_trays(10) == 2
 }
@@ -24,7 +25,7 @@ test "shares stay exact when their common denominator outgrows an Int" {
     shares.push(share(Appetite.units((ways - 1) * 10_000), ways))
   }
 
-  total = Portions.sum_of(shares)
+  total = sum(shares)
   expect total.denominator.to_u64() is none
   expect "{total}" == "100.00"
   expect total.whole_trays(25) == 4
@@ -32,11 +33,17 @@ test "shares stay exact when their common denominator outgrows an Int" {
 
 test "too many trays to count are refused" {
   huge = share(900_000_000_000_000, 1)
-  expect Portions.sum_of(List.filled(11_000, huge)).whole_trays(1) fails TooLarge {}
+  expect sum(List.filled(11_000, huge)).whole_trays(1) fails TooLarge {}
 }
 
 test "portions are shown rounded up to a hundredth" (units: u32, ways: u8) {
   hundredths = Int(units).ceil_div(100 * (Int(ways) + 1))
-  expect "{Portions.sum_of([share(Appetite.units(units), Int(ways) + 1)])}"
+  expect "{sum([share(Appetite.units(units), Int(ways) + 1)])}"
     == "{hundredths / 100}.{(hundredths % 100).zero_pad(2)}"
+}
+
+test "a dish takes as many of each share's ways as its popularity" {
+  total = Portions.sum_of([share(10, 7), share(4, 7), share(4, 3)], popularity: 3)
+  expect "{total}" == "10.00"
+  expect total.whole_trays(10) == 1
 }

@@ -4,7 +4,7 @@ part proofs/room
 import ./amounts { Count, times }
 import ./diet { Need, is_same_diet }
 import ./guests { Appetites, Party }
-import ./menu { Course, Dish, is_safe, safe_count }
+import ./menu { Course, Dish, is_safe, total_popularity }
 import ./ordinary { are_ordinary_appetites, is_ordinary_order, most_dishes }
 import ./portions { Appetite, Portions, fits_in, shares_that_fit }
 import ./trays { Order, crumbs_eaten, is_spread, multiple_divides, portions_by_party, scale_of }
@@ -18,14 +18,14 @@ pub data Room {
 }
 
 spec fn choices(course: Course, needs: [Need], orders: [Order]) -> Int {
-  orders.count(order => order.dish.course == course and is_safe(order.dish, needs))
+  total_popularity(orders.map(order => order.dish), course, needs)
 }
 
 // How many more adults' shares fit in the order's trays.
 spec fn room_left(order: Order, needs: [Need], orders: [Order], appetites: Appetites) -> Int {
   course = order.dish.course
   capacity = order.trays * order.dish.serves
-  units = appetites.of_adult(course).units * 100
+  units = appetites.of_adult(course).units * 100 * order.dish.popularity
   shares_that_fit(order.portions, capacity, units, choices(course, needs, orders))
 }
 
@@ -75,7 +75,7 @@ pub fn find_room(needs: [Need], orders: [Order], appetites: Appetites) -> Room {
     result.needs == needs and is_exact_room(result, orders, appetites)
   }
 
-  ways = Course.all.map(course => count_choices(course, needs, orders))
+  ways = Course.all.map(course => count_ways(course, needs, orders))
   if ways[Int(Course.main)] == 0 { return Room { needs, adults: 0, first_to_run_out: none } }
 
   var fewest: Count = 0, first_to_run_out: Size? = none
@@ -94,7 +94,7 @@ pub fn find_room(needs: [Need], orders: [Order], appetites: Appetites) -> Room {
 
     if not order.dish.is_edible_with(needs) { continue }
     course = order.dish.course
-    appetite = Appetite.units(times(appetites.of_adult(course).units, 100))
+    appetite = Appetite.units(times(appetites.of_adult(course).units, 100 * order.dish.popularity))
     capacity = times(order.trays, order.dish.serves)
     adults = order.portions.room_in(capacity, appetite, ways[Int(course)])
     prove ways[Int(course)] == choices(course, needs, orders)
@@ -107,8 +107,14 @@ pub fn find_room(needs: [Need], orders: [Order], appetites: Appetites) -> Room {
   Room { needs, adults: fewest, first_to_run_out }
 }
 
-fn count_choices(course: Course, needs: [Need], orders: [Order]) -> Size {
+fn count_ways(course: Course, needs: [Need], orders: [Order]) -> Count {
   claim result == choices(course, needs, orders)
 
-  orders.count(order => order.dish.course == course and order.dish.is_edible_with(needs))
+  var ways: Count = 0
+  for order in orders {
+    dish = order.dish
+    if dish.course == course and dish.is_edible_with(needs) { ways += dish.popularity }
+  }
+
+  ways
 }

@@ -4,7 +4,7 @@ import ./bill { Rates }
 import ../catering { Event }
 import ./diet { Need }
 import ./guests { Appetites, Party }
-import ./menu { Course, Dish }
+import ./menu { Course, Dish, Popularity }
 
 pub const feast_json: [u8] = embed "../examples/feast.json"
 
@@ -23,7 +23,8 @@ pub fn party(adults: Count, children: Count = 0, diet: Str = "") -> Party {
 pub type Few = Int where 0 <= it <= 12
 pub data Diet { is_vegan: Bool, is_vegetarian: Bool, is_nut_free: Bool }
 pub data SmallParty { adults: Few, children: Few, diet: Diet } where adults + children > 0
-pub data SmallDish { course: Course, serves: Few, diet: Diet } where serves > 0
+pub data Settings { popularity: Popularity }
+pub data SmallDish { course: Course, serves: Few, diet: Diet, settings: Settings? } where serves > 0
 pub type SmallGuests = List<SmallParty> where 1 <= it.size <= 6
 pub type SmallMenu = List<SmallDish> where it.size <= 8
 
@@ -33,10 +34,16 @@ fn Diet.labels(self) -> Text {
     + (if @is_nut_free { "nut-free" } else { "" })
 }
 
+fn small_dish(small: SmallDish) -> Dish {
+  plain = dish("Dish", small.course, small.serves, small.diet.labels())
+  settings = small.settings else return plain
+  Dish { ..plain, popularity: settings.popularity }
+}
+
 pub fn small_event(guests: SmallGuests, menu: SmallMenu) -> Event {
   Event {
     guests: guests.map(small => party(small.adults, small.children, small.diet.labels())),
-    menu: menu.map(small => dish("Dish", small.course, small.serves, small.diet.labels())),
+    menu: menu.map(small_dish),
     appetites: Appetites { side: 2 },
     rates: Rates { staff: none },
   }

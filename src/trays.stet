@@ -3,7 +3,7 @@ part proofs/trays
 
 import ./amounts { Count, Price, cost_of }
 import ./guests { Appetites, Party, units_eaten }
-import ./menu { Course, Dish, count_choices, is_safe, safe_count }
+import ./menu { Course, Dish, count_ways, is_safe, total_popularity }
 import ./ordinary {
   are_ordinary_appetites, guest_count, is_ordinary_dish, is_ordinary_meal, is_ordinary_order,
   most_guests, most_per_guest, most_portions,
@@ -19,13 +19,14 @@ pub type Order {
   pub readonly cost: Price,
 }
   // The trays cover the guests' shares, and one tray fewer wouldn't.
-  claim is_sum_of(@portions, @shares)
+  claim is_sum_of(@portions, @shares, @dish.popularity)
   claim fits_in(@portions, @trays * @dish.serves)
   claim not fits_in(@portions, (@trays - 1) * @dish.serves)
   claim @cost.units == @trays * @dish.price.units
 
-// The share is its party's appetite for the course, spread evenly over what they can eat in it.
-pub spec fn is_even_share(
+// The share is its party's appetite for the course, spread by popularity over what they can eat in
+// it.
+pub spec fn is_fair_share(
   share: Share,
   course: Course,
   parties: [Party],
@@ -34,10 +35,10 @@ pub spec fn is_even_share(
 ) -> Bool {
   share.party < parties.size
     and share.appetite.units == units_eaten(parties[share.party], course, appetites)
-    and share.ways == safe_count(dishes, course, parties[share.party].needs)
+    and share.ways == total_popularity(dishes, course, parties[share.party].needs)
 }
 
-// Each party that can eat the dish has one even share of it, and nobody else has any.
+// Each party that can eat the dish has one fair share of it, and nobody else has any.
 pub spec fn is_spread(
   order: Order,
   parties: [Party],
@@ -45,7 +46,7 @@ pub spec fn is_spread(
   appetites: Appetites,
 ) -> Bool {
   (every share in order.shares {
-    is_even_share(share, order.dish.course, parties, dishes, appetites)
+    is_fair_share(share, order.dish.course, parties, dishes, appetites)
   })
     and every at, party in parties {
       order.shares.count(share => share.party == at)
@@ -53,7 +54,7 @@ pub spec fn is_spread(
     }
 }
 
-// Each party that can eat anything in the course has one even share, and nobody else has any.
+// Each party that can eat anything in the course has one fair share, and nobody else has any.
 spec fn are_course_shares(
   shares: [Share],
   course: Course,
@@ -61,10 +62,10 @@ spec fn are_course_shares(
   dishes: [Dish],
   appetites: Appetites,
 ) -> Bool {
-  (every share in shares { is_even_share(share, course, parties, dishes, appetites) })
+  (every share in shares { is_fair_share(share, course, parties, dishes, appetites) })
     and every at, party in parties {
       shares.count(share => share.party == at)
-        == if safe_count(dishes, course, party.needs) > 0 { 1 } else { 0 }
+        == if total_popularity(dishes, course, party.needs) > 0 { 1 } else { 0 }
     }
 }
 
@@ -91,7 +92,7 @@ pub fn order_trays(parties: [Party], dishes: [Dish], appetites: Appetites) -> Li
     prove are_course_shares(in_course, dish.course, parties, dishes, appetites)
     order = Order(dish, shares_of(dish, in_course, parties))
     prove every party in parties {
-      if is_safe(dish, party.needs) { safe_count(dishes, dish.course, party.needs) > 0 }
+      if is_safe(dish, party.needs) { total_popularity(dishes, dish.course, party.needs) > 0 }
     }
 
     orders.push(order)
@@ -101,13 +102,15 @@ pub fn order_trays(parties: [Party], dishes: [Dish], appetites: Appetites) -> Li
 }
 
 fn Order.new(take dish: Dish, take shares: List<Share>) -> Order {
-  claim if is_ordinary_dish(old dish) and total_appetite(old shares) <= most_portions * 10_000 {
+  claim if is_ordinary_dish(old dish)
+      and total_appetite(old shares) <= most_portions * 10_000
+      and every share in old shares { (old dish).popularity <= share.ways } {
     succeeds and is_ordinary_order(result)
   }
 
   claim if succeeds { result.dish == old dish and result.shares == old shares }
 
-  portions = Portions.sum_of(shares)
+  portions = Portions.sum_of(shares, dish.popularity)
   trays = portions.whole_trays(dish.serves)
   cost = cost_of(trays, dish.price)
   Order { dish, shares, portions, trays, cost }
@@ -153,7 +156,7 @@ fn course_shares(
         <= (party.adults + party.children) * most_per_guest * 10_000
     }
 
-    ways = count_choices(dishes, course, party.needs)
+    ways = count_ways(dishes, course, party.needs)
     if ways > 0 {
       shares.push(Share { party: at, appetite: party.appetite(course, appetites), ways })
     }

@@ -78,3 +78,53 @@ test "bad input gets one line and no quote" with scenarios {
       == CommandResult { exit_code: 2, stderr: "feast: the numbers are too large to quote\n" }
   })
 }
+
+// An event with empty rates, from the JSON of its parties and of its dishes.
+fn event(guests: [Str], menu: [Text]) -> Text {
+  "\{\"guests\": [{guests.join(", ")}], \"menu\": [{menu.join(", ")}], \"rates\": \{}}"
+}
+
+fn main_dish(name: Str, serves: Int, price: Int, more: Str = "") -> Text {
+  fields = "\"name\": \"{name}\", \"course\": \"main\", \"serves\": {serves}, \"price\": {price}"
+  if more.is_empty() { "\{{fields}}" } else { "\{{fields}, {more}}" }
+}
+
+// Returns the exit code, and the quote's warnings, notes, dishes, total and room, with their
+// columns closed up.
+fn outline(input: Str) -> Text {
+  run = run_command("", input)
+  var lines: List<Text> = ["exit {run.exit_code}"]
+  for block in run.stdout.split_text("\n\n") {
+    rows = block.lines().map(line => line.words().map(word => Text(word)).join(" "))
+    match rows[0].cut(' ').0 {
+      "WARNING:" | "Note:" => lines.extend(rows)
+      "Course" | "Room" => lines.extend(rows[1..])
+      "Food" => lines.extend(rows.last_items(1))
+      else => {}
+    }
+  }
+
+  lines.join("\n")
+}
+
+test "a popular dish takes more of each appetite" with scenarios {
+  guests = [
+    `{"name": "Family", "adults": 30}`,
+    `{"name": "Raos", "adults": 5, "needs": ["vegetarian"]}`,
+  ]
+  menu = [
+    main_dish("Turkey", 10, 100, `"popularity": 4`),
+    main_dish("Ham", 10, 80),
+    main_dish("Lasagna", 10, 60, `"suits": ["vegetarian"]`),
+  ]
+  expected = """
+    exit 0
+    main Turkey 20.00 10 2 $200.00
+    main Ham 5.00 10 1 $80.00
+    main Lasagna 10.00 10 1 $60.00
+    Total $340.00
+    no dietary needs 0 Turkey
+    vegetarian 0 Lasagna
+    """
+  with_tool(() => { expect outline(event(guests, menu)) == expected })
+}

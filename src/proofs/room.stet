@@ -19,15 +19,16 @@ spec fn crumbs_per_adult(
   appetites: Appetites,
   scale: Int,
 ) -> Int {
-  ways = safe_count(dishes, dish.course, needs)
+  ways = total_popularity(dishes, dish.course, needs)
   if ways == 0 or not is_safe(dish, needs) { return 0 }
-  appetites.of_adult(dish.course).units * 100 * (scale / ways)
+  appetites.of_adult(dish.course).units * 100 * dish.popularity * (scale / ways)
 }
 
 proof fn same_diet_eats_the_same(needs: [Need], others: [Need], dish: Dish, dishes: [Dish]) {
   require is_same_diet(needs, others)
   claim is_safe(dish, needs) == is_safe(dish, others)
-  claim safe_count(dishes, dish.course, needs) == safe_count(dishes, dish.course, others)
+  claim total_popularity(dishes, dish.course, needs)
+    == total_popularity(dishes, dish.course, others)
 }
 
 // Each extra adult adds the same amount to a dish, whichever party they come in.
@@ -82,8 +83,8 @@ proof fn requoted_order(
   require is_spread(before, parties, dishes, appetites), is_spread(after, more, dishes, appetites)
 
   spec dish = before.dish
-  spec units = appetites.of_adult(dish.course).units * 100
-  spec ways = safe_count(dishes, dish.course, needs)
+  spec units = appetites.of_adult(dish.course).units * 100 * dish.popularity
+  spec ways = total_popularity(dishes, dish.course, needs)
   spec extra = extra_adults(parties, more)
   spec capacity = before.trays * dish.serves
   claim after.trays >= before.trays
@@ -182,7 +183,7 @@ pub proof fn room_is_just_what_fits(
 
   extra = extra_adults(parties, more)
   prove every course: Course {
-    choices(course, room.needs, before) == safe_count(dishes, course, room.needs)
+    choices(course, room.needs, before) == total_popularity(dishes, course, room.needs)
   }
 
   prove every at, order in before {

@@ -10,9 +10,9 @@ pub spec fn crumbs_eaten(
   appetites: Appetites,
   scale: Int,
 ) -> Int {
-  ways = safe_count(dishes, dish.course, party.needs)
+  ways = total_popularity(dishes, dish.course, party.needs)
   if ways == 0 or not is_safe(dish, party.needs) { return 0 }
-  units_eaten(party, dish.course, appetites) * (scale / ways)
+  units_eaten(party, dish.course, appetites) * dish.popularity * (scale / ways)
 }
 
 // A number of crumbs that each of the order's shares divides evenly.
