@@ -5,7 +5,7 @@ import json { Json }
 import ./src/amounts { total }
 import ./src/bill { adds_up }
 import ./src/diet { is_same_diet }
-import ./src/gaps { find_gaps, goes_without }
+import ./src/gaps { find_gaps, has_gap, is_gap_of }
 import ./src/guests { list_diets }
 import ./src/menu { is_safe }
 import ./src/ordinary {
@@ -25,6 +25,7 @@ pub type Appetites = guests.Appetites
 pub type Helping = guests.Helping
 pub type Need = diet.Need
 pub type Dish = menu.Dish
+pub type Age = menu.Age
 pub type Popularity = menu.Popularity
 pub type Course = menu.Course
 pub type Rates = bill.Rates
@@ -90,16 +91,18 @@ pub fn quote(event: Event) -> Quote fails TooLarge {
     succeeds
   }
 
-  // Nobody is given a dish that they can't eat.
+  // Nobody is given a dish that they can't eat, or that isn't for their age.
   claim if succeeds {
     every order in result.orders {
       every share in order.shares {
-        share.party < event.guests.size and is_safe(order.dish, event.guests[share.party].needs)
+        share.party < event.guests.size
+          and is_safe(order.dish, event.guests[share.party].needs)
+          and (order.dish.only_for is none or order.dish.only_for == share.age)
       }
     }
   }
 
-  // Every dish is ordered for all who can eat it. Order's own claims say that the trays cover that.
+  // Every dish is ordered for all it's served to. Order's own claims say that the trays cover that.
   claim if succeeds { result.orders.map(order => order.dish) == event.menu }
   claim if succeeds {
     every order in result.orders { is_spread(order, event.guests, event.menu, event.appetites) }
@@ -107,22 +110,24 @@ pub fn quote(event: Event) -> Quote fails TooLarge {
 
   // The guests who are flagged are exactly those who have no main course.
   claim if succeeds {
+    result.is_anyone_unfed() == any party in event.guests { has_gap(party, :main, event.menu) }
+  }
+
+  // A gap is reported for just the courses in which some of a party are served nothing, and it
+  // counts just them.
+  claim if succeeds {
     every at, party in event.guests {
-      result.gaps.has(Gap { party: at, course: :main })
-        == not any dish in event.menu { dish.course == :main and is_safe(dish, party.needs) }
+      every course: Course {
+        if has_gap(party, course, event.menu) {
+          any gap in result.gaps { gap.party == at and gap.course == course }
+        }
+      }
     }
   }
 
   claim if succeeds {
-    result.is_anyone_unfed() == any party in event.guests { goes_without(party, :main, event.menu) }
-  }
-
-  // A gap is reported for just the courses in which a party has nothing to eat.
-  claim if succeeds {
-    every at, party in event.guests {
-      every course: Course {
-        result.gaps.has(Gap { party: at, course }) == goes_without(party, course, event.menu)
-      }
+    every gap in result.gaps {
+      gap.party < event.guests.size and is_gap_of(gap, event.guests[gap.party], event.menu)
     }
   }
 
@@ -174,7 +179,9 @@ pub fn quote(event: Event) -> Quote fails TooLarge {
   }
 
   claim if succeeds {
-    every room in result.room { is_exact_room(room, result.orders, event.appetites) }
+    every room in result.room {
+      is_exact_room(room, result.orders, event.menu, event.appetites)
+    }
   }
 
   headcount = Headcount.of(event.guests)
@@ -211,7 +218,8 @@ pub fn quote(event: Event) -> Quote fails TooLarge {
   )
 
   gaps = find_gaps(event.guests, event.menu)
-  room = list_diets(event.guests).map(needs => find_room(needs, orders, event.appetites))
+  room =
+    list_diets(event.guests).map(needs => find_room(needs, orders, event.menu, event.appetites))
   Quote { headcount, orders, gaps, crew, rentals, bill, room }
 }
 

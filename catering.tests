@@ -1,7 +1,8 @@
 import ./src/menu { Course }
 import ./src/rentals { RentalRate }
 import ./src/samples {
-  SmallGuests, SmallMenu, SmallParty, dish, feast_json, model_can_eat, needs, party, small_event,
+  SmallGuests, SmallMenu, SmallParty, dish, feast_json, model_served, model_unserved, needs, party,
+  small_event,
 }
 import ./src/staff { StaffRates }
 
@@ -120,6 +121,15 @@ test "a popularity is a whole number from 1 to 100" {
     .starts_with("menu[5].popularity: ")
 }
 
+test "a dish is only for adults or children, or leaves that out" {
+  pie = `"serves": 8`
+  expect refusal(pie, pie + `, "only_for": ` + each(`"adults"`, `"children"`)) == "accepted"
+  expect refusal(pie, pie + `, "only_for": ` + each(`"teens"`, `"both"`, `"Adults"`, `""`))
+    == "menu[5].only_for: must be adults or children"
+  expect refusal(pie, pie + `, "only_for": ` + each("null", "0", `["adults"]`, `{"adults": []}`))
+    .starts_with("menu[5].only_for")
+}
+
 test "an event needs guests" {
   expect Event.from_json(`{"guests": [], "menu": [], "rates": {}}`) fails json.Error {
     path: "guests",
@@ -135,19 +145,17 @@ fn Halves.add(edit self, numerator: i128, denominator: i128) {
   @denominator *= denominator
 }
 
-// Gives each dish that a party can eat a ticket for each point of its popularity, and divides the
-// party's appetite among the tickets.
-fn model_serve(edit eaten: List<Halves>, guests: SmallParty, menu: SmallMenu) {
+// Gives each dish that the guests are served a ticket for each point of its popularity, and divides
+// their appetite among the tickets.
+fn model_serve(edit eaten: List<Halves>, guests: SmallParty, age: Age, menu: SmallMenu) {
   for course in Course.all {
-    halves = (guests.adults * 2 + guests.children) * if course == :side { 2 } else { 1 }
+    var halves = guests.count(age)
+    if age == :adults { halves *= 2 }
+    if course == :side { halves *= 2 }
+    served = model_served(guests, age, course, menu)
     var tickets = List<Int>()
-    for at, food in menu {
-      if food.course == course and model_can_eat(guests.diet, food.diet) {
-        tickets.grow_by(food.settings?.popularity else 1, at)
-      }
-    }
-
-    for at in Set.of(tickets) {
+    for at in served { tickets.grow_by(menu[at].settings?.popularity else 1, at) }
+    for at in served {
       eaten[at].add(halves * tickets.count(ticket => ticket == at), tickets.size)
     }
   }
@@ -155,7 +163,9 @@ fn model_serve(edit eaten: List<Halves>, guests: SmallParty, menu: SmallMenu) {
 
 test "trays and flags match a plain model" (guests: SmallGuests, menu: SmallMenu) {
   var eaten = List.filled(menu.size, Halves {})
-  for small in guests { model_serve(edit eaten, small, menu) }
+  for small in guests {
+    for age in Age.all { model_serve(edit eaten, small, age, menu) }
+  }
 
   quoted = quote(small_event(guests, menu))
   for at, food in menu {
@@ -165,7 +175,7 @@ test "trays and flags match a plain model" (guests: SmallGuests, menu: SmallMenu
   }
 
   expect quoted.is_anyone_unfed() == guests.any(small => {
-    not menu.any(food => food.course == :main and model_can_eat(small.diet, food.diet))
+    Age.all.any(age => model_unserved(small, age, :main, menu) > 0)
   })
 }
 

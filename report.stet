@@ -9,16 +9,14 @@ import ./src/amounts { Price }
 import ./src/bill { Bill, Percent, Rates, adds_up }
 import ./catering { Event, Quote }
 import ./src/diet { Need }
-import ./src/gaps { Gap, goes_without }
+import ./src/gaps { Gap, has_gap }
 import ./src/guests { Headcount, Party }
 import ./src/menu { Course }
 import ./src/trays { Order }
 
 // `quote` has to be this event's, since it refers to guests and dishes by their positions.
 pub fn render(event: Event, quote: Quote) -> Text {
-  claim every gap in quote.gaps {
-    result.contains(gap_line(event.guests[gap.party], gap.course))
-  }
+  claim every gap in quote.gaps { result.contains(gap_line(event.guests[gap.party], gap)) }
 
   claim result.contains(bill_table(bill_lines(event.rates, quote.bill)))
 
@@ -40,32 +38,32 @@ pub fn render(event: Event, quote: Quote) -> Text {
   page
 }
 
-// Anyone who can eat no main course is warned about by name in the printed quote.
+// Anyone who is served no main course is warned about by name in the printed quote.
 pub proof fn unfed_guests_are_shown(event: Event, party: Party) {
-  require event.guests.has(party), goes_without(party, :main, event.menu)
+  require event.guests.has(party), has_gap(party, :main, event.menu)
   claim if catering.quote(event) returns quote and render(event, quote) returns page {
     page.contains(warning_about(party))
   }
 
   if catering.quote(event) returns quote and render(event, quote) returns page {
     if event.guests.find(party) is some(at) {
-      prove quote.gaps.has(Gap { party: at, course: :main })
-      contains_start(page, gap_line(party, :main), warning_about(party))
+      gap = quote.gaps.first_where(gap => gap.party == at and gap.course == :main) else never
+      contains_start(page, gap_line(party, gap), warning_about(party))
     }
   }
 }
 
-// The same goes for a note about any other course in which they have nothing to eat.
+// The same goes for a note about any other course in which they're served nothing.
 pub proof fn missed_courses_are_shown(event: Event, party: Party, course: Course) {
-  require event.guests.has(party), course != :main, goes_without(party, course, event.menu)
+  require event.guests.has(party), course != :main, has_gap(party, course, event.menu)
   claim if catering.quote(event) returns quote and render(event, quote) returns page {
     page.contains(note_about(party, course))
   }
 
   if catering.quote(event) returns quote and render(event, quote) returns page {
     if event.guests.find(party) is some(at) {
-      prove quote.gaps.has(Gap { party: at, course })
-      contains_start(page, gap_line(party, course), note_about(party, course))
+      gap = quote.gaps.first_where(gap => gap.party == at and gap.course == course) else never
+      contains_start(page, gap_line(party, gap), note_about(party, course))
     }
   }
 }
@@ -88,23 +86,22 @@ spec fn note_about(party: Party, course: Course) -> [u8] {
 
 // Those who have no main course come first.
 fn gaps_section(event: Event, quote: Quote) -> Text {
-  claim every gap in quote.gaps {
-    result.contains(gap_line(event.guests[gap.party], gap.course))
-  }
+  claim every gap in quote.gaps { result.contains(gap_line(event.guests[gap.party], gap)) }
 
   gaps = quote.gaps.sorted_by(gap => gap.course != :main)
-  lines = gaps.map(gap => gap_line(event.guests[gap.party], gap.course))
+  lines = gaps.map(gap => gap_line(event.guests[gap.party], gap))
   lines.join("")
 }
 
-fn gap_line(party: Party, course: Course) -> Text {
+fn gap_line(party: Party, gap: Gap) -> Text {
   claim result.size > 0
-  claim if course == :main { result.starts_with(warning_about(party)) }
-  claim if course != :main { result.starts_with(note_about(party, course)) }
+  claim if gap.course == :main { result.starts_with(warning_about(party)) }
+  claim if gap.course != :main { result.starts_with(note_about(party, gap.course)) }
 
+  course = gap.course
   problem = if course == :main { "WARNING: no main course" } else { "Note: no {course.name}" }
   name = printf.replace_control_chars(party.name)
-  size = people(Headcount { adults: party.adults, children: party.children })
+  size = people(Headcount { adults: gap.adults, children: gap.children })
   diet = printf.replace_control_chars(diet_name(party.needs))
   "{problem} for {name} ({size}; {diet})\n"
 }

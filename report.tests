@@ -1,7 +1,7 @@
 // These tests read the printed quote back, as the host would.
 import ./src/amounts { Dollars }
 import ./src/rentals { Basis, RentalRate }
-import ./src/samples { Few, SmallGuests, SmallMenu, model_can_eat, small_event }
+import ./src/samples { Few, SmallGuests, SmallMenu, model_unserved, small_event }
 import ./src/staff { StaffRates }
 
 type Cents = Int where 0 <= it <= 10_000_000
@@ -151,12 +151,15 @@ test "just the guests with no main course are warned about, before any note" (
   var warnings = List<Text>(), notes = List<Text>()
   for at, party in guests {
     for course in Course.all {
-      served = menu.filter(food => food.course == course)
-      if served.any(food => model_can_eat(party.diet, food.diet)) { continue }
+      adults = model_unserved(party, :adults, course, menu)
+      children = model_unserved(party, :children, course, menu)
+      if adults + children == 0 { continue }
+      name = printf.replace_control_chars(event.guests[at].name)
+      who = "{name} ({people(Headcount { adults, children })}; "
       if course == :main {
-        warnings.push("WARNING: no main course for Party {at} ")
-      } else if not served.is_empty() {
-        notes.push("Note: no {course.name} for Party {at} ")
+        warnings.push("WARNING: no main course for {who}")
+      } else if menu.any(food => food.course == course) {
+        notes.push("Note: no {course.name} for {who}")
       }
     }
   }

@@ -1,45 +1,74 @@
 // Finds the guests whom the menu leaves out.
-import ./guests { Party }
-import ./menu { Course, Dish, count_ways, is_safe }
+import ./amounts { Count }
+import ./guests { Party, count_of }
+import ./menu { Age, Course, Dish, is_for_age, is_safe }
+import ./serving { is_served }
 
-// A course in which a party has nothing to eat.
+// A course in which some or all of a party are served nothing.
 pub data Gap {
   party: Size,  // its position in the guest list
   course: Course,
+  adults: Count,  // how many go without
+  children: Count,
 }
 
 // Everyone needs a main course, even if the menu has none. Any other course is only missed if it's
-// served.
-pub spec fn goes_without(party: Party, course: Course, dishes: [Dish]) -> Bool {
-  (course == :main or any dish in dishes { dish.course == course })
-    and not any dish in dishes { dish.course == course and is_safe(dish, party.needs) }
+// on the menu.
+pub spec fn goes_without(party: Party, age: Age, course: Course, dishes: [Dish]) -> Bool {
+  count_of(party, age) > 0
+    and (course == :main or any dish in dishes { dish.course == course })
+    and not any dish in dishes { dish.course == course and is_served(dish, party.diner(age)) }
+}
+
+pub spec fn has_gap(party: Party, course: Course, dishes: [Dish]) -> Bool {
+  goes_without(party, :adults, course, dishes) or goes_without(party, :children, course, dishes)
+}
+
+// The gap counts those of the party who go without, and nobody else.
+pub spec fn is_gap_of(gap: Gap, party: Party, dishes: [Dish]) -> Bool {
+  has_gap(party, gap.course, dishes)
+    and gap.adults
+      == (if goes_without(party, :adults, gap.course, dishes) { party.adults } else { 0 })
+    and gap.children
+      == if goes_without(party, :children, gap.course, dishes) { party.children } else { 0 }
 }
 
 // Returns the gaps in the order of the guest list.
 pub fn find_gaps(parties: [Party], dishes: [Dish]) -> List<Gap> {
   claim every gap in result {
-    gap.party < parties.size and goes_without(parties[gap.party], gap.course, dishes)
+    gap.party < parties.size and is_gap_of(gap, parties[gap.party], dishes)
   }
 
   claim every at, party in parties {
     every course: Course {
-      result.has(Gap { party: at, course }) == goes_without(party, course, dishes)
+      if has_gap(party, course, dishes) {
+        any gap in result { gap.party == at and gap.course == course }
+      }
     }
   }
 
+  expected =
+    Course.all.filter(course => course == :main or dishes.any(dish => dish.course == course))
   var gaps = List<Gap>()
   for at, party in parties {
-    for course in missed_courses(party, dishes) { gaps.push(Gap { party: at, course }) }
+    for course in expected {
+      (adults, children) = count_unserved(party, course, dishes)
+      if adults > 0 or children > 0 { gaps.push(Gap { party: at, course, adults, children }) }
+    }
   }
 
   gaps
 }
 
-fn missed_courses(party: Party, dishes: [Dish]) -> List<Course> {
-  claim every course: Course { result.has(course) == goes_without(party, course, dishes) }
+// Returns how many of the party's adults, and how many of its children, are served nothing.
+fn count_unserved(party: Party, course: Course, dishes: [Dish]) -> (Count, Count) {
+  var adults = party.adults, children = party.children
+  for dish in dishes {
+    if dish.course != course or not dish.is_edible_with(party.needs) { continue }
+    if dish.is_for(:adults) { adults = 0 }
+    if dish.is_for(:children) { children = 0 }
+    if adults == 0 and children == 0 { break }
+  }
 
-  Course.all.filter(course => {
-    is_expected = course == :main or dishes.any(dish => dish.course == course)
-    is_expected and count_ways(dishes, course, party.needs) == 0
-  })
+  (adults, children)
 }

@@ -1,12 +1,27 @@
 // Who is coming, and how much they eat.
 import ./amounts { Count, TooLarge, plus, times, total }
 import ./diet { Need, is_same_diet }
-import ./menu { Course }
+import ./menu { Age, Course }
 import ./portions { Appetite }
+import ./serving { Diner }
 
 // One or more guests who all have the same dietary needs.
 pub data Party { name: Text, adults: Count = 0, children: Count = 0, needs: List<Need> = [] }
   where adults > 0 or children > 0, "needs at least one adult or child"
+
+// An age of none means the whole party, here and below.
+pub spec fn count_of(party: Party, age: Age?) -> Int {
+  (if age == :children { 0 } else { party.adults })
+    + if age == :adults { 0 } else { party.children }
+}
+
+internal fn Party.has_any(self, age: Age?) -> Bool {
+  claim result == (count_of(self, age) > 0)
+
+  (age != :children and @adults > 0) or (age != :adults and @children > 0)
+}
+
+internal fn Party.diner(self, age: Age?) -> Diner { Diner { needs: @needs, age } }
 
 pub data Headcount { adults: Count, children: Count }
 
@@ -83,14 +98,23 @@ pub fn Appetites.of_adult(self, course: Course) -> Helping {
 }
 
 // This is in ten-thousandths of a portion, as an Appetite's units are.
-pub spec fn units_eaten(party: Party, course: Course, appetites: Appetites) -> Int {
-  (party.adults * 100 + party.children * appetites.child.units) * appetites.of_adult(course).units
+pub spec fn units_eaten(party: Party, age: Age?, course: Course, appetites: Appetites) -> Int {
+  helping = appetites.of_adult(course).units
+  by_adults = party.adults * 100 * helping
+  by_children = party.children * appetites.child.units * helping
+  match age {
+    some(:adults) => by_adults
+    some(:children) => by_children
+    none => by_adults + by_children
+  }
 }
 
-internal fn Party.appetite(self, course: Course, appetites: Appetites) -> Appetite {
-  claim fails == (units_eaten(self, course, appetites) > Int.max_value())
-  claim if succeeds { result.units == units_eaten(self, course, appetites) }
+internal fn Party.appetite(self, age: Age?, course: Course, appetites: Appetites) -> Appetite {
+  claim fails == (units_eaten(self, age, course, appetites) > Int.max_value())
+  claim if succeeds { result.units == units_eaten(self, age, course, appetites) }
 
-  hundredths_of_adults = plus(times(@adults, 100), times(@children, appetites.child.units))
+  adults = if age == :children { 0 } else { @adults }
+  children = if age == :adults { 0 } else { @children }
+  hundredths_of_adults = plus(times(adults, 100), times(children, appetites.child.units))
   Appetite.units(times(hundredths_of_adults, appetites.of_adult(course).units))
 }

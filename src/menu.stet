@@ -1,9 +1,11 @@
 // The dishes that the host has chosen, and who can eat them.
-import ./amounts { Count, Positive, Price }
+import json { Json }
+import ./amounts { Positive, Price }
 import ./diet { Need, is_met }
 
 pub type Course = starter | main | side | dessert
 
+pub type Age = adults | children
 pub type Popularity = Int where 1 <= it <= 100
 
 pub data Dish {
@@ -14,7 +16,11 @@ pub data Dish {
   suits: List<Need> = [],
   is_hot: Bool = false,
   popularity: Popularity = 1,
+  only_for: Age? = none,  // none if it's for both
 }
+
+// A null is refused, since reading it as "for everyone" would hide a setting that was lost.
+pub Dish is Json { null_is_none = false }
 
 pub spec fn is_safe(dish: Dish, needs: [Need]) -> Bool {
   every need in needs { is_met(need, dish.suits) }
@@ -26,22 +32,14 @@ pub fn Dish.is_edible_with(self, needs: [Need]) -> Bool {
   needs.all(need => need.is_met_by(@suits))
 }
 
-pub spec fn total_popularity(dishes: [Dish], course: Course, needs: [Need]) -> Int {
-  dishes.sum(dish => if dish.course == course and is_safe(dish, needs) {
-    dish.popularity
-  } else {
-    0
-  })
+pub spec fn is_for_age(dish: Dish, age: Age?) -> Bool {
+  dish.only_for is none or dish.only_for == age
 }
 
-// Adds up the popularity of the dishes in a course that a guest with these needs can eat.
-pub fn count_ways(dishes: [Dish], course: Course, needs: [Need]) -> Count {
-  claim result == total_popularity(dishes, course, needs)
+// An age of none asks whether it's for both.
+pub fn Dish.is_for(self, age: Age?) -> Bool {
+  claim result == is_for_age(self, age)
 
-  var ways: Count = 0
-  for dish in dishes {
-    if dish.course == course and dish.is_edible_with(needs) { ways += dish.popularity }
-  }
-
-  ways
+  only = @only_for else return true
+  age == only
 }

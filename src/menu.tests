@@ -11,10 +11,3 @@ test "a dish with no labels is only for guests with no needs" {
   expect dish("Turkey", :main).is_edible_with([])
   expect not dish("Turkey", :main).is_edible_with(needs("gluten-free"))
 }
-
-test "choices are counted within a course" {
-  dishes = [dish("Turkey", :main), dish("Squash", :main, suits: "vegan"), dish("Pie", :dessert)]
-  expect count_ways(dishes, :main, []) == 2
-  expect count_ways(dishes, :main, needs("vegan")) == 1
-  expect count_ways(dishes, :dessert, needs("vegan")) == 0
-}

@@ -4,6 +4,7 @@ part proofs/portions
 
 import big { Nat }
 import ./amounts { Count, Positive, TooLarge }
+import ./menu { Age }
 
 // What a party eats in one course, in adult portions.
 pub type Appetite = Decimal(4) where it >= 0
@@ -12,7 +13,8 @@ const units_per_portion = 10_000
 
 // What one party eats of one dish, which is `appetite * popularity / ways` portions.
 pub data Share {
-  party: Size,  // its position in the guest list
+  party: Size,       // its position in the guest list
+  age: Age? = none,  // none for the whole party, if no dish in the course is for just one age
   appetite: Appetite,
   ways: Positive,  // the total popularity of the dishes that the appetite is spread over
 }

@@ -4,44 +4,50 @@ part proofs/room
 import ./amounts { Count, times }
 import ./diet { Need, is_same_diet }
 import ./guests { Appetites, Party }
-import ./menu { Course, Dish, is_safe, total_popularity }
+import ./menu { Age, Course, Dish }
 import ./ordinary { are_ordinary_appetites, is_ordinary_order, most_dishes }
 import ./portions { Appetite, Portions, fits_in, shares_that_fit }
-import ./trays { Order, crumbs_eaten, is_spread, multiple_divides, portions_by_party, scale_of }
+import ./serving { Diner, count_ways, is_served, total_popularity }
+import ./trays {
+  Order, crumbs_eaten, is_for, is_spread, multiple_divides, portions_by_party, scale_of,
+}
 
 // How many more adults with these needs could come before any dish needs another tray.
 pub data Room {
   needs: List<Need>,
   adults: Count,
-  // A position in the menu. It's none if they could eat no main course, and then `adults` is 0.
+  // A position in the menu. It's none if they'd be served no main course, and then `adults` is 0.
   first_to_run_out: Size?,
 }
 
-spec fn choices(course: Course, needs: [Need], orders: [Order]) -> Int {
-  total_popularity(orders.map(order => order.dish), course, needs)
-}
+// One of the extra adults.
+pub spec fn newcomer(room: Room) -> Diner { Diner { needs: room.needs, age: :adults } }
 
 // How many more adults' shares fit in the order's trays.
-spec fn room_left(order: Order, needs: [Need], orders: [Order], appetites: Appetites) -> Int {
+spec fn room_left(order: Order, diner: Diner, dishes: [Dish], appetites: Appetites) -> Int {
   course = order.dish.course
   capacity = order.trays * order.dish.serves
   units = appetites.of_adult(course).units * 100 * order.dish.popularity
-  shares_that_fit(order.portions, capacity, units, choices(course, needs, orders))
+  shares_that_fit(order.portions, capacity, units, total_popularity(dishes, course, diner))
 }
 
-// The extra adults fit in every dish that they can eat, and one more wouldn't.
-pub spec fn is_exact_room(room: Room, orders: [Order], appetites: Appetites) -> Bool {
-  has_main = choices(:main, room.needs, orders) > 0
+// The extra adults fit in every dish that they'd be served, and one more wouldn't.
+pub spec fn is_exact_room(
+  room: Room,
+  orders: [Order],
+  dishes: [Dish],
+  appetites: Appetites,
+) -> Bool {
+  diner = newcomer(room)
+  has_main = total_popularity(dishes, :main, diner) > 0
   full = room.first_to_run_out else return room.adults == 0 and not has_main
   has_main
     and (every order in orders {
-      if is_safe(order.dish, room.needs) {
-        room.adults <= room_left(order, room.needs, orders, appetites)
-      }
+      if is_served(order.dish, diner) { room.adults <= room_left(order, diner, dishes, appetites) }
     })
     and full < orders.size
-    and is_safe(orders[full].dish, room.needs)
-    and room.adults == room_left(orders[full], room.needs, orders, appetites)
+    and is_served(orders[full].dish, diner)
+    and room.adults == room_left(orders[full], diner, dishes, appetites)
 }
 
 // `more` is the same guest list with any number of adults who have these needs. They may join the
@@ -64,7 +70,8 @@ pub spec fn extra_adults(parties: [Party], more: [Party]) -> Int {
   more.sum(party => party.adults) - parties.sum(party => party.adults)
 }
 
-pub fn find_room(needs: [Need], orders: [Order], appetites: Appetites) -> Room {
+pub fn find_room(needs: [Need], orders: [Order], dishes: [Dish], appetites: Appetites) -> Room {
+  proved require orders.map(order => order.dish) == dishes
   claim if are_ordinary_appetites(appetites)
       and orders.size <= most_dishes
       and every order in orders { is_ordinary_order(order) } {
@@ -72,32 +79,33 @@ pub fn find_room(needs: [Need], orders: [Order], appetites: Appetites) -> Room {
   }
 
   claim if succeeds {
-    result.needs == needs and is_exact_room(result, orders, appetites)
+    result.needs == needs and is_exact_room(result, orders, dishes, appetites)
   }
 
-  ways = Course.all.map(course => count_ways(course, needs, orders))
+  diner = Diner { needs, age: :adults }
+  ways = Course.all.map(course => count_ways(dishes, course, diner))
   if ways[Int(Course.main)] == 0 { return Room { needs, adults: 0, first_to_run_out: none } }
 
   var fewest: Count = 0, first_to_run_out: Size? = none
   for at, order in orders {
     invariant every done in orders[..at] {
-      if is_safe(done.dish, needs) {
-        first_to_run_out is not none and fewest <= room_left(done, needs, orders, appetites)
+      if is_served(done.dish, diner) {
+        first_to_run_out is not none and fewest <= room_left(done, diner, dishes, appetites)
       }
     }
 
     invariant if first_to_run_out is some(full) {
       full < at
-        and is_safe(orders[full].dish, needs)
-        and fewest == room_left(orders[full], needs, orders, appetites)
+        and is_served(orders[full].dish, diner)
+        and fewest == room_left(orders[full], diner, dishes, appetites)
     }
 
-    if not order.dish.is_edible_with(needs) { continue }
+    if not diner.can_have(order.dish) { continue }
     course = order.dish.course
     appetite = Appetite.units(times(appetites.of_adult(course).units, 100 * order.dish.popularity))
     capacity = times(order.trays, order.dish.serves)
     adults = order.portions.room_in(capacity, appetite, ways[Int(course)])
-    prove ways[Int(course)] == choices(course, needs, orders)
+    prove ways[Int(course)] == total_popularity(dishes, course, diner)
     if first_to_run_out is none or adults < fewest {
       fewest = adults
       first_to_run_out = at
@@ -105,16 +113,4 @@ pub fn find_room(needs: [Need], orders: [Order], appetites: Appetites) -> Room {
   }
 
   Room { needs, adults: fewest, first_to_run_out }
-}
-
-fn count_ways(course: Course, needs: [Need], orders: [Order]) -> Count {
-  claim result == choices(course, needs, orders)
-
-  var ways: Count = 0
-  for order in orders {
-    dish = order.dish
-    if dish.course == course and dish.is_edible_with(needs) { ways += dish.popularity }
-  }
-
-  ways
 }

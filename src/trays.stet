@@ -1,14 +1,15 @@
-// Spreads each guest's appetite over the dishes that they can eat, and orders whole trays.
+// Spreads each guest's appetite over the dishes that they're served, and orders whole trays.
 part proofs/trays
 
 import ./amounts { Count, Price, cost_of }
-import ./guests { Appetites, Party, units_eaten }
-import ./menu { Course, Dish, count_ways, is_safe, total_popularity }
+import ./guests { Appetites, Party, count_of, units_eaten }
+import ./menu { Age, Course, Dish }
 import ./ordinary {
   are_ordinary_appetites, guest_count, is_ordinary_dish, is_ordinary_meal, is_ordinary_order,
   most_guests, most_per_guest, most_portions,
 }
 import ./portions { Portions, Share, fits_in, is_sum_of, total_appetite }
+import ./serving { count_ways, is_served, total_popularity }
 
 // What's ordered of one dish, and for whom.
 pub type Order {
@@ -24,8 +25,11 @@ pub type Order {
   claim not fits_in(@portions, (@trays - 1) * @dish.serves)
   claim @cost.units == @trays * @dish.price.units
 
-// The share is its party's appetite for the course, spread by popularity over what they can eat in
-// it.
+pub spec fn is_for(share: Share, party: Int, age: Age) -> Bool {
+  share.party == party and (share.age is none or share.age == age)
+}
+
+// The share is its guests' appetite for the course, spread by popularity over what they're served.
 pub spec fn is_fair_share(
   share: Share,
   course: Course,
@@ -33,12 +37,17 @@ pub spec fn is_fair_share(
   dishes: [Dish],
   appetites: Appetites,
 ) -> Bool {
-  share.party < parties.size
-    and share.appetite.units == units_eaten(parties[share.party], course, appetites)
-    and share.ways == total_popularity(dishes, course, parties[share.party].needs)
+  party = parties.get(share.party) else return false
+  count_of(party, share.age) > 0
+    and share.appetite.units == units_eaten(party, share.age, course, appetites)
+    and every age: Age {
+      if is_for(share, share.party, age) {
+        share.ways == total_popularity(dishes, course, party.diner(age))
+      }
+    }
 }
 
-// Each party that can eat the dish has one fair share of it, and nobody else has any.
+// The guests who are served the dish are each in one fair share of it, and nobody else is in any.
 pub spec fn is_spread(
   order: Order,
   parties: [Party],
@@ -49,12 +58,16 @@ pub spec fn is_spread(
     is_fair_share(share, order.dish.course, parties, dishes, appetites)
   })
     and every at, party in parties {
-      order.shares.count(share => share.party == at)
-        == if is_safe(order.dish, party.needs) { 1 } else { 0 }
+      every age: Age {
+        if count_of(party, age) > 0 {
+          order.shares.count(share => is_for(share, at, age))
+            == if is_served(order.dish, party.diner(age)) { 1 } else { 0 }
+        }
+      }
     }
 }
 
-// Each party that can eat anything in the course has one fair share, and nobody else has any.
+// The guests who are served anything in the course are each in one fair share, and nobody else is.
 spec fn are_course_shares(
   shares: [Share],
   course: Course,
@@ -64,12 +77,16 @@ spec fn are_course_shares(
 ) -> Bool {
   (every share in shares { is_fair_share(share, course, parties, dishes, appetites) })
     and every at, party in parties {
-      shares.count(share => share.party == at)
-        == if total_popularity(dishes, course, party.needs) > 0 { 1 } else { 0 }
+      every age: Age {
+        if count_of(party, age) > 0 {
+          shares.count(share => is_for(share, at, age))
+            == if total_popularity(dishes, course, party.diner(age)) > 0 { 1 } else { 0 }
+        }
+      }
     }
 }
 
-// Returns an order for each dish, in the menu's order. A dish that nobody can eat gets no trays.
+// Returns an order for each dish, in the menu's order. A dish that nobody is served gets no trays.
 pub fn order_trays(parties: [Party], dishes: [Dish], appetites: Appetites) -> List<Order> {
   claim if is_ordinary_meal(parties, dishes, appetites) {
     succeeds and every order in result { is_ordinary_order(order) }
@@ -91,10 +108,6 @@ pub fn order_trays(parties: [Party], dishes: [Dish], appetites: Appetites) -> Li
     in_course = shares_by_course[Int(dish.course)]
     prove are_course_shares(in_course, dish.course, parties, dishes, appetites)
     order = Order(dish, shares_of(dish, in_course, parties))
-    prove every party in parties {
-      if is_safe(dish, party.needs) { total_popularity(dishes, dish.course, party.needs) > 0 }
-    }
-
     orders.push(order)
   }
 
@@ -116,20 +129,23 @@ fn Order.new(take dish: Dish, take shares: List<Share>) -> Order {
   Order { dish, shares, portions, trays, cost }
 }
 
-// Keeps the shares of the parties that can eat the dish.
+// Keeps the shares of the guests who are served the dish.
 fn shares_of(dish: Dish, in_course: [Share], parties: [Party]) -> List<Share> {
   proved require every share in in_course { share.party < parties.size }
   claim every share in result { in_course.has(share) }
   claim total_appetite(result) <= total_appetite(in_course)
   claim every at, party in parties {
-    result.count(share => share.party == at)
-      == if is_safe(dish, party.needs) { in_course.count(share => share.party == at) } else { 0 }
+    every age: Age {
+      result.count(share => is_for(share, at, age)) == in_course.count(share => {
+        is_for(share, at, age) and is_served(dish, party.diner(share.age))
+      })
+    }
   }
 
-  in_course.filter(share => dish.is_edible_with(parties[share.party].needs))
+  in_course.filter(share => parties[share.party].diner(share.age).can_have(dish))
 }
 
-// Returns what each party takes of every dish that they can eat in a course.
+// Returns each party's appetite in a course, and how many ways it's split.
 fn course_shares(
   course: Course,
   parties: [Party],
@@ -144,6 +160,9 @@ fn course_shares(
     are_course_shares(result, course, parties, dishes, appetites)
   }
 
+  // A party is only taken apart if that can matter, since it doubles the time and the memory.
+  is_split = dishes.any(dish => dish.course == course and dish.only_for is not none)
+  ages: List<Age?> = if is_split { [:adults, :children] } else { [none] }
   var shares = List<Share>()
   for at, party in parties {
     invariant if are_ordinary_appetites(appetites) {
@@ -152,13 +171,17 @@ fn course_shares(
 
     prove party.adults + party.children <= guest_count(parties)
     prove if are_ordinary_appetites(appetites) {
-      units_eaten(party, course, appetites)
+      units_eaten(party, none, course, appetites)
         <= (party.adults + party.children) * most_per_guest * 10_000
     }
 
-    ways = count_ways(dishes, course, party.needs)
-    if ways > 0 {
-      shares.push(Share { party: at, appetite: party.appetite(course, appetites), ways })
+    for age in ages {
+      if not party.has_any(age) { continue }
+      ways = count_ways(dishes, course, party.diner(age))
+      if ways > 0 {
+        appetite = party.appetite(age, course, appetites)
+        shares.push(Share { party: at, age, appetite, ways })
+      }
     }
   }
 

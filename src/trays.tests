@@ -34,3 +34,15 @@ test "an order says whose shares it holds" {
   expect orders[1].shares
     == [Share { party: 0, appetite: 3, ways: 1 }, Share { party: 1, appetite: 8, ways: 2 }]
 }
+
+test "adults and children each spread their appetite over their own dishes" {
+  dishes = [dish("Turkey", :main), Dish { ..dish("Macaroni", :main), only_for: :children }]
+  orders = order_trays([party(3, 4), party(1)], dishes, Appetites {})
+  children = Share { party: 0, age: :children, appetite: 2, ways: 2 }
+  expect orders[1].shares == [children]
+  expect orders[0].shares == [
+    Share { party: 0, age: :adults, appetite: 3, ways: 1 },
+    children,
+    Share { party: 1, age: :adults, appetite: 1, ways: 1 },
+  ]
+}

@@ -128,3 +128,21 @@ test "a popular dish takes more of each appetite" with scenarios {
     """
   with_tool(() => { expect outline(event(guests, menu)) == expected })
 }
+
+test "a warning or a note counts only those who go without" with scenarios {
+  guests = [`{"name": "Lees", "adults": 2, "children": 3}`]
+  menu = [
+    main_dish("Macaroni", 10, 45, `"only_for": "children"`),
+    `{"name": "Rum cake", "course": "dessert", "serves": 8, "price": 30, "only_for": "adults"}`,
+  ]
+  expected = """
+    exit 1
+    WARNING: no main course for Lees (2 adults; no dietary needs)
+    Note: no dessert for Lees (3 children; no dietary needs)
+    main Macaroni 1.50 10 1 $45.00
+    dessert Rum cake 2.00 8 1 $30.00
+    Total $75.00
+    no dietary needs 0 no main course
+    """
+  with_tool(() => { expect outline(event(guests, menu)) == expected })
+}

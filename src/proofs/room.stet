@@ -1,15 +1,15 @@
 // Shows that the room in an order's trays is just the number of adults who need no other tray.
 part of room
 
-// The extra adults can eat the dish, and there are more of them than its trays have room for.
+// The extra adults are served the dish, and there are more of them than its trays have room for.
 spec fn outgrows(
   order: Order,
   extra: Int,
-  needs: [Need],
-  orders: [Order],
+  diner: Diner,
+  dishes: [Dish],
   appetites: Appetites,
 ) -> Bool {
-  is_safe(order.dish, needs) and extra > room_left(order, needs, orders, appetites)
+  is_served(order.dish, diner) and extra > room_left(order, diner, dishes, appetites)
 }
 
 spec fn crumbs_per_adult(
@@ -19,16 +19,18 @@ spec fn crumbs_per_adult(
   appetites: Appetites,
   scale: Int,
 ) -> Int {
-  ways = total_popularity(dishes, dish.course, needs)
-  if ways == 0 or not is_safe(dish, needs) { return 0 }
-  appetites.of_adult(dish.course).units * 100 * dish.popularity * (scale / ways)
+  ways = total_popularity(dishes, dish.course, Diner { needs, age: :adults })
+  if ways == 0 or not is_served(dish, Diner { needs, age: :adults }) { return 0 }
+  appetites.of_adult(dish.course).units * 100 * (scale / ways)
 }
 
-proof fn same_diet_eats_the_same(needs: [Need], others: [Need], dish: Dish, dishes: [Dish]) {
-  require is_same_diet(needs, others)
-  claim is_safe(dish, needs) == is_safe(dish, others)
-  claim total_popularity(dishes, dish.course, needs)
-    == total_popularity(dishes, dish.course, others)
+proof fn same_diet_eats_the_same(needs: [Need], party: Party, dish: Dish, dishes: [Dish]) {
+  require is_same_diet(needs, party.needs)
+
+  spec diner = Diner { needs, age: :adults }
+  claim is_served(dish, diner) == is_served(dish, party.diner(:adults))
+  claim total_popularity(dishes, dish.course, diner)
+    == total_popularity(dishes, dish.course, party.diner(:adults))
 }
 
 // Each extra adult adds the same amount to a dish, whichever party they come in.
@@ -53,7 +55,7 @@ proof fn extra_adults_add_crumbs(
     last = more.size - 1
     each = crumbs_per_adult(needs, dish, dishes, appetites, scale)
     if is_same_diet(needs, more[last].needs) {
-      same_diet_eats_the_same(needs, more[last].needs, dish, dishes)
+      same_diet_eats_the_same(needs, more[last], dish, dishes)
     }
 
     if last < parties.size {
@@ -68,7 +70,7 @@ proof fn extra_adults_add_crumbs(
   }
 }
 
-// A dish needs another tray just when the extra adults can eat it, and outnumber the shares that
+// A dish needs another tray just when the extra adults are served it, and outnumber the shares that
 // fit.
 proof fn requoted_order(
   before: Order,
@@ -84,12 +86,13 @@ proof fn requoted_order(
 
   spec dish = before.dish
   spec units = appetites.of_adult(dish.course).units * 100 * dish.popularity
-  spec ways = total_popularity(dishes, dish.course, needs)
+  spec ways = total_popularity(dishes, dish.course, Diner { needs, age: :adults })
   spec extra = extra_adults(parties, more)
   spec capacity = before.trays * dish.serves
   claim after.trays >= before.trays
   claim (after.trays > before.trays)
-    == (is_safe(dish, needs) and extra > shares_that_fit(before.portions, capacity, units, ways))
+    == (is_served(dish, Diner { needs, age: :adults })
+      and extra > shares_that_fit(before.portions, capacity, units, ways))
 
   // The two orders have different denominators, so both are counted in crumbs of their product.
   a = scale_of(before)
@@ -97,7 +100,7 @@ proof fn requoted_order(
   portions_by_party(before, parties, dishes, appetites, b)
   portions_by_party(after, more, dishes, appetites, a)
   extra_adults_add_crumbs(parties, more, needs, dish, dishes, appetites, a * b)
-  added = extra * crumbs_per_adult(needs, dish, dishes, appetites, a * b)
+  added = dish.popularity * extra * crumbs_per_adult(needs, dish, dishes, appetites, a * b)
   prove a * after.portions.numerator.value() == b * before.portions.numerator.value() + added
   prove added >= 0
   prove not fits_in(after.portions, (before.trays - 1) * dish.serves) by {
@@ -108,7 +111,7 @@ proof fn requoted_order(
   trays_are_fewest(after, before.trays)
   fits_when_scaled(before.portions, capacity, b)
   fits_when_scaled(after.portions, capacity, a)
-  if is_safe(dish, needs) {
+  if is_served(dish, Diner { needs, age: :adults }) {
     prove ways > 0
     if extra > 0 {
       // Some party on the longer list has this diet, so its share divides the new scale.
@@ -116,8 +119,8 @@ proof fn requoted_order(
         prove every at, party in more {
           if is_same_diet(needs, party.needs) { b % ways == 0 }
         } by {
-          same_diet_eats_the_same(needs, party.needs, dish, dishes)
-          prove after.shares.count(share => share.party == at) == 1
+          same_diet_eats_the_same(needs, party, dish, dishes)
+          prove after.shares.count(share => is_for(share, at, :adults)) == 1
         }
       }
 
@@ -169,7 +172,8 @@ pub proof fn room_is_just_what_fits(
   dishes: [Dish],
   appetites: Appetites,
 ) {
-  require is_exact_room(room, before, appetites), only_adds_adults(parties, more, room.needs)
+  require is_exact_room(room, before, dishes, appetites),
+    only_adds_adults(parties, more, room.needs)
   require before.map(order => order.dish) == dishes, after.map(order => order.dish) == dishes
   require every order in before { is_spread(order, parties, dishes, appetites) }
   require every order in after { is_spread(order, more, dishes, appetites) }
@@ -182,13 +186,10 @@ pub proof fn room_is_just_what_fits(
   }
 
   extra = extra_adults(parties, more)
-  prove every course: Course {
-    choices(course, room.needs, before) == total_popularity(dishes, course, room.needs)
-  }
-
   prove every at, order in before {
     after[at].trays >= order.trays
-      and (after[at].trays > order.trays) == outgrows(order, extra, room.needs, before, appetites)
+      and (after[at].trays > order.trays)
+        == outgrows(order, extra, newcomer(room), dishes, appetites)
   } by {
     requoted_order(order, after[at], parties, more, room.needs, dishes, appetites)
   }

@@ -2,7 +2,7 @@
 part of trays
 
 // What a party eats of a dish, in crumbs. There are `scale` crumbs in a ten-thousandth of a
-// portion.
+// portion, before it's multiplied by the dish's popularity.
 pub spec fn crumbs_eaten(
   party: Party,
   dish: Dish,
@@ -10,9 +10,21 @@ pub spec fn crumbs_eaten(
   appetites: Appetites,
   scale: Int,
 ) -> Int {
-  ways = total_popularity(dishes, dish.course, party.needs)
-  if ways == 0 or not is_safe(dish, party.needs) { return 0 }
-  units_eaten(party, dish.course, appetites) * dish.popularity * (scale / ways)
+  crumbs_at_age(party, :adults, dish, dishes, appetites, scale)
+    + crumbs_at_age(party, :children, dish, dishes, appetites, scale)
+}
+
+spec fn crumbs_at_age(
+  party: Party,
+  age: Age,
+  dish: Dish,
+  dishes: [Dish],
+  appetites: Appetites,
+  scale: Int,
+) -> Int {
+  ways = total_popularity(dishes, dish.course, party.diner(age))
+  if ways == 0 or not is_served(dish, party.diner(age)) { return 0 }
+  units_eaten(party, age, dish.course, appetites) * (scale / ways)
 }
 
 // A number of crumbs that each of the order's shares divides evenly.
@@ -26,7 +38,7 @@ pub proof fn portions_by_party(
   factor: Int,
 ) {
   require is_spread(order, parties, dishes, appetites), factor > 0
-  claim parties.sum(
+  claim order.dish.popularity * parties.sum(
     party => crumbs_eaten(party, order.dish, dishes, appetites, scale_of(order) * factor)
   ) == factor * order.portions.numerator.value()
 
