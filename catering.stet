@@ -16,6 +16,7 @@ import ./src/rentals { is_rental_for }
 import ./src/room {
   extra_adults, find_room, is_exact_room, only_adds_adults, room_is_just_what_fits,
 }
+import ./src/serving { Menu }
 import ./src/staff { is_crew_for }
 import ./src/trays { is_spread, order_trays }
 
@@ -27,6 +28,7 @@ pub type Need = diet.Need
 pub type Dish = menu.Dish
 pub type Age = menu.Age
 pub type Popularity = menu.Popularity
+pub type PartyNames = menu.PartyNames
 pub type Course = menu.Course
 pub type Rates = bill.Rates
 pub type Charge = bill.Charge
@@ -91,13 +93,19 @@ pub fn quote(event: Event) -> Quote fails TooLarge {
     succeeds
   }
 
-  // Nobody is given a dish that they can't eat, or that isn't for their age.
+  // Nobody is given a dish that they can't eat, that isn't for their age, or that's reserved only
+  // for others.
   claim if succeeds {
     every order in result.orders {
       every share in order.shares {
         share.party < event.guests.size
           and is_safe(order.dish, event.guests[share.party].needs)
           and (order.dish.only_for is none or order.dish.only_for == share.age)
+          and if order.dish.reserved_for is some(names) {
+            names.has(event.guests[share.party].name)
+          } else {
+            true
+          }
       }
     }
   }
@@ -185,7 +193,8 @@ pub fn quote(event: Event) -> Quote fails TooLarge {
   }
 
   headcount = Headcount.of(event.guests)
-  orders = order_trays(event.guests, event.menu, event.appetites)
+  menu = Menu(event.menu)
+  orders = order_trays(event.guests, menu, event.appetites)
   spec is_ordinary =
     is_ordinary_meal(event.guests, event.menu, event.appetites) and are_ordinary_rates(event.rates)
   prove if is_ordinary {
@@ -217,9 +226,8 @@ pub fn quote(event: Event) -> Quote fails TooLarge {
     rates: event.rates,
   )
 
-  gaps = find_gaps(event.guests, event.menu)
-  room =
-    list_diets(event.guests).map(needs => find_room(needs, orders, event.menu, event.appetites))
+  gaps = find_gaps(event.guests, menu)
+  room = list_diets(event.guests).map(needs => find_room(needs, orders, menu, event.appetites))
   Quote { headcount, orders, gaps, crew, rentals, bill, room }
 }
 

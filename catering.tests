@@ -1,8 +1,7 @@
 import ./src/menu { Course }
 import ./src/rentals { RentalRate }
 import ./src/samples {
-  SmallGuests, SmallMenu, SmallParty, dish, feast_json, model_served, model_unserved, needs, party,
-  small_event,
+  SmallGuests, SmallMenu, dish, feast_json, model_served, model_unserved, needs, party, small_event,
 }
 import ./src/staff { StaffRates }
 
@@ -130,6 +129,14 @@ test "a dish is only for adults or children, or leaves that out" {
     .starts_with("menu[5].only_for")
 }
 
+test "a dish is reserved for a list of at least one name, or leaves that out" {
+  pie = `"serves": 8`
+  expect refusal(pie, pie + `, "reserved_for": ["Theo", "Theo"]`) == "accepted"
+  expect refusal(pie, pie + `, "reserved_for": []`) == "menu[5].reserved_for: can't be empty"
+  expect refusal(pie, pie + `, "reserved_for": ` + each("null", `"Theo"`, "[3]", "[null]"))
+    .starts_with("menu[5].reserved_for")
+}
+
 test "an event needs guests" {
   expect Event.from_json(`{"guests": [], "menu": [], "rates": {}}`) fails json.Error {
     path: "guests",
@@ -147,12 +154,18 @@ fn Halves.add(edit self, numerator: i128, denominator: i128) {
 
 // Gives each dish that the guests are served a ticket for each point of its popularity, and divides
 // their appetite among the tickets.
-fn model_serve(edit eaten: List<Halves>, guests: SmallParty, age: Age, menu: SmallMenu) {
+fn model_serve(
+  edit eaten: List<Halves>,
+  guests: SmallGuests,
+  party_at: Int,
+  age: Age,
+  menu: SmallMenu,
+) {
   for course in Course.all {
-    var halves = guests.count(age)
+    var halves = guests[party_at].count(age)
     if age == :adults { halves *= 2 }
     if course == :side { halves *= 2 }
-    served = model_served(guests, age, course, menu)
+    served = model_served(guests, party_at, age, course, menu)
     var tickets = List<Int>()
     for at in served { tickets.grow_by(menu[at].settings?.popularity else 1, at) }
     for at in served {
@@ -163,8 +176,8 @@ fn model_serve(edit eaten: List<Halves>, guests: SmallParty, age: Age, menu: Sma
 
 test "trays and flags match a plain model" (guests: SmallGuests, menu: SmallMenu) {
   var eaten = List.filled(menu.size, Halves {})
-  for small in guests {
-    for age in Age.all { model_serve(edit eaten, small, age, menu) }
+  for at in 0..guests.size {
+    for age in Age.all { model_serve(edit eaten, guests, at, age, menu) }
   }
 
   quoted = quote(small_event(guests, menu))
@@ -174,8 +187,8 @@ test "trays and flags match a plain model" (guests: SmallGuests, menu: SmallMenu
     expect quoted.orders[at].trays == trays
   }
 
-  expect quoted.is_anyone_unfed() == guests.any(small => {
-    Age.all.any(age => model_unserved(small, age, :main, menu) > 0)
+  expect quoted.is_anyone_unfed() == List.filled_by(guests.size, at => at).any(at => {
+    Age.all.any(age => model_unserved(guests, at, age, :main, menu) > 0)
   })
 }
 

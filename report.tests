@@ -146,13 +146,18 @@ test "just the guests with no main course are warned about, before any note" (
   surname: Text,
 ) {
   var event = small_event(guests, menu)
-  for at, edit party in event.guests { party.name = "Party {at} {surname}" }
+  for edit party in event.guests { party.name += " {surname}" }
+  for edit dish in event.menu {
+    if dish.reserved_for is some(names) {
+      dish.reserved_for = names.map(name => "{name} {surname}")
+    }
+  }
 
   var warnings = List<Text>(), notes = List<Text>()
-  for at, party in guests {
+  for at in 0..guests.size {
     for course in Course.all {
-      adults = model_unserved(party, :adults, course, menu)
-      children = model_unserved(party, :children, course, menu)
+      adults = model_unserved(guests, at, :adults, course, menu)
+      children = model_unserved(guests, at, :children, course, menu)
       if adults + children == 0 { continue }
       name = printf.replace_control_chars(event.guests[at].name)
       who = "{name} ({people(Headcount { adults, children })}; "

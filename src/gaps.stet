@@ -2,7 +2,7 @@
 import ./amounts { Count }
 import ./guests { Party, count_of }
 import ./menu { Age, Course, Dish, is_for_age, is_safe }
-import ./serving { is_served }
+import ./serving { Menu, is_served }
 
 // A course in which some or all of a party are served nothing.
 pub data Gap {
@@ -17,7 +17,9 @@ pub data Gap {
 pub spec fn goes_without(party: Party, age: Age, course: Course, dishes: [Dish]) -> Bool {
   count_of(party, age) > 0
     and (course == :main or any dish in dishes { dish.course == course })
-    and not any dish in dishes { dish.course == course and is_served(dish, party.diner(age)) }
+    and not any dish in dishes {
+      dish.course == course and is_served(dish, dishes, party.diner(age))
+    }
 }
 
 pub spec fn has_gap(party: Party, course: Course, dishes: [Dish]) -> Bool {
@@ -34,7 +36,8 @@ pub spec fn is_gap_of(gap: Gap, party: Party, dishes: [Dish]) -> Bool {
 }
 
 // Returns the gaps in the order of the guest list.
-pub fn find_gaps(parties: [Party], dishes: [Dish]) -> List<Gap> {
+pub fn find_gaps(parties: [Party], menu: Menu) -> List<Gap> {
+  spec dishes = menu.dishes
   claim every gap in result {
     gap.party < parties.size and is_gap_of(gap, parties[gap.party], dishes)
   }
@@ -48,11 +51,11 @@ pub fn find_gaps(parties: [Party], dishes: [Dish]) -> List<Gap> {
   }
 
   expected =
-    Course.all.filter(course => course == :main or dishes.any(dish => dish.course == course))
+    Course.all.filter(course => course == :main or menu.dishes.any(dish => dish.course == course))
   var gaps = List<Gap>()
   for at, party in parties {
     for course in expected {
-      (adults, children) = count_unserved(party, course, dishes)
+      (adults, children) = count_unserved(party, course, menu)
       if adults > 0 or children > 0 { gaps.push(Gap { party: at, course, adults, children }) }
     }
   }
@@ -61,10 +64,11 @@ pub fn find_gaps(parties: [Party], dishes: [Dish]) -> List<Gap> {
 }
 
 // Returns how many of the party's adults, and how many of its children, are served nothing.
-fn count_unserved(party: Party, course: Course, dishes: [Dish]) -> (Count, Count) {
+fn count_unserved(party: Party, course: Course, menu: Menu) -> (Count, Count) {
   var adults = party.adults, children = party.children
-  for dish in dishes {
-    if dish.course != course or not dish.is_edible_with(party.needs) { continue }
+  for at, dish in menu.dishes {
+    if dish.course != course or not menu.offers(at, party.name) { continue }
+    if not dish.is_edible_with(party.needs) { continue }
     if dish.is_for(:adults) { adults = 0 }
     if dish.is_for(:children) { children = 0 }
     if adults == 0 and children == 0 { break }

@@ -21,7 +21,7 @@ internal fn Party.has_any(self, age: Age?) -> Bool {
   (age != :children and @adults > 0) or (age != :adults and @children > 0)
 }
 
-internal fn Party.diner(self, age: Age?) -> Diner { Diner { needs: @needs, age } }
+internal fn Party.diner(self, age: Age?) -> Diner { Diner { needs: @needs, age, party: @name } }
 
 pub data Headcount { adults: Count, children: Count }
 

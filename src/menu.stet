@@ -7,6 +7,7 @@ pub type Course = starter | main | side | dessert
 
 pub type Age = adults | children
 pub type Popularity = Int where 1 <= it <= 100
+pub type PartyNames = List<Text> where not it.is_empty(), "can't be empty"
 
 pub data Dish {
   name: Text,
@@ -16,7 +17,8 @@ pub data Dish {
   suits: List<Need> = [],
   is_hot: Bool = false,
   popularity: Popularity = 1,
-  only_for: Age? = none,  // none if it's for both
+  only_for: Age? = none,             // none if it's for both
+  reserved_for: PartyNames? = none,  // none if it's open to all parties
 }
 
 // A null is refused, since reading it as "for everyone" would hide a setting that was lost.
@@ -42,4 +44,12 @@ pub fn Dish.is_for(self, age: Age?) -> Bool {
 
   only = @only_for else return true
   age == only
+}
+
+pub spec fn is_reserved_for(dish: Dish, party: Str?) -> Bool {
+  dish.reserved_for is some(names) and party is some(name) and names.has(name)
+}
+
+internal fn Dish.reserved_names(self) -> [Text] {
+  if @reserved_for is some(names) { names } else { [] }
 }

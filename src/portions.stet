@@ -13,8 +13,9 @@ const units_per_portion = 10_000
 
 // What one party eats of one dish, which is `appetite * popularity / ways` portions.
 pub data Share {
-  party: Size,       // its position in the guest list
+  party: Size,  // its position in the guest list
   age: Age? = none,  // none for the whole party, if no dish in the course is for just one age
+  is_reserved: Bool = false,  // whether they're served reserved dishes, and so no open ones
   appetite: Appetite,
   ways: Positive,  // the total popularity of the dishes that the appetite is spread over
 }

@@ -7,7 +7,7 @@ import ./guests { Appetites, Party }
 import ./menu { Age, Course, Dish }
 import ./ordinary { are_ordinary_appetites, is_ordinary_order, most_dishes }
 import ./portions { Appetite, Portions, fits_in, shares_that_fit }
-import ./serving { Diner, count_ways, is_served, total_popularity }
+import ./serving { Diner, Menu, is_served, total_popularity }
 import ./trays {
   Order, crumbs_eaten, is_for, is_spread, multiple_divides, portions_by_party, scale_of,
 }
@@ -43,10 +43,12 @@ pub spec fn is_exact_room(
   full = room.first_to_run_out else return room.adults == 0 and not has_main
   has_main
     and (every order in orders {
-      if is_served(order.dish, diner) { room.adults <= room_left(order, diner, dishes, appetites) }
+      if is_served(order.dish, dishes, diner) {
+        room.adults <= room_left(order, diner, dishes, appetites)
+      }
     })
     and full < orders.size
-    and is_served(orders[full].dish, diner)
+    and is_served(orders[full].dish, dishes, diner)
     and room.adults == room_left(orders[full], diner, dishes, appetites)
 }
 
@@ -70,7 +72,8 @@ pub spec fn extra_adults(parties: [Party], more: [Party]) -> Int {
   more.sum(party => party.adults) - parties.sum(party => party.adults)
 }
 
-pub fn find_room(needs: [Need], orders: [Order], dishes: [Dish], appetites: Appetites) -> Room {
+pub fn find_room(needs: [Need], orders: [Order], menu: Menu, appetites: Appetites) -> Room {
+  spec dishes = menu.dishes
   proved require orders.map(order => order.dish) == dishes
   claim if are_ordinary_appetites(appetites)
       and orders.size <= most_dishes
@@ -83,29 +86,32 @@ pub fn find_room(needs: [Need], orders: [Order], dishes: [Dish], appetites: Appe
   }
 
   diner = Diner { needs, age: :adults }
-  ways = Course.all.map(course => count_ways(dishes, course, diner))
-  if ways[Int(Course.main)] == 0 { return Room { needs, adults: 0, first_to_run_out: none } }
+  servings = Course.all.map(course => menu.serving(course, diner))
+  if servings[Int(Course.main)].ways == 0 {
+    return Room { needs, adults: 0, first_to_run_out: none }
+  }
 
   var fewest: Count = 0, first_to_run_out: Size? = none
   for at, order in orders {
     invariant every done in orders[..at] {
-      if is_served(done.dish, diner) {
+      if is_served(done.dish, dishes, diner) {
         first_to_run_out is not none and fewest <= room_left(done, diner, dishes, appetites)
       }
     }
 
     invariant if first_to_run_out is some(full) {
       full < at
-        and is_served(orders[full].dish, diner)
+        and is_served(orders[full].dish, dishes, diner)
         and fewest == room_left(orders[full], diner, dishes, appetites)
     }
 
-    if not diner.can_have(order.dish) { continue }
     course = order.dish.course
+    serving = servings[Int(course)]
+    if not menu.serves(at, diner, serving.is_reserved) { continue }
     appetite = Appetite.units(times(appetites.of_adult(course).units, 100 * order.dish.popularity))
     capacity = times(order.trays, order.dish.serves)
-    adults = order.portions.room_in(capacity, appetite, ways[Int(course)])
-    prove ways[Int(course)] == total_popularity(dishes, course, diner)
+    adults = order.portions.room_in(capacity, appetite, serving.ways)
+    prove serving.ways == total_popularity(dishes, course, diner)
     if first_to_run_out is none or adults < fewest {
       fewest = adults
       first_to_run_out = at

@@ -4,7 +4,7 @@ import ./bill { Rates }
 import ../catering { Event }
 import ./diet { Need }
 import ./guests { Appetites, Party }
-import ./menu { Age, Course, Dish, Popularity }
+import ./menu { Age, Course, Dish, PartyNames, Popularity }
 
 pub const feast_json: [u8] = embed "../examples/feast.json"
 
@@ -23,7 +23,10 @@ pub fn party(adults: Count, children: Count = 0, diet: Str = "") -> Party {
 pub type Few = Int where 0 <= it <= 12
 pub data Diet { is_vegan: Bool, is_vegetarian: Bool, is_nut_free: Bool }
 pub data SmallParty { adults: Few, children: Few, diet: Diet } where adults + children > 0
-pub data Settings { popularity: Popularity, only_for: Age? }
+
+// Positions in the guest list, which wrap around. If there are none, the dish is open to all.
+pub type Seats = List<Few> where it.size <= 3
+pub data Settings { popularity: Popularity, only_for: Age?, reserved_for: Seats }
 pub data SmallDish { course: Course, serves: Few, diet: Diet, settings: Settings? } where serves > 0
 pub type SmallGuests = List<SmallParty> where 1 <= it.size <= 6
 pub type SmallMenu = List<SmallDish> where it.size <= 8
@@ -34,16 +37,31 @@ fn Diet.labels(self) -> Text {
     + (if @is_nut_free { "nut-free" } else { "" })
 }
 
-fn small_dish(small: SmallDish) -> Dish {
+// Returns the positions of the parties that the dish is reserved for, which may repeat.
+pub fn SmallDish.owners(self, guests: SmallGuests) -> List<Int> {
+  settings = @settings else return []
+  settings.reserved_for.map(seat => seat % guests.size)
+}
+
+fn small_dish(small: SmallDish, guests: SmallGuests) -> Dish {
   plain = dish("Dish", small.course, small.serves, small.diet.labels())
   settings = small.settings else return plain
-  Dish { ..plain, popularity: settings.popularity, only_for: settings.only_for }
+  names: List<Text> = small.owners(guests).map(at => "Party {at}")
+  Dish {
+    ..plain,
+    popularity: settings.popularity,
+    only_for: settings.only_for,
+    reserved_for: PartyNames.of(names),
+  }
 }
 
 pub fn small_event(guests: SmallGuests, menu: SmallMenu) -> Event {
   Event {
-    guests: guests.map(small => party(small.adults, small.children, small.diet.labels())),
-    menu: menu.map(small_dish),
+    guests: List.filled_by(guests.size, at => Party {
+      ..party(guests[at].adults, guests[at].children, guests[at].diet.labels()),
+      name: "Party {at}",
+    }),
+    menu: menu.map(small => small_dish(small, guests)),
     appetites: Appetites { side: 2 },
     rates: Rates { staff: none },
   }
@@ -60,19 +78,36 @@ pub fn SmallParty.count(self, age: Age) -> Int {
 }
 
 // Returns the positions of the dishes that a party's adults or children are served in a course.
-pub fn model_served(guests: SmallParty, age: Age, course: Course, menu: SmallMenu) -> List<Int> {
+pub fn model_served(
+  guests: SmallGuests,
+  party_at: Int,
+  age: Age,
+  course: Course,
+  menu: SmallMenu,
+) -> List<Int> {
   var kept = List<Int>()
   for at, food in menu {
     is_for_age = (food.settings?.only_for else age) == age
-    if food.course == course and model_can_eat(guests.diet, food.diet) and is_for_age {
+    if food.course == course and model_can_eat(guests[party_at].diet, food.diet) and is_for_age {
       kept.push(at)
     }
   }
 
-  kept
+  reserved = kept.filter(at => menu[at].owners(guests).has(party_at))
+  if reserved.is_empty() { kept.filter(at => menu[at].owners(guests).is_empty()) } else { reserved }
 }
 
 // Counts those of a party's adults or children who are served nothing in a course.
-pub fn model_unserved(guests: SmallParty, age: Age, course: Course, menu: SmallMenu) -> Int {
-  if model_served(guests, age, course, menu).is_empty() { guests.count(age) } else { 0 }
+pub fn model_unserved(
+  guests: SmallGuests,
+  party_at: Int,
+  age: Age,
+  course: Course,
+  menu: SmallMenu,
+) -> Int {
+  if model_served(guests, party_at, age, course, menu).is_empty() {
+    guests[party_at].count(age)
+  } else {
+    0
+  }
 }

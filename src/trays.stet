@@ -9,7 +9,7 @@ import ./ordinary {
   most_guests, most_per_guest, most_portions,
 }
 import ./portions { Portions, Share, fits_in, is_sum_of, total_appetite }
-import ./serving { count_ways, is_served, total_popularity }
+import ./serving { Menu, Serving, has_own_dish, is_served, total_popularity }
 
 // What's ordered of one dish, and for whom.
 pub type Order {
@@ -43,6 +43,7 @@ pub spec fn is_fair_share(
     and every age: Age {
       if is_for(share, share.party, age) {
         share.ways == total_popularity(dishes, course, party.diner(age))
+          and share.is_reserved == has_own_dish(dishes, course, party.diner(age))
       }
     }
 }
@@ -61,7 +62,7 @@ pub spec fn is_spread(
       every age: Age {
         if count_of(party, age) > 0 {
           order.shares.count(share => is_for(share, at, age))
-            == if is_served(order.dish, party.diner(age)) { 1 } else { 0 }
+            == if is_served(order.dish, dishes, party.diner(age)) { 1 } else { 0 }
         }
       }
     }
@@ -87,7 +88,8 @@ spec fn are_course_shares(
 }
 
 // Returns an order for each dish, in the menu's order. A dish that nobody is served gets no trays.
-pub fn order_trays(parties: [Party], dishes: [Dish], appetites: Appetites) -> List<Order> {
+pub fn order_trays(parties: [Party], menu: Menu, appetites: Appetites) -> List<Order> {
+  spec dishes = menu.dishes
   claim if is_ordinary_meal(parties, dishes, appetites) {
     succeeds and every order in result { is_ordinary_order(order) }
   }
@@ -97,9 +99,9 @@ pub fn order_trays(parties: [Party], dishes: [Dish], appetites: Appetites) -> Li
     every order in result { is_spread(order, parties, dishes, appetites) }
   }
 
-  shares_by_course = Course.all.map(course => course_shares(course, parties, dishes, appetites))
+  shares_by_course = Course.all.map(course => course_shares(course, parties, menu, appetites))
   var orders = List<Order>()
-  for dish in dishes {
+  for at, dish in menu.dishes {
     invariant every done in orders { is_spread(done, parties, dishes, appetites) }
     invariant if is_ordinary_meal(parties, dishes, appetites) {
       every done in orders { is_ordinary_order(done) }
@@ -107,7 +109,7 @@ pub fn order_trays(parties: [Party], dishes: [Dish], appetites: Appetites) -> Li
 
     in_course = shares_by_course[Int(dish.course)]
     prove are_course_shares(in_course, dish.course, parties, dishes, appetites)
-    order = Order(dish, shares_of(dish, in_course, parties))
+    order = Order(dish, shares_of(at, menu, in_course, parties))
     orders.push(order)
   }
 
@@ -129,27 +131,30 @@ fn Order.new(take dish: Dish, take shares: List<Share>) -> Order {
   Order { dish, shares, portions, trays, cost }
 }
 
-// Keeps the shares of the guests who are served the dish.
-fn shares_of(dish: Dish, in_course: [Share], parties: [Party]) -> List<Share> {
+// Keeps the shares of the guests who are served the dish at this position.
+fn shares_of(dish: Size, menu: Menu, in_course: [Share], parties: [Party]) -> List<Share> {
+  require dish < menu.dishes.size
   proved require every share in in_course { share.party < parties.size }
   claim every share in result { in_course.has(share) }
   claim total_appetite(result) <= total_appetite(in_course)
   claim every at, party in parties {
     every age: Age {
       result.count(share => is_for(share, at, age)) == in_course.count(share => {
-        is_for(share, at, age) and is_served(dish, party.diner(share.age))
+        is_for(share, at, age) and menu.serves(dish, party.diner(share.age), share.is_reserved)
       })
     }
   }
 
-  in_course.filter(share => parties[share.party].diner(share.age).can_have(dish))
+  in_course.filter(
+    share => menu.serves(dish, parties[share.party].diner(share.age), share.is_reserved)
+  )
 }
 
 // Returns each party's appetite in a course, and how many ways it's split.
 fn course_shares(
   course: Course,
   parties: [Party],
-  dishes: [Dish],
+  menu: Menu,
   appetites: Appetites,
 ) -> List<Share> {
   claim if guest_count(parties) <= most_guests and are_ordinary_appetites(appetites) {
@@ -157,11 +162,11 @@ fn course_shares(
   }
 
   claim if succeeds {
-    are_course_shares(result, course, parties, dishes, appetites)
+    are_course_shares(result, course, parties, menu.dishes, appetites)
   }
 
   // A party is only taken apart if that can matter, since it doubles the time and the memory.
-  is_split = dishes.any(dish => dish.course == course and dish.only_for is not none)
+  is_split = menu.dishes.any(dish => dish.course == course and dish.only_for is not none)
   ages: List<Age?> = if is_split { [:adults, :children] } else { [none] }
   var shares = List<Share>()
   for at, party in parties {
@@ -177,10 +182,10 @@ fn course_shares(
 
     for age in ages {
       if not party.has_any(age) { continue }
-      ways = count_ways(dishes, course, party.diner(age))
+      Serving { is_reserved, ways } = menu.serving(course, party.diner(age))
       if ways > 0 {
         appetite = party.appetite(age, course, appetites)
-        shares.push(Share { party: at, age, appetite, ways })
+        shares.push(Share { party: at, age, is_reserved, appetite, ways })
       }
     }
   }

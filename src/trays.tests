@@ -1,7 +1,7 @@
 import ./samples { dish, party }
 
 fn summary(parties: [Party], dishes: [Dish]) -> Text {
-  orders = order_trays(parties, dishes, Appetites {})
+  orders = order_trays(parties, Menu(dishes), Appetites {})
   orders.map(order => "{order.dish.name} {order.portions} in {order.trays}").join(", ")
 }
 
@@ -29,7 +29,7 @@ test "listing guests one at a time buys the same trays" {
 
 test "an order says whose shares it holds" {
   dishes = [dish("Turkey", :main), dish("Squash", :main, suits: "vegan")]
-  orders = order_trays([party(3, diet: "vegan"), party(8)], dishes, Appetites {})
+  orders = order_trays([party(3, diet: "vegan"), party(8)], Menu(dishes), Appetites {})
   expect orders[0].shares == [Share { party: 1, appetite: 8, ways: 2 }]
   expect orders[1].shares
     == [Share { party: 0, appetite: 3, ways: 1 }, Share { party: 1, appetite: 8, ways: 2 }]
@@ -37,7 +37,7 @@ test "an order says whose shares it holds" {
 
 test "adults and children each spread their appetite over their own dishes" {
   dishes = [dish("Turkey", :main), Dish { ..dish("Macaroni", :main), only_for: :children }]
-  orders = order_trays([party(3, 4), party(1)], dishes, Appetites {})
+  orders = order_trays([party(3, 4), party(1)], Menu(dishes), Appetites {})
   children = Share { party: 0, age: :children, appetite: 2, ways: 2 }
   expect orders[1].shares == [children]
   expect orders[0].shares == [

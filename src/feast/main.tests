@@ -146,3 +146,36 @@ test "a warning or a note counts only those who go without" with scenarios {
     """
   with_tool(() => { expect outline(event(guests, menu)) == expected })
 }
+
+test "a party's adults are served their reserved dishes, and its children an open one"
+    with scenarios {
+  guests = [`{"name": "Head table", "adults": 4, "children": 2}`, `{"name": "Hall", "adults": 20}`]
+  reserved = `"reserved_for": ["Head table"], "only_for": "adults"`
+  menu = [
+    main_dish("Turkey", 12, 100),
+    main_dish("Lobster", 5, 150, reserved + `, "popularity": 3`),
+    main_dish("Duck", 2, 50, reserved),
+  ]
+  expected = """
+    exit 0
+    main Turkey 21.00 12 2 $200.00
+    main Lobster 3.00 5 1 $150.00
+    main Duck 1.00 2 1 $50.00
+    Total $400.00
+    no dietary needs 3 Turkey
+    """
+  with_tool(() => { expect outline(event(guests, menu)) == expected })
+}
+
+test "those whom the only main isn't reserved for go without" with scenarios {
+  guests = [`{"name": "Family", "adults": 8}`, `{"name": "Theo", "adults": 1}`]
+  menu = [main_dish("Turkey", 10, 100, `"reserved_for": ["Theo", "Theo"]`)]
+  expected = """
+    exit 1
+    WARNING: no main course for Family (8 adults; no dietary needs)
+    main Turkey 1.00 10 1 $100.00
+    Total $100.00
+    no dietary needs 0 no main course
+    """
+  with_tool(() => { expect outline(event(guests, menu)) == expected })
+}

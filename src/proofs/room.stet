@@ -9,7 +9,7 @@ spec fn outgrows(
   dishes: [Dish],
   appetites: Appetites,
 ) -> Bool {
-  is_served(order.dish, diner) and extra > room_left(order, diner, dishes, appetites)
+  is_served(order.dish, dishes, diner) and extra > room_left(order, diner, dishes, appetites)
 }
 
 spec fn crumbs_per_adult(
@@ -20,7 +20,7 @@ spec fn crumbs_per_adult(
   scale: Int,
 ) -> Int {
   ways = total_popularity(dishes, dish.course, Diner { needs, age: :adults })
-  if ways == 0 or not is_served(dish, Diner { needs, age: :adults }) { return 0 }
+  if ways == 0 or not is_served(dish, dishes, Diner { needs, age: :adults }) { return 0 }
   appetites.of_adult(dish.course).units * 100 * (scale / ways)
 }
 
@@ -28,7 +28,7 @@ proof fn same_diet_eats_the_same(needs: [Need], party: Party, dish: Dish, dishes
   require is_same_diet(needs, party.needs)
 
   spec diner = Diner { needs, age: :adults }
-  claim is_served(dish, diner) == is_served(dish, party.diner(:adults))
+  claim is_served(dish, dishes, diner) == is_served(dish, dishes, party.diner(:adults))
   claim total_popularity(dishes, dish.course, diner)
     == total_popularity(dishes, dish.course, party.diner(:adults))
 }
@@ -91,7 +91,7 @@ proof fn requoted_order(
   spec capacity = before.trays * dish.serves
   claim after.trays >= before.trays
   claim (after.trays > before.trays)
-    == (is_served(dish, Diner { needs, age: :adults })
+    == (is_served(dish, dishes, Diner { needs, age: :adults })
       and extra > shares_that_fit(before.portions, capacity, units, ways))
 
   // The two orders have different denominators, so both are counted in crumbs of their product.
@@ -111,7 +111,7 @@ proof fn requoted_order(
   trays_are_fewest(after, before.trays)
   fits_when_scaled(before.portions, capacity, b)
   fits_when_scaled(after.portions, capacity, a)
-  if is_served(dish, Diner { needs, age: :adults }) {
+  if is_served(dish, dishes, Diner { needs, age: :adults }) {
     prove ways > 0
     if extra > 0 {
       // Some party on the longer list has this diet, so its share divides the new scale.

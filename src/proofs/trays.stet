@@ -23,7 +23,7 @@ spec fn crumbs_at_age(
   scale: Int,
 ) -> Int {
   ways = total_popularity(dishes, dish.course, party.diner(age))
-  if ways == 0 or not is_served(dish, party.diner(age)) { return 0 }
+  if ways == 0 or not is_served(dish, dishes, party.diner(age)) { return 0 }
   units_eaten(party, age, dish.course, appetites) * (scale / ways)
 }
 
