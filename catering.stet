@@ -13,6 +13,7 @@ import ./src/ordinary {
 }
 import ./src/portions
 import ./src/rentals { is_rental_for }
+import ./src/reservations { are_valid_reservations, find_named }
 import ./src/room {
   extra_adults, find_room, is_exact_room, only_adds_adults, room_is_just_what_fits,
 }
@@ -57,6 +58,9 @@ pub type Dollars = amounts.Dollars
 pub type Price = amounts.Price
 pub type TooLarge = amounts.TooLarge
 
+// The failure when a dish is reserved for a name that isn't just one party's.
+pub type BadReservation = reservations.BadReservation
+
 pub type GuestList = List<Party> where not it.is_empty(), "can't be empty"
 
 pub data Event {
@@ -82,14 +86,18 @@ pub data Quote {
 }
 
 // An event is quoted even if it leaves someone without a main course, so ask `is_anyone_unfed`.
-pub fn quote(event: Event) -> Quote fails TooLarge {
+pub fn quote(event: Event) -> Quote fails TooLarge | BadReservation {
   // The only recursion is in big's multiplication and division, which halve their numbers.
   claim never panics except ["deep recursion"]
   claim terminates
 
-  // An event of ordinary size is never refused.
+  // Each name that a dish is reserved for has to be just one party's.
+  claim (fails BadReservation) == not are_valid_reservations(event.guests, event.menu)
+
+  // An event of ordinary size is never refused for anything else.
   claim if is_ordinary_meal(event.guests, event.menu, event.appetites)
-      and are_ordinary_rates(event.rates) {
+      and are_ordinary_rates(event.rates)
+      and are_valid_reservations(event.guests, event.menu) {
     succeeds
   }
 
@@ -192,6 +200,7 @@ pub fn quote(event: Event) -> Quote fails TooLarge {
     }
   }
 
+  _ = find_named(event.guests, event.menu)
   headcount = Headcount.of(event.guests)
   menu = Menu(event.menu)
   orders = order_trays(event.guests, menu, event.appetites)

@@ -213,7 +213,15 @@ test "the extra guests need no other tray, and one more does" (
   }
 }
 
-test "any event is either quoted or refused as too large" (event: Event) {
-  quoted = quote(event) catch TooLarge(_) { return }
+test "any event is quoted, or refused as too large or for a name" (event: Event) {
+  quoted = quote(event) catch e {
+    if e is BadReservation(bad) {
+      expect (event.menu[bad.dish].reserved_for else [""])[bad.position] == bad.name
+      expect event.guests.count(party => party.name == bad.name) != 1
+    }
+
+    return
+  }
+
   expect quoted.bill.total >= event.rates.food_minimum
 }

@@ -179,3 +179,48 @@ test "those whom the only main isn't reserved for go without" with scenarios {
     """
   with_tool(() => { expect outline(event(guests, menu)) == expected })
 }
+
+fn risotto_event(more_guests: Str = "") -> Text {
+  guests = [
+    `{"name": "Family", "adults": 8}`,
+    `{"name": "Theo", "adults": 1, "needs": ["nut-free"]}` + more_guests,
+  ]
+  event(guests, [
+    main_dish("Turkey", 10, 100, `"suits": ["nut-free"]`),
+    main_dish("Risotto", 1, 24, `"reserved_for": ["Theo"]`),
+  ])
+}
+
+// Returns the message for an event that has to be refused.
+fn refusal(input: Str) -> Text {
+  run = run_command("", input)
+  expect (run.exit_code, run.stdout) == (2, "")
+  run.stderr.trim_prefix("feast: ").trim_end()
+}
+
+test "a bad setting is refused, with its place" with scenarios {
+  with_tool(() => {
+    reserved_for = risotto_event().replace(`["Theo"]`, "NAMES")
+    expect refusal(reserved_for.replace("NAMES", `["theo"]`))
+      == `"menu[1].reserved_for[0]": no party is named theo`
+    expect refusal(reserved_for.replace("NAMES", `["Theo", "Zoë's\nguests"]`))
+      == `"menu[1].reserved_for[1]": no party is named "Zoë's\x0aguests"`
+    expect refusal(reserved_for.replace("NAMES", "[]")) == `"menu[1].reserved_for": can't be empty`
+    expect refusal(risotto_event(`, {"name": "Theo", "adults": 1}`))
+      == `"menu[1].reserved_for[0]": more than one party is named Theo`
+
+    turkey = risotto_event().replace(`"suits"`, `SETTING, "suits"`)
+    expect refusal(turkey.replace("SETTING", `"popularity": ` + each("0", "101", "1.5")))
+      .starts_with(`"menu[0].popularity": must be`)
+    expect refusal(turkey.replace("SETTING", `"only_for": "teens"`))
+      == `"menu[0].only_for": must be adults or children`
+  })
+}
+
+test "parties may share a name that no dish lists" with scenarios {
+  with_tool(() => {
+    printed = outline(risotto_event(`, {"name": "Family", "adults": 1}`))
+    expect printed.starts_with("exit 0\n")
+      and printed.contains("\nmain Turkey 10.00 10 1 $100.00\n")
+  })
+}

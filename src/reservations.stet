@@ -1,0 +1,64 @@
+// Matches the names that dishes are reserved for with the guest list.
+import ./amounts { Count }
+import ./guests { Party }
+import ./menu { Dish, is_reserved_for }
+
+// A name in a dish's `reserved_for` that matches no party, or more than one.
+pub data BadReservation {
+  dish: Size,      // its position in the menu
+  position: Size,  // the name's, in `reserved_for`
+  name: Text,
+  matches: Count,  // how many parties have that name
+}
+
+pub BadReservation is Shown {
+  fn text(self) -> LogLine {
+    place: Text = "menu[{@dish}].reserved_for[{@position}]"
+    if @matches == 0 {
+      "{place}: no party is named {@name}"
+    } else {
+      "{place}: more than one party is named {@name}"
+    }
+  }
+}
+
+pub spec fn are_valid_reservations(parties: [Party], dishes: [Dish]) -> Bool {
+  every dish in dishes {
+    if dish.reserved_for is some(names) {
+      every name in names { parties.count(party => party.name == name) == 1 }
+    }
+  }
+}
+
+pub spec fn is_named(party: Party, dishes: [Dish]) -> Bool {
+  any dish in dishes { is_reserved_for(dish, party.name) }
+}
+
+// Returns the positions of the parties that some dish names, in order. Other parties may share a
+// name.
+pub fn find_named(parties: [Party], dishes: [Dish]) -> List<Size> fails BadReservation {
+  claim succeeds == are_valid_reservations(parties, dishes)
+  claim if succeeds {
+    (every at in result { at < parties.size })
+      and every at, party in parties { result.has(at) == is_named(party, dishes) }
+  }
+
+  var listed = Set<Text>()
+  for dish in dishes { listed.extend(dish.reserved_names()) }
+
+  var named = List<Size>(), counts = Map<Text, Int>()
+  for at, party in parties {
+    if not listed.has(party.name) { continue }
+    named.push(at)
+    counts.increment(party.name)
+  }
+
+  for at, dish in dishes {
+    for position, name in dish.reserved_names() {
+      matches = counts.get(name) else 0
+      if matches != 1 { fail BadReservation { dish: at, position, name, matches } }
+    }
+  }
+
+  named
+}
