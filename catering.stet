@@ -13,7 +13,7 @@ import ./src/ordinary {
 }
 import ./src/portions
 import ./src/rentals { is_rental_for }
-import ./src/reservations { are_valid_reservations, find_named }
+import ./src/reservations { are_valid_reservations, find_clashes, find_named, is_clash }
 import ./src/room {
   extra_adults, find_room, is_exact_room, only_adds_adults, room_is_just_what_fits,
 }
@@ -46,6 +46,7 @@ pub type Portions = portions.Portions
 pub type Share = portions.Share
 pub type Appetite = portions.Appetite
 pub type Gap = gaps.Gap
+pub type Clash = reservations.Clash
 pub type Crew = staff.Crew
 pub type Rental = rentals.Rental
 pub type Bill = bill.Bill
@@ -79,6 +80,7 @@ pub data Quote {
   headcount: Headcount,
   orders: List<Order>,  // one for each dish, in the menu's order
   gaps: List<Gap>,
+  clashes: List<Clash>,  // dishes that are reserved for a party who can't eat them
   crew: Crew,
   rentals: List<Rental>,
   bill: Bill,
@@ -144,6 +146,15 @@ pub fn quote(event: Event) -> Quote fails TooLarge | BadReservation {
   claim if succeeds {
     every gap in result.gaps {
       gap.party < event.guests.size and is_gap_of(gap, event.guests[gap.party], event.menu)
+    }
+  }
+
+  // A clash is reported for just the dishes that are reserved for a party who can't eat them.
+  claim if succeeds {
+    every dish_at, dish in event.menu {
+      every at, party in event.guests {
+        result.clashes.has(Clash { dish: dish_at, party: at }) == is_clash(dish, party)
+      }
     }
   }
 
@@ -236,8 +247,9 @@ pub fn quote(event: Event) -> Quote fails TooLarge | BadReservation {
   )
 
   gaps = find_gaps(event.guests, menu)
+  clashes = find_clashes(event.guests, menu)
   room = list_diets(event.guests).map(needs => find_room(needs, orders, menu, event.appetites))
-  Quote { headcount, orders, gaps, crew, rentals, bill, room }
+  Quote { headcount, orders, gaps, clashes, crew, rentals, bill, room }
 }
 
 // Returns true if any guest is left without a main course.

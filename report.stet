@@ -11,7 +11,7 @@ import ./catering { Event, Quote }
 import ./src/diet { Need }
 import ./src/gaps { Gap, has_gap }
 import ./src/guests { Headcount, Party }
-import ./src/menu { Course }
+import ./src/menu { Course, Dish }
 import ./src/trays { Order }
 
 // `quote` has to be this event's, since it refers to guests and dishes by their positions.
@@ -22,7 +22,7 @@ pub fn render(event: Event, quote: Quote) -> Text {
 
   sections = [
     "Catering quote for {people(quote.headcount)}\n",
-    gaps_section(event, quote),
+    notes_section(event, quote),
     trays_section(quote.orders),
     hire_section(event.rates, quote),
     bill_table(bill_lines(event.rates, quote.bill)),
@@ -84,13 +84,20 @@ spec fn note_about(party: Party, course: Course) -> [u8] {
   "Note: no " + course.name + " for " + printf.replace_control_chars(party.name) + " ("
 }
 
-// Those who have no main course come first.
-fn gaps_section(event: Event, quote: Quote) -> Text {
+// Those who have no main course come first, and reserved dishes that can't be eaten come last.
+fn notes_section(event: Event, quote: Quote) -> Text {
   claim every gap in quote.gaps { result.contains(gap_line(event.guests[gap.party], gap)) }
 
   gaps = quote.gaps.sorted_by(gap => gap.course != :main)
   lines = gaps.map(gap => gap_line(event.guests[gap.party], gap))
-  lines.join("")
+  notes = quote.clashes.map(clash => clash_line(event.menu[clash.dish], event.guests[clash.party]))
+  lines.join("") + notes.join("")
+}
+
+fn clash_line(dish: Dish, party: Party) -> Text {
+  dish_name = printf.replace_control_chars(dish.name)
+  party_name = printf.replace_control_chars(party.name)
+  "Note: {dish_name} is reserved for {party_name}, who can't eat it\n"
 }
 
 fn gap_line(party: Party, gap: Gap) -> Text {

@@ -1,7 +1,7 @@
 // These tests read the printed quote back, as the host would.
 import ./src/amounts { Dollars }
 import ./src/rentals { Basis, RentalRate }
-import ./src/samples { Few, SmallGuests, SmallMenu, model_unserved, small_event }
+import ./src/samples { Few, SmallGuests, SmallMenu, model_can_eat, model_unserved, small_event }
 import ./src/staff { StaffRates }
 
 type Cents = Int where 0 <= it <= 10_000_000
@@ -147,7 +147,8 @@ test "just the guests with no main course are warned about, before any note" (
 ) {
   var event = small_event(guests, menu)
   for edit party in event.guests { party.name += " {surname}" }
-  for edit dish in event.menu {
+  for at, edit dish in event.menu {
+    dish.name = "Dish {at} {surname}"
     if dish.reserved_for is some(names) {
       dish.reserved_for = names.map(name => "{name} {surname}")
     }
@@ -166,6 +167,14 @@ test "just the guests with no main course are warned about, before any note" (
       } else if menu.any(food => food.course == course) {
         notes.push("Note: no {course.name} for {who}")
       }
+    }
+  }
+
+  for dish_at, food in menu {
+    for at, party in guests {
+      if not food.owners(guests).has(at) or model_can_eat(party.diet, food.diet) { continue }
+      note = "Note: Dish {dish_at} {surname} is reserved for Party {at} {surname}, who can't eat it"
+      notes.push(printf.replace_control_chars(note))
     }
   }
 

@@ -1,7 +1,8 @@
 // Matches the names that dishes are reserved for with the guest list.
 import ./amounts { Count }
 import ./guests { Party }
-import ./menu { Dish, is_reserved_for }
+import ./menu { Dish, is_reserved_for, is_safe }
+import ./serving { Menu }
 
 // A name in a dish's `reserved_for` that matches no party, or more than one.
 pub data BadReservation {
@@ -61,4 +62,41 @@ pub fn find_named(parties: [Party], dishes: [Dish]) -> List<Size> fails BadReser
   }
 
   named
+}
+
+// A dish that's reserved for a party whose needs it doesn't meet. They aren't served it.
+pub data Clash {
+  dish: Size,   // its position in the menu
+  party: Size,  // its position in the guest list
+}
+
+pub spec fn is_clash(dish: Dish, party: Party) -> Bool {
+  is_reserved_for(dish, party.name) and not is_safe(dish, party.needs)
+}
+
+// Returns the clashes in the menu's order, and then the guest list's.
+pub fn find_clashes(parties: [Party], menu: Menu) -> List<Clash> {
+  claim every clash in result {
+    clash.dish < menu.dishes.size
+      and clash.party < parties.size
+      and is_clash(menu.dishes[clash.dish], parties[clash.party])
+  }
+
+  claim every dish_at, dish in menu.dishes {
+    every at, party in parties {
+      if is_clash(dish, party) { result.has(Clash { dish: dish_at, party: at }) }
+    }
+  }
+
+  var clashes = List<Clash>()
+  for dish_at, dish in menu.dishes {
+    if dish.reserved_for is none { continue }
+    for at, party in parties {
+      if menu.reserves(dish_at, party.name) and not dish.is_edible_with(party.needs) {
+        clashes.push(Clash { dish: dish_at, party: at })
+      }
+    }
+  }
+
+  clashes
 }

@@ -1,5 +1,5 @@
 import ./menu { PartyNames }
-import ./samples { dish }
+import ./samples { dish, needs }
 
 fn parties_named(names: Str) -> List<Party> { names.words().map(name => Party { name, adults: 1 }) }
 
@@ -25,4 +25,11 @@ test "a name can't match two parties" {
     name: "Theo",
     matches: 2,
   }
+}
+
+test "a clash is about needs, whatever age the dish is for" {
+  parties = [Party { name: "Theo", adults: 1, needs: needs("vegan") }]
+  for_children = Dish { ..reserved(["Theo"]), only_for: :children }
+  dishes = [Dish { ..for_children, suits: needs("vegan") }, for_children, dish("Ham", :main)]
+  expect find_clashes(parties, Menu(dishes)) == [Clash { dish: 1, party: 0 }]
 }

@@ -67,7 +67,7 @@ pub fn small_event(guests: SmallGuests, menu: SmallMenu) -> Event {
   }
 }
 
-fn model_can_eat(guest: Diet, food: Diet) -> Bool {
+pub fn model_can_eat(guest: Diet, food: Diet) -> Bool {
   (food.is_vegan or not guest.is_vegan)
     and (food.is_vegan or food.is_vegetarian or not guest.is_vegetarian)
     and (food.is_nut_free or not guest.is_nut_free)

@@ -191,6 +191,27 @@ fn risotto_event(more_guests: Str = "") -> Text {
   ])
 }
 
+test "a reservation never overrides a need" with scenarios {
+  expected = """
+    exit 0
+    Note: Risotto is reserved for Theo, who can't eat it
+    main Turkey 9.00 10 1 $100.00
+    main Risotto 0.00 1 0 $0.00
+    Total $100.00
+    no dietary needs 1 Turkey
+    nut-free 1 Turkey
+    """
+  with_tool(() => { expect outline(risotto_event()) == expected })
+}
+
+test "the names in a reservation can't forge a line of the quote" with scenarios {
+  with_tool(() => {
+    forged = risotto_event().replace("Theo", `A\nTotal $1\u001b`).replace("Risotto", `B\nTotal $1`)
+    printed = run_command("", input: forged).stdout
+    expect printed.count("\nTotal") == 1 and not printed.has(0x1b)
+  })
+}
+
 // Returns the message for an event that has to be refused.
 fn refusal(input: Str) -> Text {
   run = run_command("", input)
