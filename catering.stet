@@ -13,9 +13,10 @@ import ./src/ordinary {
 }
 import ./src/portions
 import ./src/rentals { is_rental_for }
-import ./src/reservations { are_valid_reservations, find_clashes, find_named, is_clash }
+import ./src/reservations { are_valid_reservations, find_clashes, find_named, is_clash, is_named }
 import ./src/room {
-  extra_adults, find_room, is_exact_room, only_adds_adults, room_is_just_what_fits,
+  extra_adults, is_exact_room, newcomer, only_adds_adults, room_for_diet, room_is_just_what_fits,
+  room_to_join,
 }
 import ./src/serving { Menu }
 import ./src/staff { is_crew_for }
@@ -84,7 +85,7 @@ pub data Quote {
   crew: Crew,
   rentals: List<Rental>,
   bill: Bill,
-  room: List<Room>,  // for guests with no needs, and then for each diet on the guest list
+  room: List<Room>,  // for no needs, each diet on the guest list, and each party that a dish names
 }
 
 // An event is quoted even if it leaves someone without a main course, so ask `is_anyone_unfed`.
@@ -192,10 +193,15 @@ pub fn quote(event: Event) -> Quote fails TooLarge | BadReservation {
   }
 
   // Room is shown first for guests with no needs, and then for just the diets on the guest list.
-  claim if succeeds { result.room.size > 0 and result.room[0].needs.is_empty() }
+  claim if succeeds {
+    result.room.size > 0 and result.room[0].needs.is_empty() and result.room[0].joining is none
+  }
+
   claim if succeeds {
     every party in event.guests {
-      any room in result.room { is_same_diet(room.needs, party.needs) }
+      any room in result.room {
+        room.joining is none and is_same_diet(room.needs, party.needs)
+      }
     }
   }
 
@@ -205,13 +211,20 @@ pub fn quote(event: Event) -> Quote fails TooLarge | BadReservation {
     }
   }
 
+  // It's also shown for joining just the parties that a dish names.
   claim if succeeds {
-    every room in result.room {
-      is_exact_room(room, result.orders, event.menu, event.appetites)
+    every at, party in event.guests {
+      (any room in result.room { room.joining == at }) == is_named(party, event.menu)
     }
   }
 
-  _ = find_named(event.guests, event.menu)
+  claim if succeeds {
+    every room in result.room {
+      is_exact_room(room, newcomer(room, event.guests), result.orders, event.menu, event.appetites)
+    }
+  }
+
+  named = find_named(event.guests, event.menu)
   headcount = Headcount.of(event.guests)
   menu = Menu(event.menu)
   orders = order_trays(event.guests, menu, event.appetites)
@@ -248,8 +261,10 @@ pub fn quote(event: Event) -> Quote fails TooLarge | BadReservation {
 
   gaps = find_gaps(event.guests, menu)
   clashes = find_clashes(event.guests, menu)
-  room = list_diets(event.guests).map(needs => find_room(needs, orders, menu, event.appetites))
-  Quote { headcount, orders, gaps, clashes, crew, rentals, bill, room }
+  by_diet =
+    list_diets(event.guests).map(needs => room_for_diet(needs, orders, menu, event.appetites))
+  by_party = named.map(at => room_to_join(at, event.guests, orders, menu, event.appetites))
+  Quote { headcount, orders, gaps, clashes, crew, rentals, bill, room: by_diet + by_party }
 }
 
 // Returns true if any guest is left without a main course.
@@ -259,7 +274,7 @@ pub fn Quote.is_anyone_unfed(self) -> Bool { @gaps.any(gap => gap.course == :mai
 // orders the same trays. Inviting more needs another tray of the dish that the row names.
 pub proof fn invited_guests_fit(event: Event, larger: Event, room: Room) {
   require larger.menu == event.menu, larger.appetites == event.appetites
-  require only_adds_adults(event.guests, larger.guests, room.needs)
+  require only_adds_adults(event.guests, larger.guests, newcomer(room, event.guests), event.menu)
 
   spec extra = extra_adults(event.guests, larger.guests)
 
@@ -273,7 +288,14 @@ pub proof fn invited_guests_fit(event: Event, larger: Event, room: Room) {
 
   if quote(event) returns before and quote(larger) returns after and before.room.has(room) {
     room_is_just_what_fits(
-      room, before.orders, after.orders, event.guests, larger.guests, event.menu, event.appetites,
+      room,
+      newcomer(room, event.guests),
+      before.orders,
+      after.orders,
+      event.guests,
+      larger.guests,
+      event.menu,
+      event.appetites,
     )
   }
 }

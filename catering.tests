@@ -192,8 +192,11 @@ test "trays and flags match a plain model" (guests: SmallGuests, menu: SmallMenu
   })
 }
 
-fn trays_with_more(take event: Event, room: Room, adults: Int) -> List<Int> {
-  if adults > 0 {
+// The extra adults join the party at this position, or else come as a new one.
+fn trays_with_more(take event: Event, room: Room, party_at: Int?, adults: Int) -> List<Int> {
+  if party_at is some(at) {
+    event.guests[at].adults += adults
+  } else if adults > 0 {
     event.guests.push(Party { name: "More", adults, needs: room.needs })
   }
 
@@ -207,9 +210,39 @@ test "the extra guests need no other tray, and one more does" (
   event = small_event(guests, menu)
   for room in quote(event).room {
     full = room.first_to_run_out else continue
-    trays = trays_with_more(event, room, 0)
-    expect trays_with_more(event, room, room.adults) == trays
-    expect trays_with_more(event, room, room.adults + 1)[full] > trays[full]
+    var places: List<Int?> = [room.joining]
+    for at, party in event.guests {
+      is_open = not menu.any(food => food.owners(guests).has(at))
+      if room.joining is none and is_open and party.needs.sorted() == room.needs { places.push(at) }
+    }
+
+    trays = trays_with_more(event, room, none, 0)
+    for place in places {
+      expect trays_with_more(event, room, place, room.adults) == trays
+      expect trays_with_more(event, room, place, room.adults + 1)[full] > trays[full]
+    }
+  }
+}
+
+test "the rows for diets are followed by one for each named party, in order" (
+  guests: SmallGuests,
+  menu: SmallMenu,
+) {
+  event = small_event(guests, menu)
+  var expected: List<Int?> = List.filled(list_diets(event.guests).size, none)
+  for at in 0..guests.size {
+    if menu.any(food => food.owners(guests).has(at)) { expected.push(at) }
+  }
+
+  rows = quote(event).room
+  expect rows.size == expected.size
+  for at, room in rows {
+    expect room.joining == expected[at]
+    if room.joining is some(party_at) {
+      expect room.needs == event.guests[party_at].needs
+      expect (room.first_to_run_out is none)
+        == model_served(guests, party_at, :adults, :main, menu).is_empty()
+    }
   }
 }
 

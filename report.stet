@@ -26,7 +26,7 @@ pub fn render(event: Event, quote: Quote) -> Text {
     trays_section(quote.orders),
     hire_section(event.rates, quote),
     bill_table(bill_lines(event.rates, quote.bill)),
-    room_section(quote),
+    room_section(event.guests, quote),
   ]
   shown = sections.filter(section => not section.is_empty())
   page = shown.join("\n")
@@ -197,7 +197,7 @@ fn bill_table(lines: [BillLine]) -> Text {
   unicode.format_table(rows, [:left, :right])
 }
 
-fn room_section(quote: Quote) -> Text {
+fn room_section(parties: [Party], quote: Quote) -> Text {
   var rows: List<List<Text>> = [["Room for more guests (any one row)", "Adults", "Limited by"]]
   for room in quote.room {
     limit = if room.first_to_run_out is some(at) {
@@ -206,7 +206,13 @@ fn room_section(quote: Quote) -> Text {
       "no main course"
     }
 
-    rows.push([diet_name(room.needs), "{room.adults}", limit])
+    who = if room.joining is some(at) {
+      "joining {parties[at].name}"
+    } else {
+      diet_name(room.needs)
+    }
+
+    rows.push([who, "{room.adults}", limit])
   }
 
   unicode.format_table(rows, [:left, :right, :left])

@@ -136,7 +136,8 @@ test "each dish, server, rental and diet has a row with its own numbers" (
   expect diets.size == quote.room.size
   for at, room in quote.room {
     limit = room.first_to_run_out.map(full => "Dish {full}") else "no main course"
-    expect diets[at] == [diet_name(room.needs), "{room.adults}", limit]
+    who = room.joining.map(party => "joining Party {party}") else diet_name(room.needs)
+    expect diets[at] == [who, "{room.adults}", limit]
   }
 }
 

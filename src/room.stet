@@ -4,7 +4,7 @@ part proofs/room
 import ./amounts { Count, times }
 import ./diet { Need, is_same_diet }
 import ./guests { Appetites, Party }
-import ./menu { Age, Course, Dish }
+import ./menu { Age, Course, Dish, is_reserved_for }
 import ./ordinary { are_ordinary_appetites, is_ordinary_order, most_dishes }
 import ./portions { Appetite, Portions, fits_in, shares_that_fit }
 import ./serving { Diner, Menu, is_served, total_popularity }
@@ -15,13 +15,19 @@ import ./trays {
 // How many more adults with these needs could come before any dish needs another tray.
 pub data Room {
   needs: List<Need>,
+  // The position in the guest list of the party that they'd join, if it's one that a dish names.
+  joining: Size? = none,
   adults: Count,
   // A position in the menu. It's none if they'd be served no main course, and then `adults` is 0.
   first_to_run_out: Size?,
 }
 
-// One of the extra adults.
-pub spec fn newcomer(room: Room) -> Diner { Diner { needs: room.needs, age: :adults } }
+// One of the extra adults. Nothing is reserved for them, unless they join a party that a dish
+// names.
+pub spec fn newcomer(room: Room, parties: [Party]) -> Diner {
+  if room.joining is some(at) and at < parties.size { return parties[at].diner(:adults) }
+  Diner { needs: room.needs, age: :adults }
+}
 
 // How many more adults' shares fit in the order's trays.
 spec fn room_left(order: Order, diner: Diner, dishes: [Dish], appetites: Appetites) -> Int {
@@ -34,11 +40,11 @@ spec fn room_left(order: Order, diner: Diner, dishes: [Dish], appetites: Appetit
 // The extra adults fit in every dish that they'd be served, and one more wouldn't.
 pub spec fn is_exact_room(
   room: Room,
+  diner: Diner,
   orders: [Order],
   dishes: [Dish],
   appetites: Appetites,
 ) -> Bool {
-  diner = newcomer(room)
   has_main = total_popularity(dishes, :main, diner) > 0
   full = room.first_to_run_out else return room.adults == 0 and not has_main
   has_main
@@ -52,18 +58,31 @@ pub spec fn is_exact_room(
     and room.adults == room_left(orders[full], diner, dishes, appetites)
 }
 
-// `more` is the same guest list with any number of adults who have these needs. They may join the
-// parties that are on it, or come in new ones at its end.
-pub spec fn only_adds_adults(parties: [Party], more: [Party], needs: [Need]) -> Bool {
-  parties.size <= more.size and every at, party in more {
+// The party has the diner's diet, and the same dishes are reserved for both.
+pub spec fn eats_like(party: Party, diner: Diner, dishes: [Dish]) -> Bool {
+  is_same_diet(diner.needs, party.needs) and every dish in dishes {
+    is_reserved_for(dish, party.name) == is_reserved_for(dish, diner.party)
+  }
+}
+
+// `more` is the same guest list with any number of adults like the diner. They may join the parties
+// that are on it, or come in new ones at its end.
+pub spec fn only_adds_adults(
+  parties: [Party],
+  more: [Party],
+  diner: Diner,
+  dishes: [Dish],
+) -> Bool {
+  diner.age == :adults and parties.size <= more.size and every at, party in more {
     if at < parties.size {
       listed = parties[at]
-      party.needs == listed.needs
+      party.name == listed.name
+        and party.needs == listed.needs
         and party.children == listed.children
         and party.adults >= listed.adults
-        and (party.adults == listed.adults or is_same_diet(needs, party.needs))
+        and (party.adults == listed.adults or eats_like(party, diner, dishes))
     } else {
-      party.children == 0 and is_same_diet(needs, party.needs)
+      party.children == 0 and eats_like(party, diner, dishes)
     }
   }
 }
@@ -72,7 +91,31 @@ pub spec fn extra_adults(parties: [Party], more: [Party]) -> Int {
   more.sum(party => party.adults) - parties.sum(party => party.adults)
 }
 
-pub fn find_room(needs: [Need], orders: [Order], menu: Menu, appetites: Appetites) -> Room {
+pub fn room_for_diet(needs: [Need], orders: [Order], menu: Menu, appetites: Appetites) -> Room {
+  proved require orders.map(order => order.dish) == menu.dishes
+
+  find_room(Diner { needs, age: :adults }, joining: none, orders, menu, appetites)
+}
+
+pub fn room_to_join(
+  at: Size,
+  parties: [Party],
+  orders: [Order],
+  menu: Menu,
+  appetites: Appetites,
+) -> Room {
+  proved require orders.map(order => order.dish) == menu.dishes
+
+  find_room(parties[at].diner(:adults), joining: at, orders, menu, appetites)
+}
+
+fn find_room(
+  diner: Diner,
+  joining: Size?,
+  orders: [Order],
+  menu: Menu,
+  appetites: Appetites,
+) -> Room {
   spec dishes = menu.dishes
   proved require orders.map(order => order.dish) == dishes
   claim if are_ordinary_appetites(appetites)
@@ -82,13 +125,14 @@ pub fn find_room(needs: [Need], orders: [Order], menu: Menu, appetites: Appetite
   }
 
   claim if succeeds {
-    result.needs == needs and is_exact_room(result, orders, dishes, appetites)
+    result.needs == diner.needs
+      and result.joining == joining
+      and is_exact_room(result, diner, orders, dishes, appetites)
   }
 
-  diner = Diner { needs, age: :adults }
   servings = Course.all.map(course => menu.serving(course, diner))
   if servings[Int(Course.main)].ways == 0 {
-    return Room { needs, adults: 0, first_to_run_out: none }
+    return Room { needs: diner.needs, joining, adults: 0, first_to_run_out: none }
   }
 
   var fewest: Count = 0, first_to_run_out: Size? = none
@@ -118,5 +162,5 @@ pub fn find_room(needs: [Need], orders: [Order], menu: Menu, appetites: Appetite
     }
   }
 
-  Room { needs, adults: fewest, first_to_run_out }
+  Room { needs: diner.needs, joining, adults: fewest, first_to_run_out }
 }

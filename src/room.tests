@@ -8,7 +8,7 @@ fn room_for(diet: Str) -> (Int, Int?) {
     dish("Squash", :main, serves: 12, suits: "vegan"),
     dish("Pie", :dessert, serves: 24, suits: "vegan nut-free"),
   ]
-  room = find_room(
+  room = room_for_diet(
     needs(diet),
     order_trays([party(12)], Menu(dishes), Appetites {}),
     Menu(dishes),
@@ -29,8 +29,12 @@ test "there's no room for guests who would have no main course" {
 
 test "one full tray in any course leaves no room" {
   dishes = [dish("Turkey", :main, serves: 50), dish("Pie", :dessert)]
-  room =
-    find_room([], order_trays([party(10)], Menu(dishes), Appetites {}), Menu(dishes), Appetites {})
+  room = room_for_diet(
+    [],
+    order_trays([party(10)], Menu(dishes), Appetites {}),
+    Menu(dishes),
+    Appetites {},
+  )
   expect (room.adults, room.first_to_run_out) == (0, 1)
 }
 
@@ -38,7 +42,7 @@ test "a children's dish doesn't limit extra adults, or count as their main cours
   macaroni = Dish { ..dish("Macaroni", :main, serves: 1), only_for: :children }
   dishes = [macaroni, dish("Turkey", :main)]
   orders = order_trays([party(2, 4)], Menu(dishes), Appetites {})
-  room = find_room([], orders, Menu(dishes), Appetites {})
+  room = room_for_diet([], orders, Menu(dishes), Appetites {})
   expect (room.adults, room.first_to_run_out) == (7, 1)
-  expect find_room([], orders[..1], Menu(dishes[..1]), Appetites {}).first_to_run_out is none
+  expect room_for_diet([], orders[..1], Menu(dishes[..1]), Appetites {}).first_to_run_out is none
 }

@@ -163,6 +163,7 @@ test "a party's adults are served their reserved dishes, and its children an ope
     main Duck 1.00 2 1 $50.00
     Total $400.00
     no dietary needs 3 Turkey
+    joining Head table 2 Lobster
     """
   with_tool(() => { expect outline(event(guests, menu)) == expected })
 }
@@ -176,8 +177,48 @@ test "those whom the only main isn't reserved for go without" with scenarios {
     main Turkey 1.00 10 1 $100.00
     Total $100.00
     no dietary needs 0 no main course
+    joining Theo 9 Turkey
     """
   with_tool(() => { expect outline(event(guests, menu)) == expected })
+}
+
+test "the sample is mended by a plate for Theo and a children's dish" with scenarios {
+  added = [
+    main_dish("Theo's plate", 1, 24, `"suits": ["vegan", "nut-free"], "reserved_for": ["Theo"]`),
+    main_dish(
+      "Macaroni",
+      10,
+      45,
+      `"suits": ["vegetarian", "nut-free"], "only_for": "children", "popularity": 4`,
+    ),
+  ]
+  mended = feast_json.utf8_lossy()
+    .replace(`"Roast turkey"`, `"Roast turkey", "popularity": 3`)
+    .replace("\n  ],\n  \"appetites\"", ", {added.join(", ")}], \"appetites\"")
+  expected = """
+    exit 0
+    Note: no dessert for Aunt June (1 adult; gluten-free)
+    Note: no dessert for Theo (1 adult; vegan, nut-free)
+    starter Squash soup 50.50 20 3 $180.00
+    main Roast turkey 31.57 15 3 $495.00
+    main Chestnut Wellington 14.39 12 2 $240.00
+    main Theo's plate 1.00 1 1 $24.00
+    main Macaroni 3.55 10 1 $45.00
+    side Mashed potatoes 49.50 20 3 $144.00
+    side Green beans 51.50 20 3 $127.50
+    dessert Pumpkin pie 48.50 8 7 $196.00
+    Total $2,975.83
+    no dietary needs 7 Pumpkin pie
+    vegetarian 7 Pumpkin pie
+    gluten-free 8 Green beans
+    nut-free, vegan 0 no main course
+    joining Theo 0 Theo's plate
+    """
+  with_tool(() => {
+    expect outline(mended) == expected
+    printed = run_command("", input: mended).stdout
+    expect printed.contains(" $1,451.50\nTop-up") and printed.contains(" $48.50\nStaff")
+  })
 }
 
 fn risotto_event(more_guests: Str = "") -> Text {
@@ -200,6 +241,7 @@ test "a reservation never overrides a need" with scenarios {
     Total $100.00
     no dietary needs 1 Turkey
     nut-free 1 Turkey
+    joining Theo 1 Turkey
     """
   with_tool(() => { expect outline(risotto_event()) == expected })
 }

@@ -13,21 +13,19 @@ spec fn outgrows(
 }
 
 spec fn crumbs_per_adult(
-  needs: [Need],
+  diner: Diner,
   dish: Dish,
   dishes: [Dish],
   appetites: Appetites,
   scale: Int,
 ) -> Int {
-  ways = total_popularity(dishes, dish.course, Diner { needs, age: :adults })
-  if ways == 0 or not is_served(dish, dishes, Diner { needs, age: :adults }) { return 0 }
+  ways = total_popularity(dishes, dish.course, diner)
+  if ways == 0 or not is_served(dish, dishes, diner) { return 0 }
   appetites.of_adult(dish.course).units * 100 * (scale / ways)
 }
 
-proof fn same_diet_eats_the_same(needs: [Need], party: Party, dish: Dish, dishes: [Dish]) {
-  require is_same_diet(needs, party.needs)
-
-  spec diner = Diner { needs, age: :adults }
+proof fn alike_eat_the_same(diner: Diner, party: Party, dish: Dish, dishes: [Dish]) {
+  require diner.age == :adults, eats_like(party, diner, dishes), dishes.has(dish)
   claim is_served(dish, dishes, diner) == is_served(dish, dishes, party.diner(:adults))
   claim total_popularity(dishes, dish.course, diner)
     == total_popularity(dishes, dish.course, party.diner(:adults))
@@ -37,35 +35,33 @@ proof fn same_diet_eats_the_same(needs: [Need], party: Party, dish: Dish, dishes
 proof fn extra_adults_add_crumbs(
   parties: [Party],
   more: [Party],
-  needs: [Need],
+  diner: Diner,
   dish: Dish,
   dishes: [Dish],
   appetites: Appetites,
   scale: Int,
 ) {
-  require only_adds_adults(parties, more, needs)
+  require only_adds_adults(parties, more, diner, dishes), dishes.has(dish)
   decreases more.size
   claim extra_adults(parties, more) >= 0
-  claim extra_adults(parties, more) == 0 or any party in more { is_same_diet(needs, party.needs) }
+  claim extra_adults(parties, more) == 0 or any party in more { eats_like(party, diner, dishes) }
   claim more.sum(party => crumbs_eaten(party, dish, dishes, appetites, scale))
     == parties.sum(party => crumbs_eaten(party, dish, dishes, appetites, scale))
-      + extra_adults(parties, more) * crumbs_per_adult(needs, dish, dishes, appetites, scale)
+      + extra_adults(parties, more) * crumbs_per_adult(diner, dish, dishes, appetites, scale)
 
   if more.size > 0 {
     last = more.size - 1
-    each = crumbs_per_adult(needs, dish, dishes, appetites, scale)
-    if is_same_diet(needs, more[last].needs) {
-      same_diet_eats_the_same(needs, more[last], dish, dishes)
-    }
+    each = crumbs_per_adult(diner, dish, dishes, appetites, scale)
+    if eats_like(more[last], diner, dishes) { alike_eat_the_same(diner, more[last], dish, dishes) }
 
     if last < parties.size {
-      extra_adults_add_crumbs(parties[..last], more[..last], needs, dish, dishes, appetites, scale)
+      extra_adults_add_crumbs(parties[..last], more[..last], diner, dish, dishes, appetites, scale)
       added = more[last].adults - parties[last].adults
       prove crumbs_eaten(more[last], dish, dishes, appetites, scale)
         == crumbs_eaten(parties[last], dish, dishes, appetites, scale) + added * each
       prove extra_adults(parties, more) == extra_adults(parties[..last], more[..last]) + added
     } else {
-      extra_adults_add_crumbs(parties, more[..last], needs, dish, dishes, appetites, scale)
+      extra_adults_add_crumbs(parties, more[..last], diner, dish, dishes, appetites, scale)
     }
   }
 }
@@ -77,21 +73,23 @@ proof fn requoted_order(
   after: Order,
   parties: [Party],
   more: [Party],
-  needs: [Need],
+  diner: Diner,
   dishes: [Dish],
   appetites: Appetites,
 ) {
-  require only_adds_adults(parties, more, needs), before.dish == after.dish, dishes.has(before.dish)
+  require only_adds_adults(parties, more, diner, dishes),
+    before.dish == after.dish,
+    dishes.has(before.dish)
   require is_spread(before, parties, dishes, appetites), is_spread(after, more, dishes, appetites)
 
   spec dish = before.dish
   spec units = appetites.of_adult(dish.course).units * 100 * dish.popularity
-  spec ways = total_popularity(dishes, dish.course, Diner { needs, age: :adults })
+  spec ways = total_popularity(dishes, dish.course, diner)
   spec extra = extra_adults(parties, more)
   spec capacity = before.trays * dish.serves
   claim after.trays >= before.trays
   claim (after.trays > before.trays)
-    == (is_served(dish, dishes, Diner { needs, age: :adults })
+    == (is_served(dish, dishes, diner)
       and extra > shares_that_fit(before.portions, capacity, units, ways))
 
   // The two orders have different denominators, so both are counted in crumbs of their product.
@@ -99,8 +97,8 @@ proof fn requoted_order(
   b = scale_of(after)
   portions_by_party(before, parties, dishes, appetites, b)
   portions_by_party(after, more, dishes, appetites, a)
-  extra_adults_add_crumbs(parties, more, needs, dish, dishes, appetites, a * b)
-  added = dish.popularity * extra * crumbs_per_adult(needs, dish, dishes, appetites, a * b)
+  extra_adults_add_crumbs(parties, more, diner, dish, dishes, appetites, a * b)
+  added = dish.popularity * extra * crumbs_per_adult(diner, dish, dishes, appetites, a * b)
   prove a * after.portions.numerator.value() == b * before.portions.numerator.value() + added
   prove added >= 0
   prove not fits_in(after.portions, (before.trays - 1) * dish.serves) by {
@@ -111,15 +109,15 @@ proof fn requoted_order(
   trays_are_fewest(after, before.trays)
   fits_when_scaled(before.portions, capacity, b)
   fits_when_scaled(after.portions, capacity, a)
-  if is_served(dish, dishes, Diner { needs, age: :adults }) {
+  if is_served(dish, dishes, diner) {
     prove ways > 0
     if extra > 0 {
-      // Some party on the longer list has this diet, so its share divides the new scale.
+      // Some party on the longer list eats like them, so its share divides the new scale.
       prove b % ways == 0 by {
         prove every at, party in more {
-          if is_same_diet(needs, party.needs) { b % ways == 0 }
+          if eats_like(party, diner, dishes) { b % ways == 0 }
         } by {
-          same_diet_eats_the_same(needs, party, dish, dishes)
+          alike_eat_the_same(diner, party, dish, dishes)
           prove after.shares.count(share => is_for(share, at, :adults)) == 1
         }
       }
@@ -162,9 +160,10 @@ proof fn fits_as_shares(
   scaling_keeps_order(extra * (denominator * units), spare * ways * 10_000, factor)
 }
 
-// The orders are those of a guest list, and of the same list with more adults of the room's diet.
+// The orders are those of a guest list, and of the same list with more adults like the diner.
 pub proof fn room_is_just_what_fits(
   room: Room,
+  diner: Diner,
   before: [Order],
   after: [Order],
   parties: [Party],
@@ -172,8 +171,8 @@ pub proof fn room_is_just_what_fits(
   dishes: [Dish],
   appetites: Appetites,
 ) {
-  require is_exact_room(room, before, dishes, appetites),
-    only_adds_adults(parties, more, room.needs)
+  require is_exact_room(room, diner, before, dishes, appetites),
+    only_adds_adults(parties, more, diner, dishes)
   require before.map(order => order.dish) == dishes, after.map(order => order.dish) == dishes
   require every order in before { is_spread(order, parties, dishes, appetites) }
   require every order in after { is_spread(order, more, dishes, appetites) }
@@ -188,9 +187,8 @@ pub proof fn room_is_just_what_fits(
   extra = extra_adults(parties, more)
   prove every at, order in before {
     after[at].trays >= order.trays
-      and (after[at].trays > order.trays)
-        == outgrows(order, extra, newcomer(room), dishes, appetites)
+      and (after[at].trays > order.trays) == outgrows(order, extra, diner, dishes, appetites)
   } by {
-    requoted_order(order, after[at], parties, more, room.needs, dishes, appetites)
+    requoted_order(order, after[at], parties, more, diner, dishes, appetites)
   }
 }
