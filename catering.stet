@@ -6,7 +6,7 @@ import ./src/amounts { total }
 import ./src/bill { adds_up }
 import ./src/diet { is_same_diet }
 import ./src/gaps { find_gaps, has_gap, is_gap_of }
-import ./src/guests { list_diets }
+import ./src/guests
 import ./src/menu { is_safe }
 import ./src/ordinary {
   are_ordinary_rates, is_ordinary_meal, most_cents, most_dishes, most_portions, most_rentals,
@@ -15,8 +15,7 @@ import ./src/portions
 import ./src/rentals { is_rental_for }
 import ./src/reservations { are_valid_reservations, find_clashes, find_named, is_clash, is_named }
 import ./src/room {
-  extra_adults, is_exact_room, newcomer, only_adds_adults, room_for_diet, room_is_just_what_fits,
-  room_to_join,
+  extra_adults, is_exact_room, list_room, newcomer, only_adds_adults, room_is_just_what_fits,
 }
 import ./src/serving { Menu }
 import ./src/staff { is_crew_for }
@@ -261,10 +260,8 @@ pub fn quote(event: Event) -> Quote fails TooLarge | BadReservation {
 
   gaps = find_gaps(event.guests, menu)
   clashes = find_clashes(event.guests, menu)
-  by_diet =
-    list_diets(event.guests).map(needs => room_for_diet(needs, orders, menu, event.appetites))
-  by_party = named.map(at => room_to_join(at, event.guests, orders, menu, event.appetites))
-  Quote { headcount, orders, gaps, clashes, crew, rentals, bill, room: by_diet + by_party }
+  room = list_room(event.guests, named, orders, menu, event.appetites)
+  Quote { headcount, orders, gaps, clashes, crew, rentals, bill, room }
 }
 
 // Returns true if any guest is left without a main course.

@@ -1,3 +1,4 @@
+import ./src/guests { list_diets }
 import ./src/menu { Course }
 import ./src/rentals { RentalRate }
 import ./src/samples {

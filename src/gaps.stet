@@ -1,8 +1,8 @@
 // Finds the guests whom the menu leaves out.
 import ./amounts { Count }
 import ./guests { Party, count_of }
-import ./menu { Age, Course, Dish, is_for_age, is_safe }
-import ./serving { Menu, is_served }
+import ./menu { Age, Course, Dish }
+import ./serving { Menu, is_offered_any, is_served, offered_means_served }
 
 // A course in which some or all of a party are served nothing.
 pub data Gap {
@@ -12,14 +12,18 @@ pub data Gap {
   children: Count,
 }
 
+pub spec fn is_served_any(party: Party, age: Age, course: Course, dishes: [Dish]) -> Bool {
+  any dish in dishes {
+    dish.course == course and is_served(dish, dishes, party.diner(age))
+  }
+}
+
 // Everyone needs a main course, even if the menu has none. Any other course is only missed if it's
 // on the menu.
 pub spec fn goes_without(party: Party, age: Age, course: Course, dishes: [Dish]) -> Bool {
   count_of(party, age) > 0
     and (course == :main or any dish in dishes { dish.course == course })
-    and not any dish in dishes {
-      dish.course == course and is_served(dish, dishes, party.diner(age))
-    }
+    and not is_served_any(party, age, course, dishes)
 }
 
 pub spec fn has_gap(party: Party, course: Course, dishes: [Dish]) -> Bool {
@@ -50,23 +54,73 @@ pub fn find_gaps(parties: [Party], menu: Menu) -> List<Gap> {
     }
   }
 
-  expected =
-    Course.all.filter(course => course == :main or menu.dishes.any(dish => dish.course == course))
   var gaps = List<Gap>()
   for at, party in parties {
-    for course in expected {
-      (adults, children) = count_unserved(party, course, menu)
-      if adults > 0 or children > 0 { gaps.push(Gap { party: at, course, adults, children }) }
+    invariant every gap in gaps {
+      gap.party < at and is_gap_of(gap, parties[gap.party], dishes)
     }
+
+    invariant every done in 0..at {
+      every course: Course {
+        if has_gap(parties[done], course, dishes) {
+          any gap in gaps { gap.party == done and gap.course == course }
+        }
+      }
+    }
+
+    gaps.append(gaps_of(at, party, menu))
   }
 
   gaps
 }
 
+fn gaps_of(at: Size, party: Party, menu: Menu) -> List<Gap> {
+  claim every gap in result { gap.party == at and is_gap_of(gap, party, menu.dishes) }
+  claim every course: Course {
+    if has_gap(party, course, menu.dishes) {
+      any gap in result { gap.course == course }
+    }
+  }
+
+  Course.all.filter_map(course => find_gap(at, party, course, menu))
+}
+
+fn find_gap(at: Size, party: Party, course: Course, menu: Menu) -> Gap? {
+  claim (result is not none) == has_gap(party, course, menu.dishes)
+  claim if result is some(gap) {
+    gap.party == at and gap.course == course and is_gap_of(gap, party, menu.dishes)
+  }
+
+  if course != :main and not menu.dishes.any(dish => dish.course == course) { return none }
+  (adults, children) = count_unserved(party, course, menu)
+  if adults == 0 and children == 0 { none } else { Gap { party: at, course, adults, children } }
+}
+
 // Returns how many of the party's adults, and how many of its children, are served nothing.
 fn count_unserved(party: Party, course: Course, menu: Menu) -> (Count, Count) {
+  claim result.0
+    == if is_served_any(party, :adults, course, menu.dishes) { 0 } else { party.adults }
+  claim result.1
+    == if is_served_any(party, :children, course, menu.dishes) { 0 } else { party.children }
+
+  proof offered_means_served(menu.dishes, course, party.diner(:adults))
+  proof offered_means_served(menu.dishes, course, party.diner(:children))
   var adults = party.adults, children = party.children
   for at, dish in menu.dishes {
+    invariant adults
+      == if is_offered_any(menu.dishes[..at], course, party.diner(:adults)) {
+        0
+      } else {
+        party.adults
+      }
+
+    invariant children
+      == if is_offered_any(menu.dishes[..at], course, party.diner(:children)) {
+        0
+      } else {
+        party.children
+      }
+
     if dish.course != course or not menu.offers(at, party.name) { continue }
     if not dish.is_edible_with(party.needs) { continue }
     if dish.is_for(:adults) { adults = 0 }

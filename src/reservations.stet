@@ -44,11 +44,16 @@ pub fn find_named(parties: [Party], dishes: [Dish]) -> List<Size> fails BadReser
       and every at, party in parties { result.has(at) == is_named(party, dishes) }
   }
 
-  var listed = Set<Text>()
-  for dish in dishes { listed.extend(dish.reserved_names()) }
-
+  listed = listed_names(dishes)
   var named = List<Size>(), counts = Map<Text, Int>()
   for at, party in parties {
+    invariant every each in named { each < at }
+    invariant every done in 0..at { named.has(done) == listed.has(parties[done].name) }
+    invariant every name: Text {
+      (counts.get(name) else 0)
+        == if listed.has(name) { parties[..at].count(done => done.name == name) } else { 0 }
+    }
+
     if not listed.has(party.name) { continue }
     named.push(at)
     counts.increment(party.name)
@@ -57,11 +62,30 @@ pub fn find_named(parties: [Party], dishes: [Dish]) -> List<Size> fails BadReser
   for at, dish in dishes {
     for position, name in dish.reserved_names() {
       matches = counts.get(name) else 0
+      prove is_reserved_for(dish, name) and listed.has(name)
+      prove matches == parties.count(party => party.name == name)
       if matches != 1 { fail BadReservation { dish: at, position, name, matches } }
     }
   }
 
   named
+}
+
+fn listed_names(dishes: [Dish]) -> Set<Text> {
+  claim every name: Text {
+    result.has(name) == any dish in dishes { is_reserved_for(dish, name) }
+  }
+
+  var listed = Set<Text>()
+  for at, dish in dishes {
+    invariant every name: Text {
+      listed.has(name) == any done in dishes[..at] { is_reserved_for(done, name) }
+    }
+
+    listed.extend(dish.reserved_names())
+  }
+
+  listed
 }
 
 // A dish that's reserved for a party whose needs it doesn't meet. They aren't served it.

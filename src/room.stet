@@ -3,13 +3,13 @@ part proofs/room
 
 import ./amounts { Count, times }
 import ./diet { Need, is_same_diet }
-import ./guests { Appetites, Party }
+import ./guests { Appetites, Party, list_diets }
 import ./menu { Age, Course, Dish, is_reserved_for }
 import ./ordinary { are_ordinary_appetites, is_ordinary_order, most_dishes }
 import ./portions { Appetite, Portions, fits_in, shares_that_fit }
 import ./serving { Diner, Menu, is_served, total_popularity }
 import ./trays {
-  Order, crumbs_eaten, is_for, is_spread, multiple_divides, portions_by_party, scale_of,
+  Order, crumbs_eaten, is_spread, multiple_divides, portions_by_party, scale_of, ways_divide_scale,
 }
 
 // How many more adults with these needs could come before any dish needs another tray.
@@ -91,13 +91,73 @@ pub spec fn extra_adults(parties: [Party], more: [Party]) -> Int {
   more.sum(party => party.adults) - parties.sum(party => party.adults)
 }
 
-pub fn room_for_diet(needs: [Need], orders: [Order], menu: Menu, appetites: Appetites) -> Room {
+spec fn are_ordinary_orders(orders: [Order], appetites: Appetites) -> Bool {
+  are_ordinary_appetites(appetites)
+    and orders.size <= most_dishes
+    and every order in orders { is_ordinary_order(order) }
+}
+
+// Returns a row for each diet, and then one for joining each of the parties at the `named`
+// positions.
+pub fn list_room(
+  parties: [Party],
+  named: [Size],
+  orders: [Order],
+  menu: Menu,
+  appetites: Appetites,
+) -> List<Room> {
   proved require orders.map(order => order.dish) == menu.dishes
+  proved require every at in named { at < parties.size }
+  claim if are_ordinary_orders(orders, appetites) { succeeds }
+  claim if succeeds {
+    result.size > 0 and result[0].needs.is_empty() and result[0].joining is none
+  }
+
+  claim if succeeds {
+    every party in parties {
+      any room in result {
+        room.joining is none and is_same_diet(room.needs, party.needs)
+      }
+    }
+  }
+
+  claim if succeeds {
+    every room in result {
+      room.needs.is_empty() or any party in parties { is_same_diet(room.needs, party.needs) }
+    }
+  }
+
+  claim if succeeds {
+    every at in 0..parties.size {
+      (any room in result { room.joining == at }) == named.has(at)
+    }
+  }
+
+  claim if succeeds {
+    every room in result {
+      is_exact_room(room, newcomer(room, parties), orders, menu.dishes, appetites)
+    }
+  }
+
+  by_diet = list_diets(parties).map(needs => room_for_diet(needs, orders, menu, appetites))
+  by_party = named.map(at => room_to_join(at, parties, orders, menu, appetites))
+  rows = by_diet + by_party
+  prove every row, at in named { rows[rows.size - named.size + row].joining == at }
+  rows
+}
+
+fn room_for_diet(needs: [Need], orders: [Order], menu: Menu, appetites: Appetites) -> Room {
+  proved require orders.map(order => order.dish) == menu.dishes
+  claim if are_ordinary_orders(orders, appetites) { succeeds }
+  claim if succeeds { result.needs == needs and result.joining is none }
+  claim if succeeds {
+    is_exact_room(result, Diner { needs, age: :adults }, orders, menu.dishes, appetites)
+  }
 
   find_room(Diner { needs, age: :adults }, joining: none, orders, menu, appetites)
 }
 
-pub fn room_to_join(
+fn room_to_join(
   at: Size,
   parties: [Party],
   orders: [Order],
@@ -105,6 +165,12 @@ pub fn room_to_join(
   appetites: Appetites,
 ) -> Room {
   proved require orders.map(order => order.dish) == menu.dishes
+  require at < parties.size
+  claim if are_ordinary_orders(orders, appetites) { succeeds }
+  claim if succeeds { result.needs == parties[at].needs and result.joining == at }
+  claim if succeeds {
+    is_exact_room(result, newcomer(result, parties), orders, menu.dishes, appetites)
+  }
 
   find_room(parties[at].diner(:adults), joining: at, orders, menu, appetites)
 }
@@ -118,12 +184,7 @@ fn find_room(
 ) -> Room {
   spec dishes = menu.dishes
   proved require orders.map(order => order.dish) == dishes
-  claim if are_ordinary_appetites(appetites)
-      and orders.size <= most_dishes
-      and every order in orders { is_ordinary_order(order) } {
-    succeeds
-  }
-
+  claim if are_ordinary_orders(orders, appetites) { succeeds }
   claim if succeeds {
     result.needs == diner.needs
       and result.joining == joining

@@ -1,4 +1,6 @@
 // Which of a course's dishes a guest is served.
+part proofs/serving
+
 import ./amounts { Count }
 import ./diet { Need }
 import ./menu { Age, Course, Dish, is_for_age, is_reserved_for, is_safe }
@@ -29,6 +31,11 @@ pub spec fn is_served(dish: Dish, dishes: [Dish], diner: Diner) -> Bool {
     } else {
       dish.reserved_for is none
     }
+}
+
+// No dish in the course is for just one age, so a party's adults and children are served alike.
+pub spec fn ignores_age(dishes: [Dish], course: Course) -> Bool {
+  every dish in dishes { dish.course != course or dish.only_for is none }
 }
 
 pub spec fn total_popularity(dishes: [Dish], course: Course, diner: Diner) -> Int {

@@ -9,7 +9,10 @@ import ./ordinary {
   most_guests, most_per_guest, most_portions,
 }
 import ./portions { Portions, Share, fits_in, is_sum_of, total_appetite }
-import ./serving { Menu, Serving, has_own_dish, is_served, total_popularity }
+import ./serving {
+  Menu, Serving, has_own_dish, ignores_age, is_served, served_alike, served_dish_counts,
+  total_popularity,
+}
 
 // What's ordered of one dish, and for whom.
 pub type Order {
@@ -39,13 +42,10 @@ pub spec fn is_fair_share(
 ) -> Bool {
   party = parties.get(share.party) else return false
   count_of(party, share.age) > 0
+    and (share.age is not none or ignores_age(dishes, course))
     and share.appetite.units == units_eaten(party, share.age, course, appetites)
-    and every age: Age {
-      if is_for(share, share.party, age) {
-        share.ways == total_popularity(dishes, course, party.diner(age))
-          and share.is_reserved == has_own_dish(dishes, course, party.diner(age))
-      }
-    }
+    and share.ways == total_popularity(dishes, course, party.diner(share.age))
+    and share.is_reserved == has_own_dish(dishes, course, party.diner(share.age))
 }
 
 // The guests who are served the dish are each in one fair share of it, and nobody else is in any.
@@ -55,14 +55,25 @@ pub spec fn is_spread(
   dishes: [Dish],
   appetites: Appetites,
 ) -> Bool {
-  (every share in order.shares {
-    is_fair_share(share, order.dish.course, parties, dishes, appetites)
+  are_dish_shares(order.shares, order.dish, parties, dishes, appetites)
+}
+
+pub spec fn are_dish_shares(
+  shares: [Share],
+  dish: Dish,
+  parties: [Party],
+  dishes: [Dish],
+  appetites: Appetites,
+) -> Bool {
+  (every share in shares {
+    is_fair_share(share, dish.course, parties, dishes, appetites)
+      and is_served(dish, dishes, parties[share.party].diner(share.age))
   })
     and every at, party in parties {
       every age: Age {
         if count_of(party, age) > 0 {
-          order.shares.count(share => is_for(share, at, age))
-            == if is_served(order.dish, dishes, party.diner(age)) { 1 } else { 0 }
+          shares.count(share => is_for(share, at, age))
+            == if is_served(dish, dishes, party.diner(age)) { 1 } else { 0 }
         }
       }
     }
@@ -77,14 +88,22 @@ spec fn are_course_shares(
   appetites: Appetites,
 ) -> Bool {
   (every share in shares { is_fair_share(share, course, parties, dishes, appetites) })
-    and every at, party in parties {
-      every age: Age {
-        if count_of(party, age) > 0 {
-          shares.count(share => is_for(share, at, age))
-            == if total_popularity(dishes, course, party.diner(age)) > 0 { 1 } else { 0 }
-        }
-      }
+    and every at, party in parties { covers_party(shares, at, party, course, dishes) }
+}
+
+spec fn covers_party(
+  shares: [Share],
+  at: Int,
+  party: Party,
+  course: Course,
+  dishes: [Dish],
+) -> Bool {
+  every age: Age {
+    if count_of(party, age) > 0 {
+      shares.count(share => is_for(share, at, age))
+        == if total_popularity(dishes, course, party.diner(age)) > 0 { 1 } else { 0 }
     }
+  }
 }
 
 // Returns an order for each dish, in the menu's order. A dish that nobody is served gets no trays.
@@ -109,8 +128,9 @@ pub fn order_trays(parties: [Party], menu: Menu, appetites: Appetites) -> List<O
 
     in_course = shares_by_course[Int(dish.course)]
     prove are_course_shares(in_course, dish.course, parties, dishes, appetites)
-    order = Order(dish, shares_of(at, menu, in_course, parties))
-    orders.push(order)
+    shares = shares_of(at, menu, in_course, parties)
+    proof kept_shares(shares, in_course, dish, parties, dishes, appetites)
+    orders.push(Order(dish, shares))
   }
 
   orders
@@ -135,14 +155,16 @@ fn Order.new(take dish: Dish, take shares: List<Share>) -> Order {
 fn shares_of(dish: Size, menu: Menu, in_course: [Share], parties: [Party]) -> List<Share> {
   require dish < menu.dishes.size
   proved require every share in in_course { share.party < parties.size }
-  claim every share in result { in_course.has(share) }
   claim total_appetite(result) <= total_appetite(in_course)
-  claim every at, party in parties {
-    every age: Age {
-      result.count(share => is_for(share, at, age)) == in_course.count(share => {
-        is_for(share, at, age) and menu.serves(dish, party.diner(share.age), share.is_reserved)
-      })
-    }
+
+  spec served = menu.dishes[dish]
+  claim if every share in in_course {
+    share.is_reserved
+      == has_own_dish(menu.dishes, served.course, parties[share.party].diner(share.age))
+  } {
+    result == in_course.filter(
+      share => is_served(served, menu.dishes, parties[share.party].diner(share.age))
+    )
   }
 
   in_course.filter(
@@ -167,11 +189,18 @@ fn course_shares(
 
   // A party is only taken apart if that can matter, since it doubles the time and the memory.
   is_split = menu.dishes.any(dish => dish.course == course and dish.only_for is not none)
-  ages: List<Age?> = if is_split { [:adults, :children] } else { [none] }
   var shares = List<Share>()
   for at, party in parties {
     invariant if are_ordinary_appetites(appetites) {
       total_appetite(shares) <= guest_count(parties[..at]) * most_per_guest * 10_000
+    }
+
+    invariant every share in shares {
+      share.party < at and is_fair_share(share, course, parties, menu.dishes, appetites)
+    }
+
+    invariant every done in 0..at {
+      covers_party(shares, done, parties[done], course, menu.dishes)
     }
 
     prove party.adults + party.children <= guest_count(parties)
@@ -180,15 +209,55 @@ fn course_shares(
         <= (party.adults + party.children) * most_per_guest * 10_000
     }
 
-    for age in ages {
-      if not party.has_any(age) { continue }
-      Serving { is_reserved, ways } = menu.serving(course, party.diner(age))
-      if ways > 0 {
-        appetite = party.appetite(age, course, appetites)
-        shares.push(Share { party: at, age, is_reserved, appetite, ways })
-      }
-    }
+    added = party_shares(at, is_split, course, parties, menu, appetites)
+    proof one_more_covered(shares, added, at, parties, course, menu.dishes)
+    shares.append(added)
   }
 
   shares
+}
+
+// Returns the shares of the party at this position, with its ages apart if `is_split`.
+fn party_shares(
+  at: Size,
+  is_split: Bool,
+  course: Course,
+  parties: [Party],
+  menu: Menu,
+  appetites: Appetites,
+) -> List<Share> {
+  require at < parties.size
+  proved require is_split or ignores_age(menu.dishes, course)
+
+  spec units = units_eaten(parties[at], none, course, appetites)
+  claim if units <= Int.max_value() { succeeds and total_appetite(result) <= units }
+  claim if succeeds {
+    covers_party(result, at, parties[at], course, menu.dishes) and every share in result {
+      share.party == at and is_fair_share(share, course, parties, menu.dishes, appetites)
+    }
+  }
+
+  if is_split {
+    return shares_at_age(at, parties[at], :adults, course, menu, appetites)
+      + shares_at_age(at, parties[at], :children, course, menu, appetites)
+  }
+
+  proof age_is_ignored(parties[at], :adults, course, menu.dishes)
+  proof age_is_ignored(parties[at], :children, course, menu.dishes)
+  shares_at_age(at, parties[at], none, course, menu, appetites)
+}
+
+// Returns one share, or an empty list if there's nobody of this age or they're served nothing.
+fn shares_at_age(
+  at: Size,
+  party: Party,
+  age: Age?,
+  course: Course,
+  menu: Menu,
+  appetites: Appetites,
+) -> List<Share> {
+  if not party.has_any(age) { return [] }
+  Serving { is_reserved, ways } = menu.serving(course, party.diner(age))
+  if ways == 0 { return [] }
+  [Share { party: at, age, is_reserved, appetite: party.appetite(age, course, appetites), ways }]
 }

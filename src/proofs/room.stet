@@ -44,7 +44,8 @@ proof fn extra_adults_add_crumbs(
   require only_adds_adults(parties, more, diner, dishes), dishes.has(dish)
   decreases more.size
   claim extra_adults(parties, more) >= 0
-  claim extra_adults(parties, more) == 0 or any party in more { eats_like(party, diner, dishes) }
+  claim extra_adults(parties, more) == 0
+    or any party in more { party.adults > 0 and eats_like(party, diner, dishes) }
   claim more.sum(party => crumbs_eaten(party, dish, dishes, appetites, scale))
     == parties.sum(party => crumbs_eaten(party, dish, dishes, appetites, scale))
       + extra_adults(parties, more) * crumbs_per_adult(diner, dish, dishes, appetites, scale)
@@ -115,10 +116,10 @@ proof fn requoted_order(
       // Some party on the longer list eats like them, so its share divides the new scale.
       prove b % ways == 0 by {
         prove every at, party in more {
-          if eats_like(party, diner, dishes) { b % ways == 0 }
+          if party.adults > 0 and eats_like(party, diner, dishes) { b % ways == 0 }
         } by {
           alike_eat_the_same(diner, party, dish, dishes)
-          prove after.shares.count(share => is_for(share, at, :adults)) == 1
+          ways_divide_scale(after, at, more, dishes, appetites)
         }
       }
 

@@ -1,5 +1,110 @@
-// Restates an order's portions as a sum over the guest list, so that two lists can be compared.
+// Shows that the shares cover each guest once. Then restates an order's portions as a sum over the
+// guest list, so that two lists can be compared.
 part of trays
+
+proof fn age_is_ignored(party: Party, age: Age, course: Course, dishes: [Dish]) {
+  require ignores_age(dishes, course)
+  claim total_popularity(dishes, course, party.diner(none))
+    == total_popularity(dishes, course, party.diner(age))
+  claim every dish in dishes {
+    if dish.course == course {
+      is_served(dish, dishes, party.diner(none)) == is_served(dish, dishes, party.diner(age))
+    }
+  }
+
+  served_alike(dishes, course, party.diner(none), party.diner(age))
+}
+
+// What a share says of a whole party goes for its adults and for its children.
+proof fn share_stands_for(
+  share: Share,
+  age: Age,
+  dish: Dish,
+  parties: [Party],
+  dishes: [Dish],
+  appetites: Appetites,
+) {
+  require is_fair_share(share, dish.course, parties, dishes, appetites), dishes.has(dish)
+  require is_for(share, share.party, age)
+
+  spec party = parties[share.party]
+  claim share.ways == total_popularity(dishes, dish.course, party.diner(age))
+  claim is_served(dish, dishes, party.diner(share.age)) == is_served(dish, dishes, party.diner(age))
+
+  if share.age is none { age_is_ignored(party, age, dish.course, dishes) }
+}
+
+proof fn one_more_covered(
+  shares: [Share],
+  added: [Share],
+  at: Int,
+  parties: [Party],
+  course: Course,
+  dishes: [Dish],
+) {
+  require 0 <= at < parties.size, covers_party(added, at, parties[at], course, dishes)
+  require every share in shares { share.party < at }
+  require every share in added { share.party == at }
+  require every done in 0..at { covers_party(shares, done, parties[done], course, dishes) }
+  claim every done in 0..at + 1 {
+    covers_party(shares + added, done, parties[done], course, dishes)
+  }
+
+  prove every done in 0..at + 1 {
+    every age: Age {
+      (shares + added).count(share => is_for(share, done, age))
+        == if done < at {
+          shares.count(share => is_for(share, done, age))
+        } else {
+          added.count(share => is_for(share, done, age))
+        }
+    }
+  }
+}
+
+proof fn kept_shares(
+  shares: [Share],
+  in_course: [Share],
+  dish: Dish,
+  parties: [Party],
+  dishes: [Dish],
+  appetites: Appetites,
+) {
+  require are_course_shares(in_course, dish.course, parties, dishes, appetites), dishes.has(dish)
+  require shares
+    == in_course.filter(share => is_served(dish, dishes, parties[share.party].diner(share.age)))
+  claim are_dish_shares(shares, dish, parties, dishes, appetites)
+  claim every share in shares { dish.popularity <= share.ways }
+
+  prove every share in shares { dish.popularity <= share.ways } by {
+    served_dish_counts(dish, dishes, parties[share.party].diner(share.age))
+  }
+
+  prove every at, party in parties {
+    every age: Age {
+      if count_of(party, age) > 0 {
+        shares.count(share => is_for(share, at, age))
+          == if is_served(dish, dishes, party.diner(age)) { 1 } else { 0 }
+      }
+    }
+  } by {
+    prove every share in in_course {
+      if is_for(share, at, age) {
+        is_served(dish, dishes, parties[share.party].diner(share.age))
+          == is_served(dish, dishes, party.diner(age))
+      }
+    } by {
+      share_stands_for(share, age, dish, parties, dishes, appetites)
+    }
+
+    prove covers_party(in_course, at, party, dish.course, dishes)
+    if is_served(dish, dishes, party.diner(age)) {
+      served_dish_counts(dish, dishes, party.diner(age))
+      prove shares.count(share => is_for(share, at, age))
+        == in_course.count(share => is_for(share, at, age))
+    }
+  }
+}
 
 // What a party eats of a dish, in crumbs. There are `scale` crumbs in a ten-thousandth of a
 // portion, before it's multiplied by the dish's popularity.
@@ -37,7 +142,7 @@ pub proof fn portions_by_party(
   appetites: Appetites,
   factor: Int,
 ) {
-  require is_spread(order, parties, dishes, appetites), factor > 0
+  require is_spread(order, parties, dishes, appetites), dishes.has(order.dish), factor > 0
   claim order.dish.popularity * parties.sum(
     party => crumbs_eaten(party, order.dish, dishes, appetites, scale_of(order) * factor)
   ) == factor * order.portions.numerator.value()
@@ -57,6 +162,9 @@ pub proof fn portions_by_party(
     share => share.appetite.units * (scale * factor / share.ways),
   )
   first_parties(order, parties, dishes, appetites, scale * factor, parties.size)
+  sum = order.shares.sum(share => share.appetite.units * (scale / share.ways))
+  prove crumbs_before(order.shares, scale * factor, parties.size) == factor * sum
+  prove order.portions.numerator.value() == order.dish.popularity * sum
 }
 
 proof fn first_parties(
@@ -67,7 +175,9 @@ proof fn first_parties(
   scale: Int,
   count: Int,
 ) {
-  require is_spread(order, parties, dishes, appetites), 0 <= count <= parties.size
+  require is_spread(order, parties, dishes, appetites),
+    dishes.has(order.dish),
+    0 <= count <= parties.size
   decreases count
   claim parties[..count].sum(party => crumbs_eaten(party, order.dish, dishes, appetites, scale))
     == crumbs_before(order.shares, scale, count)
@@ -75,9 +185,50 @@ proof fn first_parties(
   if count > 0 {
     at = count - 1
     first_parties(order, parties, dishes, appetites, scale, at)
-    crumbs = crumbs_eaten(parties[at], order.dish, dishes, appetites, scale)
+    of_adults = crumbs_at_age(parties[at], :adults, order.dish, dishes, appetites, scale)
+    of_children = crumbs_at_age(parties[at], :children, order.dish, dishes, appetites, scale)
+    prove every share in order.shares {
+      if share.party == at { is_made_of(share, scale, of_adults, of_children) }
+    } by {
+      crumbs_of_share(share, order.dish, parties, dishes, appetites, scale)
+    }
 
-    one_more_party(order.shares, scale, at, crumbs)
+    one_more_party(order.shares, scale, at, of_adults, of_children)
+    prove of_adults == 0 or order.shares.count(share => is_for(share, at, :adults)) == 1
+    prove of_children == 0 or order.shares.count(share => is_for(share, at, :children)) == 1
+  }
+}
+
+// The share's crumbs are those of its party's adults, its children or both, as its age says.
+spec fn is_made_of(share: Share, scale: Int, of_adults: Int, of_children: Int) -> Bool {
+  share.appetite.units * (scale / share.ways)
+    == (if share.age == :children { 0 } else { of_adults })
+      + if share.age == :adults { 0 } else { of_children }
+}
+
+proof fn crumbs_of_share(
+  share: Share,
+  dish: Dish,
+  parties: [Party],
+  dishes: [Dish],
+  appetites: Appetites,
+  scale: Int,
+) {
+  require is_fair_share(share, dish.course, parties, dishes, appetites), dishes.has(dish)
+  require is_served(dish, dishes, parties[share.party].diner(share.age))
+  claim is_made_of(
+    share,
+    scale,
+    crumbs_at_age(parties[share.party], :adults, dish, dishes, appetites, scale),
+    crumbs_at_age(parties[share.party], :children, dish, dishes, appetites, scale),
+  )
+
+  if share.age != :children {
+    share_stands_for(share, :adults, dish, parties, dishes, appetites)
+  }
+
+  if share.age != :adults {
+    share_stands_for(share, :children, dish, parties, dishes, appetites)
   }
 }
 
@@ -89,13 +240,35 @@ spec fn crumbs_before(shares: [Share], scale: Int, party: Int) -> Int {
   })
 }
 
-proof fn one_more_party(shares: [Share], scale: Int, party: Int, crumbs: Int) {
+proof fn one_more_party(shares: [Share], scale: Int, party: Int, of_adults: Int, of_children: Int) {
   require every share in shares {
-    if share.party == party { share.appetite.units * (scale / share.ways) == crumbs }
+    if share.party == party { is_made_of(share, scale, of_adults, of_children) }
   }
 
   claim crumbs_before(shares, scale, party + 1)
-    == crumbs_before(shares, scale, party) + crumbs * shares.count(share => share.party == party)
+    == crumbs_before(shares, scale, party)
+      + of_adults * shares.count(share => is_for(share, party, :adults))
+      + of_children * shares.count(share => is_for(share, party, :children))
+}
+
+// Adults who are served the dish have a share of it, so their number of ways divides its scale.
+pub proof fn ways_divide_scale(
+  order: Order,
+  at: Int,
+  parties: [Party],
+  dishes: [Dish],
+  appetites: Appetites,
+) {
+  require is_spread(order, parties, dishes, appetites), dishes.has(order.dish)
+  require 0 <= at < parties.size, parties[at].adults > 0
+  require is_served(order.dish, dishes, parties[at].diner(:adults))
+
+  spec ways = total_popularity(dishes, order.dish.course, parties[at].diner(:adults))
+  claim ways > 0 and scale_of(order) % ways == 0
+
+  prove order.shares.count(share => is_for(share, at, :adults)) == 1
+  share = order.shares.first_where(share => is_for(share, at, :adults)) else never
+  share_stands_for(share, :adults, order.dish, parties, dishes, appetites)
 }
 
 pub proof fn multiple_divides(number: Int, factor: Int, divisor: Int) {
