@@ -6,7 +6,7 @@ import ./src/amounts { total }
 import ./src/bill { adds_up }
 import ./src/diet { is_same_diet }
 import ./src/gaps { find_gaps, has_gap, is_gap_of }
-import ./src/guests
+import ./src/guests { count_of }
 import ./src/menu { is_safe }
 import ./src/ordinary {
   are_ordinary_rates, is_ordinary_meal, most_cents, most_dishes, most_portions, most_rentals,
@@ -19,7 +19,7 @@ import ./src/room {
 }
 import ./src/serving { Menu }
 import ./src/staff { is_crew_for }
-import ./src/trays { is_spread, order_trays }
+import ./src/trays { is_fully_ordered, is_spread, order_trays, served_guests_are_fully_ordered }
 
 // The modules in src/ are private, so callers get their types from here. These make up an event.
 pub type Party = guests.Party
@@ -266,6 +266,33 @@ pub fn quote(event: Event) -> Quote fails TooLarge | BadReservation {
 
 // Returns true if any guest is left without a main course.
 pub fn Quote.is_anyone_unfed(self) -> Bool { @gaps.any(gap => gap.course == :main) }
+
+// In each course, a party's adults have their whole appetite ordered for, or else they're all
+// reported as going without. So do its children. Only a main course is missed if it's not on the
+// menu.
+pub proof fn nobody_is_forgotten(event: Event, at: Size, age: Age, course: Course) {
+  require at < event.guests.size, count_of(event.guests[at], age) > 0
+  require course == :main or any dish in event.menu { dish.course == course }
+
+  spec party = event.guests[at]
+  claim if quote(event) returns quoted {
+    is_fully_ordered(quoted.orders, at, party, age, course, event.appetites)
+      != any gap in quoted.gaps {
+        gap.party == at
+          and gap.course == course
+          and (if age == :adults { gap.adults } else { gap.children }) == count_of(party, age)
+      }
+  }
+
+  if quote(event) returns quoted {
+    served_guests_are_fully_ordered(
+      quoted.orders, at, age, course, event.guests, event.menu, event.appetites,
+    )
+    prove if not is_fully_ordered(quoted.orders, at, party, age, course, event.appetites) {
+      has_gap(party, course, event.menu)
+    }
+  }
+}
 
 // If a row of the quote says that more guests fit, inviting any number up to that and quoting again
 // orders the same trays. Inviting more needs another tray of the dish that the row names.

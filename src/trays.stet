@@ -79,6 +79,32 @@ pub spec fn are_dish_shares(
     }
 }
 
+// A party's adults or children have shares in the course that add up to their whole appetite. Each
+// is `popularity / ways` of it, and `ways` is the total popularity of the dishes that have one.
+pub spec fn is_fully_ordered(
+  orders: [Order],
+  at: Int,
+  party: Party,
+  age: Age,
+  course: Course,
+  appetites: Appetites,
+) -> Bool {
+  ways = orders.sum(order => ways_taken(order, at, age, course))
+  ways > 0 and every order in orders {
+    every share in order.shares {
+      if order.dish.course == course and is_for(share, at, age) {
+        share.ways == ways
+          and share.appetite.units == units_eaten(party, share.age, course, appetites)
+      }
+    }
+  }
+}
+
+spec fn ways_taken(order: Order, at: Int, age: Age, course: Course) -> Int {
+  if order.dish.course != course { return 0 }
+  order.dish.popularity * order.shares.count(share => is_for(share, at, age))
+}
+
 // The guests who are served anything in the course are each in one fair share, and nobody else is.
 spec fn are_course_shares(
   shares: [Share],

@@ -106,6 +106,43 @@ proof fn kept_shares(
   }
 }
 
+pub proof fn served_guests_are_fully_ordered(
+  orders: [Order],
+  at: Int,
+  age: Age,
+  course: Course,
+  parties: [Party],
+  dishes: [Dish],
+  appetites: Appetites,
+) {
+  require orders.map(order => order.dish) == dishes
+  require every order in orders { is_spread(order, parties, dishes, appetites) }
+  require 0 <= at < parties.size, count_of(parties[at], age) > 0
+
+  spec diner = parties[at].diner(age)
+  claim is_fully_ordered(orders, at, parties[at], age, course, appetites)
+    == any dish in dishes { dish.course == course and is_served(dish, dishes, diner) }
+
+  ways = total_popularity(dishes, course, diner)
+  prove every order in orders {
+    ways_taken(order, at, age, course)
+      == if order.dish.course == course and is_served(order.dish, dishes, diner) {
+        order.dish.popularity
+      } else {
+        0
+      }
+  }
+
+  prove orders.sum(order => ways_taken(order, at, age, course)) == ways
+  prove every order in orders {
+    every share in order.shares {
+      if order.dish.course == course and is_for(share, at, age) { share.ways == ways }
+    }
+  } by {
+    share_stands_for(share, age, order.dish, parties, dishes, appetites)
+  }
+}
+
 // What a party eats of a dish, in crumbs. There are `scale` crumbs in a ten-thousandth of a
 // portion, before it's multiplied by the dish's popularity.
 pub spec fn crumbs_eaten(
