@@ -65,6 +65,27 @@ test "an event at every edge of ordinary size is quoted" {
   expect quoted.bill.total == 363_204_000_000_000
 }
 
+test "an event of ordinary size is quoted with its settings at their edges" {
+  // Each extra adult would take the least that's possible of the first dish, which has most spare.
+  quoted = quote(Event {
+    guests: [Party { name: "Hall", adults: 1, children: 99_999 }],
+    menu: List.filled_by(500, at => Dish {
+      name: "Dish",
+      course: :main,
+      serves: 2_000_000,
+      price: 100_000,
+      popularity: if at == 0 { 1 } else { 100 },
+      only_for: if at == 0 { :adults } else { none },
+      reserved_for: ["Hall"],
+    }),
+    appetites: Appetites { main: each<Helping>(0.01, 10), child: 2 },
+    rates: Rates { staff: none },
+  })
+
+  expect quoted.orders.all(order => order.trays == 1)
+  expect quoted.room[1].joining == 0 and quoted.room[1].first_to_run_out == 1
+}
+
 test "an event is read from JSON" {
   event = Event.from_json(feast_json)
   expect event.guests[3] == Party { name: "Theo", adults: 1, needs: needs("vegan nut-free") }

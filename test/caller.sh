@@ -30,3 +30,41 @@ diff "$library/examples/feast.txt" printed
 sed -n '/^```stet$/,/^```$/p' "$library/README.md" | sed '1d;$d' > src/main.stet
 stet run > printed
 sed -n 's/.*This program prints `\([^`]*\)`.*/\1/p' "$library/README.md" | diff - printed
+
+# A caller can set whom a dish is for, tell who goes without, and tell why a name is refused.
+cat > src/main.stet <<'END'
+import feast/catering { BadReservation, Dish, Event, Party, PartyNames, Popularity, Rates }
+
+fn outcome(name: Str) -> Text {
+  quote = catering.quote(Event {
+    guests: [Party { name: "Lees", adults: 2, children: 3 }],
+    menu: [
+      Dish {
+        name: "Macaroni",
+        course: :main,
+        serves: 10,
+        price: 45,
+        popularity: 4,
+        only_for: :children,
+        reserved_for: [name],
+      },
+    ],
+    rates: Rates { staff: none },
+  }) catch BadReservation(bad) { return "{bad.matches} parties are named {bad.name}" }
+
+  gap = quote.gaps[0]
+  "{gap.adults} adults and {gap.children} children go without"
+}
+
+fn main() {
+  Console.print(outcome("Lees"))
+  Console.print(outcome("lees"))
+  Console.print("{Popularity.of(0) is none} {Popularity.of(101) is none} {PartyNames.of([]) is none}")
+}
+END
+stet run > printed
+diff - printed <<'END'
+2 adults and 0 children go without
+0 parties are named lees
+true true true
+END

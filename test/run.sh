@@ -32,6 +32,24 @@ expect_line '^main +Dish 2 +11000\.00 +10 +1100 '
 expect_line '^main +Dish 3 +1000\.00 +10 +100 '
 expect_line '^Total +\$660,000\.00$'
 
+# One dish is reserved for all 30,000 vegans by name, so it's all that they're served. Each of them
+# gets a row of room. The others split their appetite 1 to 3 between the two open dishes.
+sed 's/\], "menu".*//' large.json > reserved.json
+awk 'BEGIN {
+  tray = "\"course\": \"main\", \"serves\": 7, \"price\": 100, \"suits\": [\"vegan\"]"
+  printf "], \"menu\": [{\"name\": \"Squash\", %s, \"reserved_for\": [", tray
+  for (i = 1; i < 60000; i += 2) printf "%s\"Guest %d\"", (i > 1 ? "," : ""), i
+  printf "]}, {\"name\": \"Rice\", %s}, ", tray
+  printf "{\"name\": \"Pasta\", %s, \"popularity\": 3}], \"rates\": {}}\n", tray
+}' >> reserved.json
+
+"$PROGRAM" reserved.json > out
+expect_line '^main +Squash +30000\.00 +7 +4286 '
+expect_line '^main +Rice +7500\.00 +7 +1072 '
+expect_line '^main +Pasta +22500\.00 +7 +3215 '
+rows=$(grep -cE '^joining Guest [0-9]+ +2 +Squash$' out || true)
+[ "$rows" = 30000 ] || { echo "expected 30000 rows for joining, but got $rows"; exit 1; }
+
 if [ -w /dev/full ]; then
   code=0
   "$PROGRAM" large.json > /dev/full 2> out || code=$?
