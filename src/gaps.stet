@@ -121,8 +121,8 @@ fn count_unserved(party: Party, course: Course, menu: Menu) -> (Count, Count) {
         party.children
       }
 
-    if dish.course != course or not menu.offers(at, party.name) { continue }
-    if not dish.is_edible_with(party.needs) { continue }
+    if dish.course != course or not dish.is_edible_with(party.needs) { continue }
+    if not menu.offers(at, party.name) { continue }
     if dish.is_for(:adults) { adults = 0 }
     if dish.is_for(:children) { children = 0 }
     if adults == 0 and children == 0 { break }
