@@ -158,6 +158,12 @@ pub fn quote(event: Event) -> Quote fails TooLarge | BadReservation {
     }
   }
 
+  claim if succeeds {
+    every clash in result.clashes {
+      clash.dish < event.menu.size and clash.party < event.guests.size
+    }
+  }
+
   // Every guest is counted, and the servers and rentals go by that count and by the trays.
   claim if succeeds {
     result.headcount.adults == event.guests.sum(party => party.adults)
@@ -214,6 +220,14 @@ pub fn quote(event: Event) -> Quote fails TooLarge | BadReservation {
   claim if succeeds {
     every at, party in event.guests {
       (any room in result.room { room.joining == at }) == is_named(party, event.menu)
+    }
+  }
+
+  claim if succeeds {
+    every room in result.room {
+      if room.joining is some(at) {
+        at < event.guests.size and room.needs == event.guests[at].needs
+      }
     }
   }
 

@@ -128,6 +128,12 @@ pub fn list_room(
   }
 
   claim if succeeds {
+    every room in result {
+      if room.joining is some(at) { at < parties.size and room.needs == parties[at].needs }
+    }
+  }
+
+  claim if succeeds {
     every at in 0..parties.size {
       (any room in result { room.joining == at }) == named.has(at)
     }
