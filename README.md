@@ -1,6 +1,6 @@
 # Holiday feast catering quote
 
-A Stet library, with a small command, that works out what catering a large dinner will really cost. It spreads each guest's appetite over the dishes that they can eat, rounds up to whole trays, and derives servers and rentals. Then it adds the food minimum, delivery, service and tax, and says how many more guests the trays would feed.
+A Stet library, with a small command, that works out what catering a large dinner will really cost. It spreads each guest's appetite over the dishes that they're served, rounds up to whole trays, and derives servers and rentals. Then it adds the food minimum, delivery, service and tax, and says how many more guests the trays would feed.
 
 ## The command
 
@@ -18,13 +18,25 @@ An event has `guests`, a `menu`, `rates` and, if you like, `appetites`. Fields i
 | Part | Fields |
 |-|-|
 | Each party in `guests` | **`name`**, `adults`, `children` and `needs`. Everyone in a party has all of its needs, so list a guest with an allergy separately. |
-| Each dish in `menu` | **`name`**, **`course`** (`starter`, `main`, `side` or `dessert`), **`serves`** (portions in a tray), **`price`** (of a tray), `suits` and `is_hot` |
+| Each dish in `menu` | **`name`**, **`course`** (`starter`, `main`, `side` or `dessert`), **`serves`** (portions in a tray), **`price`** (of a tray), `suits`, `is_hot`, `popularity`, `only_for` and `reserved_for` |
 | `appetites` | `starter`, `main`, `side` and `dessert`, which are the portions that an adult eats (1 each), and `child`, which is how much of that a child eats (0.5) |
 | `rates` | `food_minimum`, `delivery`, `service_percent`, `tax_percent`, `staff` and `rentals`. `service_on` and `tax_on` list what those are charged on, from `food`, `staff`, `rentals`, `delivery` and, for tax, `service`. Unless you set them, service is on food, and tax is on everything. |
 | `rates.staff` | **`guests_per_server`**, **`hours`**, **`hourly_rate`** and `minimum_servers` |
 | Each item in `rates.rentals` | **`name`**, **`price`**, **`per`** (`guest`, `adult`, `child`, `tray`, `hot_tray` or `event`) and `covers`, such as 8 for a table that seats 8 |
 
 A need can be any words. **A guest can eat a dish only if its `suits` lists every one of their needs.** The one exception is that a `vegan` dish also suits a `vegetarian`.
+
+### Whom a dish is for
+
+| Setting | Value | If it's left out |
+|-|-|-|
+| `popularity` | A whole number from 1 to 100 | 1 |
+| `only_for` | `"adults"` or `"children"` | It's for both. |
+| `reserved_for` | A list of one or more parties' names. Each has to match just one party, exactly. | It's open to all parties. |
+
+In each course, a party's adults and its children are served separately, from the dishes that meet their needs and are for their age. If any of those are reserved for their party, they're served just those. Otherwise they're served those that aren't reserved. Their appetite is divided among them in proportion to popularity.
+
+A reservation never overrides a need, and the quote has a note if a dish is reserved for a party who can't eat it. Each party that a dish names gets a row of room, such as `joining Theo`. The rows for diets count adults for whom nothing is reserved.
 
 ## The library
 
@@ -46,43 +58,53 @@ fn main() {
 }
 ```
 
+A `Dish` takes the same settings, as in `popularity: 3, only_for: :adults, reserved_for: ["Family"]`. Their types rule out other values, so check one from outside with `Popularity.of` or `PartyNames.of`. `quote` fails with `BadReservation` for a name that isn't just one party's.
+
+In a quote, each of `gaps` has a party and a course, with how many `adults` and `children` go without. `clashes` has the dishes that are reserved for a party who can't eat them, and `joining` has the party that a row of `room` is for, if any. Parties and dishes are given by their positions.
+
 ## What's proved
 
 For every quote that the library returns:
-- No guest has a share of a dish that isn't labeled for all of their needs.
-- The guests who are flagged as having no main course are exactly those who can eat none. The same goes for each other course that's served.
-- Each guest's appetite for a course is divided evenly among the dishes that they can eat in it, with nothing lost to rounding.
+- No guest has a share of a dish that isn't labeled for all of their needs, that isn't for their age, or that's reserved only for others.
+- The guests who are flagged as having no main course are exactly those who are served none, with a party's adults and children taken separately. The same goes for each other course on the menu.
+- Each guest's appetite for a course is divided among the dishes that they're served in it, in proportion to popularity, with nothing lost to rounding.
+- So in each course on the menu, and always in the main, every guest either has their whole appetite ordered for or is reported as going without.
+- The clashes are exactly the dishes that are reserved for a party whose needs they don't meet.
 - Each dish's trays cover those portions, and one tray fewer wouldn't.
 - Every guest is counted. The servers are the fewest that meet the caterer's ratio and minimum, and their wages are right to the nearest cent.
 - Each rental in the rates is on the quote, in the smallest number that covers its guests or trays, and at its price.
 - The top-up is just what the trays' cost falls short of the food minimum by, so rentals and tax never count toward it.
 - Service and tax are right to the nearest cent, and the total is the sum of the bill's lines.
-- Room for more guests is shown for adults with no needs, for every diet on the guest list, and for no other.
-- The number of extra adults is the most whose shares fit in the spare portions of every dish that they can eat, or 0 if they could eat no main course.
-- Inviting up to that many adults of the row's diet, and quoting again, orders the same trays. Inviting more needs another tray of the dish that the row names. They can join parties on the list, or come in new ones at its end.
+- Room for more guests is shown for adults with no needs, for every diet on the guest list, for joining each party that a dish names, and for nothing else.
+- The number of extra adults is the most whose shares fit in the spare portions of every dish that they'd be served, or 0 if they'd be served no main course.
+- Inviting up to that many adults, and quoting again, orders the same trays. Inviting more needs another tray of the dish that the row names. For a diet's row, they can join parties of that diet, or come in new ones at the list's end, so long as no dish names those parties. For a party's row, they join that party.
 
-`quote` always ends, and no numbers can overflow or crash it, short of running out of memory or stack. It fails with `TooLarge` instead, and never does so for an event of ordinary size. That's one with at most:
+`quote` fails with `BadReservation` exactly when a dish is reserved for a name that matches no party, or more than one.
+
+`quote` always ends, and no numbers can overflow or crash it, short of running out of memory or stack. It fails with `TooLarge` instead, and never does so for an event of ordinary size, whatever its dishes' settings. That's one with at most:
 - 100,000 guests, 500 dishes and 100 kinds of rental
 - 10 portions for an adult in each course, twice an adult's helping for a child, and 2,000,000 portions in a tray
 - $100,000 for a tray, a rented item or a server's hour, 1,000 hours, and a minimum of 100,000 servers
 - $1,000,000,000 each for the food minimum and delivery
 
-Time and memory aren't proved, and grow with the number of parties times the number of dishes. 2,000 parties and 40 dishes are quoted at once, but 100,000 and 500 can take 2 GB, or half a minute.
+Time and memory aren't proved, and grow with the number of parties times the number of dishes. 2,000 parties and 40 dishes are quoted at once, but 100,000 and 500 can take 2 GB, or half a minute. Exact portions cost more when there are many different diets and popularities. With 100,000 parties who nearly all differ in diet, and 500 mains of mixed popularity, a quote took 4 minutes.
 
 For the printed quote:
-- It has a warning that names each party who can eat no main course, and a note that names the party and the course for each other course that they miss.
+- It has a warning that names each party in which anyone has no main course, and a note that names the party and the course for each other course that any of them miss.
 - It has a bill whose last row is the quote's total, and the rows above add up to that. Each amount is written exactly, in dollars and cents. The proof stops where those rows go to `unicode.format_table`, which lines them up.
 
 For the command:
 - Once it has read an event, it asks for a quote. It prints exactly what `render` makes of that, and exits with 1 if anyone has no main course and 0 if not. If the writing fails, other than by a closed pipe, it exits with 3.
-- It exits with 2 if the event's JSON is refused, or its numbers are too large.
+- It exits with 2 if the event's JSON is refused, a reservation's name is, or its numbers are too large.
 
 The proofs about printing cover the calls that return, and don't rule out a crash in `render` or the command. All of the proofs rely on the claims of Stet's own libraries, such as its big integers.
 
 ## What's only tested
 
 - Reading JSON, with its defaults, and matching a need's spellings. The proofs start from the `Event` that those give.
-- That no diet is shown room twice.
+- Which name a `BadReservation` gives, and its place.
+- That no gap, clash or row of room is listed twice, and the order that they're in.
+- That the printed quote has a note for each clash, after the other notes.
 - That the printed quote warns about nobody else, and puts warnings before notes.
 - That each line of the bill has the right label, and still adds up once the table is laid out.
 - The rest of the printed quote: the heading, the headcount and needs in a warning or note, and the tables of trays, staff, rentals and room. Tests read the tables back for generated events, and check that their costs come to the bill's lines.
