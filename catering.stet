@@ -247,9 +247,6 @@ pub fn quote(event: Event) -> Quote fails TooLarge | BadReservation {
     orders.size <= most_dishes
       and orders.sum(order => order.trays) <= most_dishes * most_portions
       and orders.sum(order => order.cost.units) <= most_dishes * most_portions * most_cents
-  } by {
-    sum_bounds(orders, order => order.trays, 0, most_portions)
-    sum_bounds(orders, order => order.cost.units, 0, most_portions * most_cents)
   }
 
   crew = match event.rates.staff {

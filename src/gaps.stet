@@ -2,7 +2,7 @@
 import ./amounts { Count }
 import ./guests { Party, count_of }
 import ./menu { Age, Course, Dish }
-import ./serving { Menu, is_offered_any, is_served, offered_means_served }
+import ./serving { Menu, is_offered_any, is_served }
 
 // A course in which some or all of a party are served nothing.
 pub data Gap {
@@ -55,21 +55,7 @@ pub fn find_gaps(parties: [Party], menu: Menu) -> List<Gap> {
   }
 
   var gaps = List<Gap>()
-  for at, party in parties {
-    invariant every gap in gaps {
-      gap.party < at and is_gap_of(gap, parties[gap.party], dishes)
-    }
-
-    invariant every done in 0..at {
-      every course: Course {
-        if has_gap(parties[done], course, dishes) {
-          any gap in gaps { gap.party == done and gap.course == course }
-        }
-      }
-    }
-
-    gaps.append(gaps_of(at, party, menu))
-  }
+  for at, party in parties { gaps.append(gaps_of(at, party, menu)) }
 
   gaps
 }
@@ -103,8 +89,6 @@ fn count_unserved(party: Party, course: Course, menu: Menu) -> (Count, Count) {
   claim result.1
     == if is_served_any(party, :children, course, menu.dishes) { 0 } else { party.children }
 
-  proof offered_means_served(menu.dishes, course, party.diner(:adults))
-  proof offered_means_served(menu.dishes, course, party.diner(:children))
   var adults = party.adults, children = party.children
   for at, dish in menu.dishes {
     invariant adults

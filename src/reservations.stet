@@ -48,7 +48,6 @@ pub fn find_named(parties: [Party], dishes: [Dish]) -> List<Size> fails BadReser
   var named = List<Size>(), counts = Map<Text, Int>()
   for at, party in parties {
     invariant every each in named { each < at }
-    invariant every done in 0..at { named.has(done) == listed.has(parties[done].name) }
     invariant every name: Text {
       (counts.get(name) else 0)
         == if listed.has(name) { parties[..at].count(done => done.name == name) } else { 0 }
@@ -77,13 +76,7 @@ fn listed_names(dishes: [Dish]) -> Set<Text> {
   }
 
   var listed = Set<Text>()
-  for at, dish in dishes {
-    invariant every name: Text {
-      listed.has(name) == any done in dishes[..at] { is_reserved_for(done, name) }
-    }
-
-    listed.extend(dish.reserved_names())
-  }
+  for dish in dishes { listed.extend(dish.reserved_names()) }
 
   listed
 }

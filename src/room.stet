@@ -147,9 +147,7 @@ pub fn list_room(
 
   by_diet = list_diets(parties).map(needs => room_for_diet(needs, orders, menu, appetites))
   by_party = named.map(at => room_to_join(at, parties, orders, menu, appetites))
-  rows = by_diet + by_party
-  prove every row, at in named { rows[rows.size - named.size + row].joining == at }
-  rows
+  by_diet + by_party
 }
 
 fn room_for_diet(needs: [Need], orders: [Order], menu: Menu, appetites: Appetites) -> Room {

@@ -1,6 +1,4 @@
 // Which of a course's dishes a guest is served.
-part proofs/serving
-
 import ./amounts { Count }
 import ./diet { Need }
 import ./menu { Age, Course, Dish, is_for_age, is_reserved_for, is_safe }
@@ -31,6 +29,16 @@ pub spec fn is_served(dish: Dish, dishes: [Dish], diner: Diner) -> Bool {
     } else {
       dish.reserved_for is none
     }
+}
+
+// Some suitable dish in the course is either open or reserved for the diner's party. That holds
+// just when they're served something, whichever kind it turns out to be.
+pub spec fn is_offered_any(dishes: [Dish], course: Course, diner: Diner) -> Bool {
+  any dish in dishes {
+    dish.course == course
+      and is_suitable(dish, diner)
+      and (dish.reserved_for is none or is_reserved_for(dish, diner.party))
+  }
 }
 
 // No dish in the course is for just one age, so a party's adults and children are served alike.

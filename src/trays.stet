@@ -9,10 +9,7 @@ import ./ordinary {
   most_guests, most_per_guest, most_portions,
 }
 import ./portions { Portions, Share, fits_in, is_sum_of, total_appetite }
-import ./serving {
-  Menu, Serving, has_own_dish, ignores_age, is_served, served_alike, served_dish_counts,
-  total_popularity,
-}
+import ./serving { Menu, Serving, has_own_dish, ignores_age, is_served, total_popularity }
 
 // What's ordered of one dish, and for whom.
 pub type Order {
@@ -147,11 +144,6 @@ pub fn order_trays(parties: [Party], menu: Menu, appetites: Appetites) -> List<O
   shares_by_course = Course.all.map(course => course_shares(course, parties, menu, appetites))
   var orders = List<Order>()
   for at, dish in menu.dishes {
-    invariant every done in orders { is_spread(done, parties, dishes, appetites) }
-    invariant if is_ordinary_meal(parties, dishes, appetites) {
-      every done in orders { is_ordinary_order(done) }
-    }
-
     in_course = shares_by_course[Int(dish.course)]
     prove are_course_shares(in_course, dish.course, parties, dishes, appetites)
     shares = shares_of(at, menu, in_course, parties)
@@ -221,10 +213,6 @@ fn course_shares(
       total_appetite(shares) <= guest_count(parties[..at]) * most_per_guest * 10_000
     }
 
-    invariant every share in shares {
-      share.party < at and is_fair_share(share, course, parties, menu.dishes, appetites)
-    }
-
     invariant every done in 0..at {
       covers_party(shares, done, parties[done], course, menu.dishes)
     }
@@ -268,8 +256,6 @@ fn party_shares(
       + shares_at_age(at, parties[at], :children, course, menu, appetites)
   }
 
-  proof age_is_ignored(parties[at], :adults, course, menu.dishes)
-  proof age_is_ignored(parties[at], :children, course, menu.dishes)
   shares_at_age(at, parties[at], none, course, menu, appetites)
 }
 

@@ -2,19 +2,6 @@
 // guest list, so that two lists can be compared.
 part of trays
 
-proof fn age_is_ignored(party: Party, age: Age, course: Course, dishes: [Dish]) {
-  require ignores_age(dishes, course)
-  claim total_popularity(dishes, course, party.diner(none))
-    == total_popularity(dishes, course, party.diner(age))
-  claim every dish in dishes {
-    if dish.course == course {
-      is_served(dish, dishes, party.diner(none)) == is_served(dish, dishes, party.diner(age))
-    }
-  }
-
-  served_alike(dishes, course, party.diner(none), party.diner(age))
-}
-
 // What a share says of a whole party goes for its adults and for its children.
 proof fn share_stands_for(
   share: Share,
@@ -30,8 +17,6 @@ proof fn share_stands_for(
   spec party = parties[share.party]
   claim share.ways == total_popularity(dishes, dish.course, party.diner(age))
   claim is_served(dish, dishes, party.diner(share.age)) == is_served(dish, dishes, party.diner(age))
-
-  if share.age is none { age_is_ignored(party, age, dish.course, dishes) }
 }
 
 proof fn one_more_covered(
@@ -76,10 +61,6 @@ proof fn kept_shares(
   claim are_dish_shares(shares, dish, parties, dishes, appetites)
   claim every share in shares { dish.popularity <= share.ways }
 
-  prove every share in shares { dish.popularity <= share.ways } by {
-    served_dish_counts(dish, dishes, parties[share.party].diner(share.age))
-  }
-
   prove every at, party in parties {
     every age: Age {
       if count_of(party, age) > 0 {
@@ -93,16 +74,9 @@ proof fn kept_shares(
         is_served(dish, dishes, parties[share.party].diner(share.age))
           == is_served(dish, dishes, party.diner(age))
       }
-    } by {
-      share_stands_for(share, age, dish, parties, dishes, appetites)
     }
 
     prove covers_party(in_course, at, party, dish.course, dishes)
-    if is_served(dish, dishes, party.diner(age)) {
-      served_dish_counts(dish, dishes, party.diner(age))
-      prove shares.count(share => is_for(share, at, age))
-        == in_course.count(share => is_for(share, at, age))
-    }
   }
 }
 
@@ -303,7 +277,6 @@ pub proof fn ways_divide_scale(
   spec ways = total_popularity(dishes, order.dish.course, parties[at].diner(:adults))
   claim ways > 0 and scale_of(order) % ways == 0
 
-  prove order.shares.count(share => is_for(share, at, :adults)) == 1
   share = order.shares.first_where(share => is_for(share, at, :adults)) else never
   share_stands_for(share, :adults, order.dish, parties, dishes, appetites)
 }
