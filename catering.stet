@@ -30,6 +30,7 @@ pub type Dish = menu.Dish
 pub type Age = menu.Age
 pub type Popularity = menu.Popularity
 pub type PartyNames = menu.PartyNames
+pub type FillLimit = menu.FillLimit
 pub type Course = menu.Course
 pub type Rates = bill.Rates
 pub type Charge = bill.Charge

@@ -159,6 +159,15 @@ test "a dish is reserved for a list of at least one name, or leaves that out" {
     .starts_with("menu[5].reserved_for")
 }
 
+test "a dish is filled to a whole number from 1 to 1,000, or leaves that out" {
+  pie = `"serves": 8`
+  expect refusal(pie, pie + `, "fill_to": ` + each("1", "1000")) == "accepted"
+  expect refusal(pie, pie + `, "fill_to": ` + each("0", "1001", "-1"))
+    == "menu[5].fill_to: must be 1 to 1000"
+  expect refusal(pie, pie + `, "fill_to": ` + each("1.5", "null", `"3"`, "true", "[3]", "1e30"))
+    .starts_with("menu[5].fill_to: ")
+}
+
 test "an event needs guests" {
   expect Event.from_json(`{"guests": [], "menu": [], "rates": {}}`) fails json.Error {
     path: "guests",

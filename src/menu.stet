@@ -8,6 +8,7 @@ pub type Course = starter | main | side | dessert
 pub type Age = adults | children
 pub type Popularity = Int where 1 <= it <= 100
 pub type PartyNames = List<Text> where not it.is_empty(), "can't be empty"
+pub type FillLimit = Int where 1 <= it <= 1000
 
 pub data Dish {
   name: Text,
@@ -19,6 +20,7 @@ pub data Dish {
   popularity: Popularity = 1,
   only_for: Age? = none,             // none if it's for both
   reserved_for: PartyNames? = none,  // none if it's open to all parties
+  fill_to: FillLimit? = none,        // the most trays in all that the top-up may bring it up to
 }
 
 // A null is refused, since reading it as "for everyone" would hide a setting that was lost.
