@@ -19,6 +19,7 @@ import ./src/room {
 }
 import ./src/serving { Menu }
 import ./src/staff { is_crew_for }
+import ./src/top_up { spend_top_up }
 import ./src/trays { is_fully_ordered, is_spread, order_trays, served_guests_are_fully_ordered }
 
 // The modules in src/ are private, so callers get their types from here. These make up an event.
@@ -241,7 +242,8 @@ pub fn quote(event: Event) -> Quote fails TooLarge | BadReservation {
   named = find_named(event.guests, event.menu)
   headcount = Headcount.of(event.guests)
   menu = Menu(event.menu)
-  orders = order_trays(event.guests, menu, event.appetites)
+  var orders = order_trays(event.guests, menu, event.appetites)
+  spend_top_up(edit orders, event.rates.food_minimum)
   spec is_ordinary =
     is_ordinary_meal(event.guests, event.menu, event.appetites) and are_ordinary_rates(event.rates)
   prove if is_ordinary {

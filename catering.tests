@@ -86,6 +86,37 @@ test "an event of ordinary size is quoted with its settings at their edges" {
   expect quoted.room[1].joining == 0 and quoted.room[1].first_to_run_out == 1
 }
 
+test "an extra tray counts as any other does, on the bill, for rentals and for room" {
+  quoted = quote(Event {
+    guests: [party(8)],
+    menu: [Dish { ..dish("Turkey", :main), is_hot: true, fill_to: 5 }],
+    rates: Rates {
+      staff: none,
+      rentals: [
+        RentalRate { name: "Spoon", price: 1, per: :tray },
+        RentalRate { name: "Chafing dish", price: 9, per: :hot_tray, covers: 2 },
+      ],
+      food_minimum: 350,
+      service_percent: 20,
+    },
+  })
+
+  turkey = quoted.orders[0]
+  expect ("{turkey.portions}", turkey.trays, turkey.extra_trays) == ("8.00", 3, 2)
+  expect quoted.rentals.map(rental => rental.quantity) == [3, 2]
+  expect quoted.room[0].adults == 22
+  expect quoted.bill == Bill {
+    food: 300,
+    top_up: 50,
+    staff: 0,
+    rentals: 21,
+    delivery: 0,
+    service: 70,
+    tax: 0,
+    total: 441,
+  }
+}
+
 test "an event is read from JSON" {
   event = Event.from_json(feast_json)
   expect event.guests[3] == Party { name: "Theo", adults: 1, needs: needs("vegan nut-free") }

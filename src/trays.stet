@@ -1,7 +1,7 @@
 // Spreads each guest's appetite over the dishes that they're served, and orders whole trays.
 part proofs/trays
 
-import ./amounts { Count, Price, cost_of }
+import ./amounts { Count, Price, cost_of, plus }
 import ./guests { Appetites, Party, count_of, units_eaten }
 import ./menu { Age, Course, Dish }
 import ./ordinary {
@@ -17,12 +17,14 @@ pub type Order {
   pub readonly shares: List<Share>,
   pub readonly portions: Portions,
   pub readonly trays: Count,
+  pub readonly extra_trays: Count,  // how many of those the top-up buys
   pub readonly cost: Price,
 }
-  // The trays cover the guests' shares, and one tray fewer wouldn't.
+  // Without the extra trays, the rest cover the guests' shares, and one tray fewer wouldn't.
   claim is_sum_of(@portions, @shares, @dish.popularity)
   claim fits_in(@portions, @trays * @dish.serves)
-  claim not fits_in(@portions, (@trays - 1) * @dish.serves)
+  claim fits_in(@portions, (@trays - @extra_trays) * @dish.serves)
+  claim not fits_in(@portions, (@trays - @extra_trays - 1) * @dish.serves)
   claim @cost.units == @trays * @dish.price.units
 
 pub spec fn is_for(share: Share, party: Int, age: Age) -> Bool {
@@ -166,7 +168,14 @@ fn Order.new(take dish: Dish, take shares: List<Share>) -> Order {
   portions = Portions.sum_of(shares, dish.popularity)
   trays = portions.whole_trays(dish.serves)
   cost = cost_of(trays, dish.price)
-  Order { dish, shares, portions, trays, cost }
+  Order { dish, shares, portions, trays, extra_trays: 0, cost }
+}
+
+internal fn Order.add_extra_trays(edit self, count: Count) {
+  trays = plus(@trays, count)
+  @cost = cost_of(trays, @dish.price)
+  @trays = trays
+  @extra_trays += count
 }
 
 // Keeps the shares of the guests who are served the dish at this position.
