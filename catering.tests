@@ -2,7 +2,8 @@ import ./src/guests { list_diets }
 import ./src/menu { Course }
 import ./src/rentals { RentalRate }
 import ./src/samples {
-  SmallGuests, SmallMenu, dish, feast_json, model_served, model_unserved, needs, party, small_event,
+  SmallGuests, SmallMenu, SmallMinimum, dish, feast_json, model_served, model_unserved, needs,
+  party, small_event,
 }
 import ./src/staff { StaffRates }
 
@@ -84,6 +85,30 @@ test "an event of ordinary size is quoted with its settings at their edges" {
 
   expect quoted.orders.all(order => order.trays == 1)
   expect quoted.room[1].joining == 0 and quoted.room[1].first_to_run_out == 1
+}
+
+test "an event of ordinary size is quoted when the top-up fills its largest trays" {
+  quoted = quote(Event {
+    guests: [party(1)],
+    menu: List.filled_by(500, at => Dish {
+      name: "Dish",
+      course: :main,
+      serves: 2_000_000,
+      price: 2000,
+      popularity: if at == 0 { 1 } else { 100 },
+      fill_to: 1000,
+    }),
+    appetites: Appetites { main: 0.01 },
+    rates: Rates {
+      staff: none,
+      rentals: List.filled(100, RentalRate { name: "Item", price: 100_000, per: :tray }),
+      food_minimum: 1_000_000_000,
+    },
+  })
+
+  expect quoted.orders.all(order => order.trays == 1000 and order.extra_trays == 999)
+  expect quoted.bill.top_up == 0
+  expect quoted.room[0].adults == 200_000_000_000 * 49_901 / 100 - 1
 }
 
 test "an extra tray counts as any other does, on the bill, for rentals and for room" {
@@ -254,6 +279,41 @@ test "trays and flags match a plain model" (guests: SmallGuests, menu: SmallMenu
   })
 }
 
+test "extra trays match a model that buys one at a time" (
+  guests: SmallGuests,
+  menu: SmallMenu,
+  minimum: SmallMinimum,
+) {
+  var event = small_event(guests, menu, minimum)
+  filled = quote(event)
+  for edit food in event.menu { food.fill_to = none }
+  plain = quote(event)
+
+  var left = plain.bill.top_up.units
+  for at, food in menu {
+    is_served = List.filled_by(guests.size, party_at => party_at).any(party_at => {
+      Age.all.any(age => {
+        guests[party_at].count(age) > 0
+          and model_served(guests, party_at, age, food.course, menu).has(at)
+      })
+    })
+
+    var trays = plain.orders[at].trays
+    while is_served and trays < food.fill_to and 0 < food.cents <= left {
+      trays += 1
+      left -= food.cents
+    }
+
+    order = filled.orders[at]
+    expect (order.trays, order.extra_trays) == (trays, trays - plain.orders[at].trays)
+    expect order.shares == plain.orders[at].shares
+    expect "{order.portions}" == "{plain.orders[at].portions}"
+  }
+
+  expect filled.bill.top_up.units == left
+  expect filled.bill.total == plain.bill.total
+}
+
 // The extra adults join the party at this position, or else come as a new one.
 fn trays_with_more(take event: Event, room: Room, party_at: Int?, adults: Int) -> List<Int> {
   if party_at is some(at) {
@@ -268,8 +328,9 @@ fn trays_with_more(take event: Event, room: Room, party_at: Int?, adults: Int) -
 test "the extra guests need no other tray, and one more does" (
   guests: SmallGuests,
   menu: SmallMenu,
+  minimum: SmallMinimum,
 ) {
-  event = small_event(guests, menu)
+  event = small_event(guests, menu, each<SmallMinimum>(0, minimum))
   for room in quote(event).room {
     full = room.first_to_run_out else continue
     var places: List<Int?> = [room.joining]

@@ -1,10 +1,10 @@
 // Short ways to write a test's guests and dishes, and small events for tests to generate.
-import ./amounts { Count, Positive }
+import ./amounts { Count, Dollars, Positive }
 import ./bill { Rates }
 import ../catering { Event }
 import ./diet { Need }
 import ./guests { Appetites, Party }
-import ./menu { Age, Course, Dish, PartyNames, Popularity }
+import ./menu { Age, Course, Dish, FillLimit, PartyNames, Popularity }
 
 pub const feast_json: [u8] = embed "../examples/feast.json"
 
@@ -27,7 +27,19 @@ pub data SmallParty { adults: Few, children: Few, diet: Diet } where adults + ch
 // Positions in the guest list, which wrap around. If there are none, the dish is open to all.
 pub type Seats = List<Few> where it.size <= 3
 pub data Settings { popularity: Popularity, only_for: Age?, reserved_for: Seats }
-pub data SmallDish { course: Course, serves: Few, diet: Diet, settings: Settings? } where serves > 0
+
+// A `fill_to` of 0 is left out.
+pub data SmallDish {
+  course: Course,
+  serves: Few,
+  diet: Diet,
+  settings: Settings?,
+  cents: Few,
+  fill_to: Few,
+} where serves > 0
+
+// In cents. It's about what a small event's trays cost, so that it often buys a few more.
+pub type SmallMinimum = Int where 0 <= it <= 400
 pub type SmallGuests = List<SmallParty> where 1 <= it.size <= 6
 pub type SmallMenu = List<SmallDish> where it.size <= 8
 
@@ -44,7 +56,12 @@ pub fn SmallDish.owners(self, guests: SmallGuests) -> List<Int> {
 }
 
 fn small_dish(small: SmallDish, guests: SmallGuests) -> Dish {
-  plain = dish("Dish", small.course, small.serves, small.diet.labels())
+  plain = Dish {
+    ..dish("Dish", small.course, small.serves, small.diet.labels()),
+    price: Dollars.units(small.cents),
+    fill_to: FillLimit.of(small.fill_to),
+  }
+
   settings = small.settings else return plain
   names: List<Text> = small.owners(guests).map(at => "Party {at}")
   Dish {
@@ -55,7 +72,7 @@ fn small_dish(small: SmallDish, guests: SmallGuests) -> Dish {
   }
 }
 
-pub fn small_event(guests: SmallGuests, menu: SmallMenu) -> Event {
+pub fn small_event(guests: SmallGuests, menu: SmallMenu, minimum: SmallMinimum = 0) -> Event {
   Event {
     guests: List.filled_by(guests.size, at => Party {
       ..party(guests[at].adults, guests[at].children, guests[at].diet.labels()),
@@ -63,7 +80,7 @@ pub fn small_event(guests: SmallGuests, menu: SmallMenu) -> Event {
     }),
     menu: menu.map(small => small_dish(small, guests)),
     appetites: Appetites { side: 2 },
-    rates: Rates { staff: none },
+    rates: Rates { staff: none, food_minimum: Dollars.units(minimum) },
   }
 }
 
