@@ -1,7 +1,7 @@
 # Notes
 
 ## Open questions about the spec
-- **Should an extra tray be bought when its rental raises the total?** Here it is, since an extra tray counts on the bill as any other does. The top-up pays only for the food, so a rental that goes by trays is charged on top. In the sample, `fill_to` 5 on the soup buys 2 extra trays, which need another chafing dish, and the total goes up by $9.80.
+- **Should an extra tray be bought when its rental raises the total?** Here it is, since an extra tray counts on the bill as any other does. The top-up pays only for the food, so a rental that goes by trays is charged on top. In the sample, `fill_to` 5 on the soup buys 2 extra trays, which need another chafing dish, and the total goes up by $9.79.
 
 ## Rules that must always hold
 1. No guest is given a portion of a dish that they can't eat, that isn't for their age, or that's reserved only for others.

@@ -84,14 +84,22 @@ spec fn note_about(party: Party, course: Course) -> [u8] {
   "Note: no " + course.name + " for " + printf.replace_control_chars(party.name) + " ("
 }
 
-// Those who have no main course come first, and reserved dishes that can't be eaten come last.
+// Those who have no main course come first, then other missed courses, then reserved dishes that
+// can't be eaten, and extra trays last.
 fn notes_section(event: Event, quote: Quote) -> Text {
   claim every gap in quote.gaps { result.contains(gap_line(event.guests[gap.party], gap)) }
 
   gaps = quote.gaps.sorted_by(gap => gap.course != :main)
   lines = gaps.map(gap => gap_line(event.guests[gap.party], gap))
   notes = quote.clashes.map(clash => clash_line(event.menu[clash.dish], event.guests[clash.party]))
-  lines.join("") + notes.join("")
+  extras = quote.orders.filter_map(order => extra_trays_line(order))
+  lines.join("") + notes.join("") + extras.join("")
+}
+
+fn extra_trays_line(order: Order) -> Text? {
+  if order.extra_trays == 0 { return none }
+  trays = order.extra_trays.with_noun("extra tray", "extra trays")
+  "Note: the top-up buys {trays} of {printf.replace_control_chars(order.dish.name)}\n"
 }
 
 fn clash_line(dish: Dish, party: Party) -> Text {

@@ -1,7 +1,9 @@
 // These tests read the printed quote back, as the host would.
 import ./src/amounts { Dollars }
 import ./src/rentals { Basis, RentalRate }
-import ./src/samples { Few, SmallGuests, SmallMenu, model_can_eat, model_unserved, small_event }
+import ./src/samples {
+  Few, SmallGuests, SmallMenu, SmallMinimum, model_can_eat, model_unserved, small_event,
+}
 import ./src/staff { StaffRates }
 
 type Cents = Int where 0 <= it <= 10_000_000
@@ -144,9 +146,10 @@ test "each dish, server, rental and diet has a row with its own numbers" (
 test "just the guests with no main course are warned about, before any note" (
   guests: SmallGuests,
   menu: SmallMenu,
+  minimum: SmallMinimum,
   surname: Text,
 ) {
-  var event = small_event(guests, menu)
+  var event = small_event(guests, menu, minimum)
   for edit party in event.guests { party.name += " {surname}" }
   for at, edit dish in event.menu {
     dish.name = "Dish {at} {surname}"
@@ -179,7 +182,15 @@ test "just the guests with no main course are warned about, before any note" (
     }
   }
 
-  lines = render(event, catering.quote(event)).lines().map(line => Text(line))
+  quote = catering.quote(event)
+  for at, order in quote.orders {
+    if order.extra_trays == 0 { continue }
+    trays = if order.extra_trays == 1 { "tray" } else { "trays" }
+    note = "Note: the top-up buys {order.extra_trays} extra {trays} of Dish {at} {surname}"
+    notes.push(printf.replace_control_chars(note))
+  }
+
+  lines = render(event, quote).lines().map(line => Text(line))
   expect lines.count(line => line.starts_with("WARNING")) == warnings.size
   expect lines.count(line => line.starts_with("Note")) == notes.size
   for at, start in warnings + notes { expect lines[2 + at].starts_with(start) }
