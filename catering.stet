@@ -19,7 +19,7 @@ import ./src/room {
 }
 import ./src/serving { Menu }
 import ./src/staff { is_crew_for }
-import ./src/top_up { spend_top_up }
+import ./src/top_up { extras_are_paid_for, is_topped_up, spend_top_up }
 import ./src/trays { is_fully_ordered, is_spread, order_trays, served_guests_are_fully_ordered }
 
 // The modules in src/ are private, so callers get their types from here. These make up an event.
@@ -126,6 +126,23 @@ pub fn quote(event: Event) -> Quote fails TooLarge | BadReservation {
   claim if succeeds { result.orders.map(order => order.dish) == event.menu }
   claim if succeeds {
     every order in result.orders { is_spread(order, event.guests, event.menu, event.appetites) }
+  }
+
+  // In the menu's order, each dish takes as many extra trays as it may and the top-up pays for.
+  claim if succeeds { is_topped_up(result.orders, event.rates.food_minimum) }
+
+  // An extra tray never takes the food above the minimum, or a dish above its `fill_to`. It's never
+  // of a dish that's free, or that nobody is served.
+  claim if succeeds {
+    every order in result.orders {
+      if order.extra_trays > 0 {
+        result.bill.food <= event.rates.food_minimum
+          and order.dish.fill_to is some(limit)
+          and order.trays <= limit
+          and order.dish.price > 0
+          and not order.shares.is_empty()
+      }
+    }
   }
 
   // The guests who are flagged are exactly those who have no main course.
@@ -312,6 +329,8 @@ pub proof fn nobody_is_forgotten(event: Event, at: Size, age: Age, course: Cours
 // orders the same trays. Inviting more needs another tray of the dish that the row names.
 pub proof fn invited_guests_fit(event: Event, larger: Event, room: Room) {
   require larger.menu == event.menu, larger.appetites == event.appetites
+  require larger.rates.food_minimum == event.rates.food_minimum
+    or every dish in event.menu { dish.fill_to is none }
   require only_adds_adults(event.guests, larger.guests, newcomer(room, event.guests), event.menu)
 
   spec extra = extra_adults(event.guests, larger.guests)
@@ -334,6 +353,7 @@ pub proof fn invited_guests_fit(event: Event, larger: Event, room: Room) {
       larger.guests,
       event.menu,
       event.appetites,
+      event.rates.food_minimum,
     )
   }
 }

@@ -54,9 +54,10 @@ pub spec fn are_ordinary_rates(rates: Rates) -> Bool {
     and every rate in rates.rentals { rate.price.units <= most_cents }
 }
 
-// What an ordinary meal's orders come to.
+// What an ordinary meal's orders come to, with up to 1,000 trays if the top-up buys any.
 pub spec fn is_ordinary_order(order: Order) -> Bool {
-  order.trays <= most_portions
-    and order.trays * order.dish.serves <= 2 * most_portions
+  is_ordinary_dish(order.dish)
+    and order.trays <= most_portions
+    and order.trays * order.dish.serves <= 1000 * most_portions
     and order.cost.units <= most_portions * most_cents
 }

@@ -1,15 +1,79 @@
 // Spends the top-up to the food minimum on extra trays.
-import ./amounts { Count, Price, total }
-import ./trays { Order }
+part proofs/top_up
 
-// The orders have just the trays that their portions need. Earlier dishes get the first choice.
+import ./amounts { Count, Price, total }
+import ./ordinary { is_ordinary_order, most_cents, most_dishes, most_portions }
+import ./trays { Order, is_same_but_for_extras, needed_trays }
+
+spec fn needed_cents(order: Order) -> Int { needed_trays(order) * order.dish.price.units }
+spec fn extra_cents(order: Order) -> Int { order.extra_trays * order.dish.price.units }
+
+// The dish has as many extra trays as its `fill_to` allows and `cents_left` pays for in full.
+spec fn has_its_extras(order: Order, cents_left: Int) -> Bool {
+  limit = order.dish.fill_to else return order.extra_trays == 0
+  price = order.dish.price.units
+  if order.shares.is_empty() or price == 0 { return order.extra_trays == 0 }
+  (order.extra_trays == 0 or (order.trays <= limit and extra_cents(order) <= cents_left))
+    and (order.trays >= limit or cents_left - extra_cents(order) < price)
+}
+
+// Each dish in turn has taken its extra trays from what the earlier ones left of the top-up.
+spec fn took_turns(orders: [Order], top_up: Int) -> Bool {
+  every at, order in orders {
+    has_its_extras(order, top_up - orders[..at].sum(earlier => extra_cents(earlier)))
+  }
+}
+
+pub spec fn is_topped_up(orders: [Order], minimum: Price) -> Bool {
+  took_turns(orders, minimum.units - orders.sum(order => needed_cents(order)))
+}
+
+// Either there are no extra trays, or the food is within the minimum.
+pub spec fn extras_are_paid_for(orders: [Order], minimum: Price) -> Bool {
+  (every order in orders { order.extra_trays == 0 })
+    or orders.sum(order => order.cost.units) <= minimum.units
+}
+
+// Earlier dishes get the first choice.
 pub fn spend_top_up(edit orders: List<Order>, minimum: Price) {
-  var cents_left = minimum.units - total(orders, order => order.cost.units)
-  for edit order in orders {
+  proved require every order in orders { order.extra_trays == 0 }
+
+  spec before = old orders
+  claim if before.size <= most_dishes and every order in before { is_ordinary_order(order) } {
+    succeeds and every order in orders { is_ordinary_order(order) }
+  }
+
+  claim if succeeds {
+    orders.size == before.size
+      and every at, order in orders { is_same_but_for_extras(order, before[at]) }
+  }
+
+  claim if succeeds {
+    is_topped_up(orders, minimum) and extras_are_paid_for(orders, minimum)
+  }
+
+  prove if before.size <= most_dishes and every order in before { is_ordinary_order(order) } {
+    orders.sum(order => order.cost.units) <= most_dishes * most_portions * most_cents
+  } by {
+    sum_bounds(orders, order => order.cost.units, 0, most_portions * most_cents)
+  }
+
+  top_up = minimum.units - total(orders, order => order.cost.units)
+  var cents_left = top_up
+  for at, edit order in orders {
+    invariant orders.size == before.size and orders[at..] == before[at..]
+    invariant every done in 0..at { is_same_but_for_extras(orders[done], before[done]) }
+    invariant cents_left == top_up - orders[..at].sum(done => extra_cents(done))
+    invariant cents_left <= top_up
+    invariant cents_left >= 0 or every done in orders[..at] { done.extra_trays == 0 }
+    invariant took_turns(orders[..at], top_up)
+
     extra = trays_to_add(order, cents_left)
     order.add_extra_trays(extra)
     cents_left -= extra * order.dish.price.units
   }
+
+  proof extras_add_to_cost(before, orders)
 }
 
 // `cents_left` is negative if the food is over the minimum.

@@ -27,6 +27,14 @@ pub type Order {
   claim not fits_in(@portions, (@trays - @extra_trays - 1) * @dish.serves)
   claim @cost.units == @trays * @dish.price.units
 
+pub spec fn needed_trays(order: Order) -> Int { order.trays - order.extra_trays }
+
+pub spec fn is_same_but_for_extras(order: Order, other: Order) -> Bool {
+  order.dish == other.dish
+    and order.shares == other.shares
+    and needed_trays(order) == needed_trays(other)
+}
+
 pub spec fn is_for(share: Share, party: Int, age: Age) -> Bool {
   share.party == party and (share.age is none or share.age == age)
 }
@@ -140,7 +148,9 @@ pub fn order_trays(parties: [Party], menu: Menu, appetites: Appetites) -> List<O
 
   claim if succeeds { result.map(order => order.dish) == dishes }
   claim if succeeds {
-    every order in result { is_spread(order, parties, dishes, appetites) }
+    every order in result {
+      is_spread(order, parties, dishes, appetites) and order.extra_trays == 0
+    }
   }
 
   shares_by_course = Course.all.map(course => course_shares(course, parties, menu, appetites))
@@ -163,7 +173,9 @@ fn Order.new(take dish: Dish, take shares: List<Share>) -> Order {
     succeeds and is_ordinary_order(result)
   }
 
-  claim if succeeds { result.dish == old dish and result.shares == old shares }
+  claim if succeeds {
+    result.dish == old dish and result.shares == old shares and result.extra_trays == 0
+  }
 
   portions = Portions.sum_of(shares, dish.popularity)
   trays = portions.whole_trays(dish.serves)
@@ -172,6 +184,12 @@ fn Order.new(take dish: Dish, take shares: List<Share>) -> Order {
 }
 
 internal fn Order.add_extra_trays(edit self, count: Count) {
+  claim fails
+    == (old @trays + count > Int.max_value()
+      or (old @trays + count) * @dish.price.units > Int.max_value())
+  claim is_same_but_for_extras(self, old self)
+  claim if succeeds { @extra_trays == old @extra_trays + count }
+
   trays = plus(@trays, count)
   @cost = cost_of(trays, @dish.price)
   @trays = trays

@@ -67,8 +67,8 @@ proof fn extra_adults_add_crumbs(
   }
 }
 
-// A dish needs another tray just when the extra adults are served it, and outnumber the shares that
-// fit.
+// A dish needs more trays than it had just when the extra adults are served it, and outnumber the
+// shares that fit.
 proof fn requoted_order(
   before: Order,
   after: Order,
@@ -88,8 +88,8 @@ proof fn requoted_order(
   spec ways = total_popularity(dishes, dish.course, diner)
   spec extra = extra_adults(parties, more)
   spec capacity = before.trays * dish.serves
-  claim after.trays >= before.trays
-  claim (after.trays > before.trays)
+  claim needed_trays(after) >= needed_trays(before)
+  claim (needed_trays(after) > before.trays)
     == (is_served(dish, dishes, diner)
       and extra > shares_that_fit(before.portions, capacity, units, ways))
 
@@ -102,11 +102,12 @@ proof fn requoted_order(
   added = dish.popularity * extra * crumbs_per_adult(diner, dish, dishes, appetites, a * b)
   prove a * after.portions.numerator.value() == b * before.portions.numerator.value() + added
   prove added >= 0
-  prove not fits_in(after.portions, (before.trays - 1) * dish.serves) by {
-    fits_when_scaled(before.portions, (before.trays - 1) * dish.serves, b)
+  prove not fits_in(after.portions, (needed_trays(before) - 1) * dish.serves) by {
+    fits_when_scaled(before.portions, (needed_trays(before) - 1) * dish.serves, b)
+    fits_when_scaled(after.portions, (needed_trays(before) - 1) * dish.serves, a)
   }
 
-  trays_are_fewest(after, before.trays - 1)
+  trays_are_fewest(after, needed_trays(before) - 1)
   trays_are_fewest(after, before.trays)
   fits_when_scaled(before.portions, capacity, b)
   fits_when_scaled(after.portions, capacity, a)
@@ -138,7 +139,7 @@ proof fn fits_when_scaled(portions: Portions, capacity: Int, factor: Int) {
 }
 
 proof fn trays_are_fewest(order: Order, trays: Int) {
-  claim fits_in(order.portions, trays * order.dish.serves) == (trays >= order.trays)
+  claim fits_in(order.portions, trays * order.dish.serves) == (trays >= needed_trays(order))
 }
 
 proof fn fits_as_shares(
@@ -171,25 +172,38 @@ pub proof fn room_is_just_what_fits(
   more: [Party],
   dishes: [Dish],
   appetites: Appetites,
+  minimum: Price,
 ) {
   require is_exact_room(room, diner, before, dishes, appetites),
     only_adds_adults(parties, more, diner, dishes)
   require before.map(order => order.dish) == dishes, after.map(order => order.dish) == dishes
   require every order in before { is_spread(order, parties, dishes, appetites) }
   require every order in after { is_spread(order, more, dishes, appetites) }
+  require is_topped_up(before, minimum), is_topped_up(after, minimum)
+  require extras_are_paid_for(before, minimum)
   claim if extra_adults(parties, more) <= room.adults {
     every at, order in before { after[at].trays == order.trays }
   }
 
   claim if room.first_to_run_out is some(full) and extra_adults(parties, more) > room.adults {
-    after[full].trays > before[full].trays
+    needed_trays(after[full]) > before[full].trays
   }
 
   extra = extra_adults(parties, more)
   prove every at, order in before {
-    after[at].trays >= order.trays
-      and (after[at].trays > order.trays) == outgrows(order, extra, diner, dishes, appetites)
+    needed_trays(after[at]) >= needed_trays(order)
+      and (needed_trays(after[at]) > order.trays)
+        == outgrows(order, extra, diner, dishes, appetites)
   } by {
     requoted_order(order, after[at], parties, more, diner, dishes, appetites)
+  }
+
+  if extra <= room.adults {
+    prove every at, order in before { grows_within(order, after[at]) } by {
+      served_dishes_need_trays(order, parties, dishes, appetites)
+      served_dishes_need_trays(after[at], more, dishes, appetites)
+    }
+
+    same_trays_are_bought(before, after, minimum, before.size)
   }
 }

@@ -117,6 +117,21 @@ pub proof fn served_guests_are_fully_ordered(
   }
 }
 
+// No appetite is 0, so any share at all needs a tray.
+pub proof fn served_dishes_need_trays(
+  order: Order,
+  parties: [Party],
+  dishes: [Dish],
+  appetites: Appetites,
+) {
+  require is_spread(order, parties, dishes, appetites)
+  claim needed_trays(order) >= 0 and order.shares.is_empty() == (needed_trays(order) == 0)
+
+  prove every share in order.shares {
+    share.appetite.units > 0 and scale_of(order) / share.ways > 0
+  }
+}
+
 // What a party eats of a dish, in crumbs. There are `scale` crumbs in a ten-thousandth of a
 // portion, before it's multiplied by the dish's popularity.
 pub spec fn crumbs_eaten(
