@@ -31,12 +31,12 @@ pub proof fn same_trays_are_bought(before: [Order], after: [Order], minimum: Pri
     same_trays_are_bought(before, after, minimum, at)
     same_trays_cost_the_same(before[..at], after[..at])
     needs_grow_within_cost(before[count..], after[count..])
+
+    // Both orders of this dish follow the rule, each with what its own quote leaves for it.
     turn_of(before, minimum, at)
+
+    // The new quote leaves it no more than the old one did, but enough for the old trays.
     turn_of(after, minimum, at)
-    prove before.sum(order => order.cost.units)
-      == before[..at].sum(order => order.cost.units)
-        + before[at].cost.units
-        + before[count..].sum(order => order.cost.units)
     same_turn(before[at], after[at], left_for(before, minimum, at), left_for(after, minimum, at))
   }
 }
@@ -56,10 +56,6 @@ proof fn turn_of(orders: [Order], minimum: Price, at: Int) {
   claim has_its_extras(orders[at], left_for(orders, minimum, at) - needed_cents(orders[at]))
 
   cost_has_two_parts(orders[..at])
-  prove orders.sum(order => needed_cents(order))
-    == orders[..at].sum(order => needed_cents(order))
-      + needed_cents(orders[at])
-      + orders[at + 1..].sum(order => needed_cents(order))
 }
 
 proof fn cost_has_two_parts(orders: [Order]) {
