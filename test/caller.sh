@@ -68,3 +68,24 @@ diff - printed <<'END'
 0 parties are named lees
 true true true
 END
+
+# A caller can let the top-up buy extra trays, and tell how many it bought.
+cat > src/main.stet <<'END'
+import feast/catering { Dish, Event, FillLimit, Party, Rates }
+
+fn main() {
+  quote = catering.quote(Event {
+    guests: [Party { name: "Family", adults: 8 }],
+    menu: [Dish { name: "Turkey", course: :main, serves: 10, price: 100, fill_to: 5 }],
+    rates: Rates { staff: none, food_minimum: 300 },
+  })
+
+  Console.print("{quote.orders[0].trays} trays, {quote.orders[0].extra_trays} of them extra")
+  Console.print("{FillLimit.of(0) is none} {FillLimit.of(1001) is none}")
+}
+END
+stet run > printed
+diff - printed <<'END'
+3 trays, 2 of them extra
+true true
+END

@@ -32,6 +32,19 @@ expect_line '^main +Dish 2 +11000\.00 +10 +1100 '
 expect_line '^main +Dish 3 +1000\.00 +10 +100 '
 expect_line '^Total +\$660,000\.00$'
 
+# The minimum leaves a top-up of $100,050. The first 3 dishes are already past their `fill_to`, the
+# next takes 900 extra trays, and the one after it takes the 100 that can still be paid for.
+sed 's/"price": 100,/& "fill_to": 1000,/g; s/"tax_percent"/"food_minimum": 700050, &/' large.json \
+  > filled.json
+"$PROGRAM" filled.json > out
+expect_line '^main +Dish 2 +11000\.00 +10 +1100 '
+expect_line '^main +Dish 3 +1000\.00 +10 +1000 '
+expect_line '^main +Dish 5 +1000\.00 +10 +100 '
+expect_line '^Note: the top-up buys 900 extra trays of Dish 3$'
+expect_line '^Note: the top-up buys 100 extra trays of Dish 4$'
+expect_line '^Top-up .* \$50\.00$'
+expect_line '^Total +\$770,055\.00$'
+
 # One dish is reserved for all 30,000 vegans by name, so it's all that they're served. Each of them
 # gets a row of room. The others split their appetite 1 to 3 between the two open dishes.
 sed 's/\], "menu".*//' large.json > reserved.json
