@@ -18,7 +18,7 @@ An event has `guests`, a `menu`, `rates` and, if you like, `appetites`. Fields i
 | Part | Fields |
 |-|-|
 | Each party in `guests` | **`name`**, `adults`, `children` and `needs`. Everyone in a party has all of its needs, so list a guest with an allergy separately. |
-| Each dish in `menu` | **`name`**, **`course`** (`starter`, `main`, `side` or `dessert`), **`serves`** (portions in a tray), **`price`** (of a tray), `suits`, `is_hot`, `popularity`, `only_for` and `reserved_for` |
+| Each dish in `menu` | **`name`**, **`course`** (`starter`, `main`, `side` or `dessert`), **`serves`** (portions in a tray), **`price`** (of a tray), `suits`, `is_hot`, `popularity`, `only_for`, `reserved_for` and `fill_to` |
 | `appetites` | `starter`, `main`, `side` and `dessert`, which are the portions that an adult eats (1 each), and `child`, which is how much of that a child eats (0.5) |
 | `rates` | `food_minimum`, `delivery`, `service_percent`, `tax_percent`, `staff` and `rentals`. `service_on` and `tax_on` list what those are charged on, from `food`, `staff`, `rentals`, `delivery` and, for tax, `service`. Unless you set them, service is on food, and tax is on everything. |
 | `rates.staff` | **`guests_per_server`**, **`hours`**, **`hourly_rate`** and `minimum_servers` |
@@ -37,6 +37,14 @@ A need can be any words. **A guest can eat a dish only if its `suits` lists ever
 In each course, a party's adults and its children are served separately, from the dishes that meet their needs and are for their age. If any of those are reserved for their party, they're served just those. Otherwise they're served those that aren't reserved. Their appetite is divided among them in proportion to popularity.
 
 A reservation never overrides a need, and the quote has a note if a dish is reserved for a party who can't eat it. Each party that a dish names gets a row of room, such as `joining Theo`. The rows for diets count adults for whom nothing is reserved.
+
+### Extra trays
+
+If the food falls short of the minimum, the top-up can buy more of it. Give a dish `fill_to`, a whole number from 1 to 1,000, which is the most trays in all that the top-up may bring it up to.
+
+Once the portions have their trays, each dish with `fill_to`, in the menu's order, takes as many extra trays as that allows and what's left of the top-up pays for in full. A dish that nobody is served, or that's priced at $0, takes none, and `fill_to` never takes a tray away. The quote has a note for each dish that takes any, such as `Note: the top-up buys 2 extra trays of Pumpkin pie`.
+
+Portions don't change, and an extra tray counts as any other does. So it makes room for more guests, and **it can raise the total if a rental goes by trays**, since the top-up pays only for food.
 
 ## The library
 
@@ -58,9 +66,9 @@ fn main() {
 }
 ```
 
-A `Dish` takes the same settings, as in `popularity: 3, only_for: :adults, reserved_for: ["Family"]`. Their types rule out other values, so check one from outside with `Popularity.of` or `PartyNames.of`. `quote` fails with `BadReservation` for a name that isn't just one party's.
+A `Dish` takes the same settings, as in `popularity: 3, only_for: :adults, reserved_for: ["Family"], fill_to: 5`. Their types rule out other values, so check one from outside with `Popularity.of`, `PartyNames.of` or `FillLimit.of`. `quote` fails with `BadReservation` for a name that isn't just one party's.
 
-In a quote, each of `gaps` has a party and a course, with how many `adults` and `children` go without. `clashes` has the dishes that are reserved for a party who can't eat them, and `joining` has the party that a row of `room` is for, if any. Parties and dishes are given by their positions.
+In a quote, each of `orders` has a dish's `trays` in all, and `extra_trays` says how many of those the top-up buys. Each of `gaps` has a party and a course, with how many `adults` and `children` go without. `clashes` has the dishes that are reserved for a party who can't eat them, and `joining` has the party that a row of `room` is for, if any. Parties and dishes are given by their positions.
 
 ## What's proved
 
@@ -70,14 +78,16 @@ For every quote that the library returns:
 - Each guest's appetite for a course is divided among the dishes that they're served in it, in proportion to popularity, with nothing lost to rounding.
 - So in each course on the menu, and always in the main, every guest either has their whole appetite ordered for or is reported as going without.
 - The clashes are exactly the dishes that are reserved for a party whose needs they don't meet.
-- Each dish's trays cover those portions, and one tray fewer wouldn't.
+- Each dish's trays cover those portions even without its extra trays, and one tray fewer than that wouldn't.
+- In the menu's order, each dish takes just as many extra trays as its `fill_to` allows and what's left of the top-up pays for in full. It takes none if it has no `fill_to`, is priced at $0 or is served to nobody.
+- Extra trays never take the food above the minimum, or a dish above its `fill_to`.
 - Every guest is counted. The servers are the fewest that meet the caterer's ratio and minimum, and their wages are right to the nearest cent.
 - Each rental in the rates is on the quote, in the smallest number that covers its guests or trays, and at its price.
 - The top-up is just what the trays' cost falls short of the food minimum by, so rentals and tax never count toward it.
 - Service and tax are right to the nearest cent, and the total is the sum of the bill's lines.
 - Room for more guests is shown for adults with no needs, for every diet on the guest list, for joining each party that a dish names, and for nothing else.
 - The number of extra adults is the most whose shares fit in the spare portions of every dish that they'd be served, or 0 if they'd be served no main course.
-- Inviting up to that many adults, and quoting again, orders the same trays. Inviting more needs another tray of the dish that the row names. For a diet's row, they can join parties of that diet, or come in new ones at the list's end, so long as no dish names those parties. For a party's row, they join that party.
+- Inviting up to that many adults, and quoting again, orders the same trays, counting the extra ones. If any dish has `fill_to`, that's at the same food minimum. Inviting more needs another tray of the dish that the row names. For a diet's row, they can join parties of that diet, or come in new ones at the list's end, so long as no dish names those parties. For a party's row, they join that party.
 
 `quote` fails with `BadReservation` exactly when a dish is reserved for a name that matches no party, or more than one.
 
@@ -104,7 +114,8 @@ The proofs about printing cover the calls that return, and don't rule out a cras
 - Reading JSON, with its defaults, and matching a need's spellings. The proofs start from the `Event` that those give.
 - Which name a `BadReservation` gives, and its place.
 - That no gap, clash or row of room is listed twice, and the order that they're in.
-- That the printed quote has a note for each clash, after the other notes.
+- That the printed quote has a note for each clash, and then one for each dish with extra trays, after the other notes.
+- That an event without `fill_to` prints what it did before there were extra trays.
 - That the printed quote warns about nobody else, and puts warnings before notes.
 - That each line of the bill has the right label, and still adds up once the table is laid out.
 - The rest of the printed quote: the heading, the headcount and needs in a warning or note, and the tables of trays, staff, rentals and room. Tests read the tables back for generated events, and check that their costs come to the bill's lines.
