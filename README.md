@@ -72,52 +72,62 @@ In a quote, each of `orders` has a dish's `trays` in all, and `extra_trays` says
 
 ## What's proved
 
-For every quote that the library returns:
-- No guest has a share of a dish that isn't labeled for all of their needs, that isn't for their age, or that's reserved only for others.
+These rules hold for every quote that the library returns. They start from an `Event`, so reading one from JSON, and deciding whether two spellings are the same need, are only tested. Much of the printing is only tested too.
+
+Who eats what:
+- No guest has a share of a dish that doesn't suit all of their needs, that isn't for their age, or that's reserved only for others. That goes by the dish's labels, where `vegan` also suits a `vegetarian`.
 - The guests who are flagged as having no main course are exactly those who are served none, with a party's adults and children taken separately. The same goes for each other course on the menu.
 - Each guest's appetite for a course is divided among the dishes that they're served in it, in proportion to popularity, with nothing lost to rounding.
 - So in each course on the menu, and always in the main, every guest either has their whole appetite ordered for or is reported as going without.
-- The clashes are exactly the dishes that are reserved for a party whose needs they don't meet.
-- Each dish's trays cover those portions even without its extra trays, and one tray fewer than that wouldn't.
+- `clashes` lists exactly the dishes that are reserved for a party whose needs they don't meet.
+
+Trays:
+- Apart from its extra trays, each dish has the fewest trays that cover its portions.
 - In the menu's order, each dish takes just as many extra trays as its `fill_to` allows and what's left of the top-up pays for in full. It takes none if it has no `fill_to`, is priced at $0 or is served to nobody.
-- Extra trays never take the food above the minimum, or a dish above its `fill_to`.
+- Extra trays never take the food's cost above the minimum, or a dish above its `fill_to`. Their rentals can still raise the total.
+
+The bill:
 - Every guest is counted. The servers are the fewest that meet the caterer's ratio and minimum, and their wages are right to the nearest cent.
 - Each rental in the rates is on the quote, in the smallest number that covers its guests or trays, and at its price.
 - The top-up is just what the trays' cost falls short of the food minimum by, so rentals and tax never count toward it.
 - Service and tax are right to the nearest cent, and the total is the sum of the bill's lines.
-- Room for more guests is shown for adults with no needs, for every diet on the guest list, for joining each party that a dish names, and for nothing else.
-- The number of extra adults is the most whose shares fit in the spare portions of every dish that they'd be served, or 0 if they'd be served no main course.
-- Inviting up to that many adults, and quoting again, orders the same trays, counting the extra ones. If any dish has `fill_to`, that's at the same food minimum. Inviting more needs another tray of the dish that the row names. For a diet's row, they can join parties of that diet, or come in new ones at the list's end, so long as no dish names those parties. For a party's row, they join that party.
 
-`quote` fails with `BadReservation` exactly when a dish is reserved for a name that matches no party, or more than one.
+Room for more guests:
+- There's a row for adults with no needs, for every diet on the guest list, for joining each party that a dish names, and for nothing else.
+- A row's number is the most adults who fit in the spare portions of every dish that they'd be served, or 0 if they'd be served no main course.
+- If you invite up to that many, and change nothing else, a new quote orders the same trays, counting the extra ones. If you invite more, it needs another tray of the dish that the row names.
+- That's for one row at a time, and for trays alone, so you may need more servers or rentals. For a diet's row, the adults join parties of that diet or come in new ones at the list's end, and no dish may name those parties. For a party's row, they join that party.
 
-`quote` always ends, and no numbers can overflow or crash it, short of running out of memory or stack. It fails with `TooLarge` instead, and never does so for an event of ordinary size, whatever its dishes' settings. That's one with at most:
-- 100,000 guests, 500 dishes and 100 kinds of rental
-- 10 portions for an adult in each course, twice an adult's helping for a child, and 2,000,000 portions in a tray
-- $100,000 for a tray, a rented item or a server's hour, 1,000 hours, and a minimum of 100,000 servers
-- $1,000,000,000 each for the food minimum and delivery
+When `quote` fails:
+- It fails with `BadReservation` exactly when a dish is reserved for a name that matches no party, or more than one.
+- It always ends, and doesn't crash, short of running out of memory or stack. If a number would overflow, it fails with `TooLarge`.
+- An event of ordinary size is never too large, whatever its dishes' settings. That's one with at most:
+  - 100,000 guests, 500 dishes and 100 kinds of rental
+  - 10 portions for an adult in each course, twice an adult's helping for a child, and 2,000,000 portions in a tray
+  - $100,000 for a tray, a rented item or a server's hour, 1,000 hours, and a minimum of 100,000 servers
+  - $1,000,000,000 each for the food minimum and delivery
 
-Time and memory aren't proved, and grow with the number of parties times the number of dishes. 2,000 parties and 40 dishes are quoted at once, but 100,000 and 500 can take 2 GB, or half a minute. Exact portions cost more when there are many different diets and popularities. With 100,000 parties who nearly all differ in diet, and 500 mains of mixed popularity, a quote took 4 minutes.
+The printed quote, so long as `render` is given the event that the quote was made from:
+- It has a warning that names each party in which anyone has no main course. For each other course that anyone misses, it has a note that names the party and the course.
+- The bill's last row is the quote's total, and the rows above add up to that, in exact dollars and cents. Which amount goes on which of those rows, and lining them up, are only tested.
 
-For the printed quote:
-- It has a warning that names each party in which anyone has no main course, and a note that names the party and the course for each other course that any of them miss.
-- It has a bill whose last row is the quote's total, and the rows above add up to that. Each amount is written exactly, in dollars and cents. The proof stops where those rows go to `unicode.format_table`, which lines them up.
+The command:
+- It prints exactly what `render` makes of the quote for the event that it read, and exits with 1 if anyone has no main course and 0 if not. If the writing fails, other than by a closed pipe, it exits with 3.
+- It exits with 2 if it refuses the event's JSON or a name in `reserved_for`, or if the numbers are too large.
 
-For the command:
-- Once it has read an event, it asks for a quote. It prints exactly what `render` makes of that, and exits with 1 if anyone has no main course and 0 if not. If the writing fails, other than by a closed pipe, it exits with 3.
-- It exits with 2 if the event's JSON is refused, a reservation's name is, or its numbers are too large.
+The proofs don't rule out a crash in `render` or the command. All of them rely on the claims of Stet's own libraries, such as its big integers.
 
-The proofs about printing cover the calls that return, and don't rule out a crash in `render` or the command. All of the proofs rely on the claims of Stet's own libraries, such as its big integers.
+Time and memory aren't proved, and grow with the number of parties times the number of dishes. 2,000 parties and 40 dishes are quoted at once. 100,000 and 500 can take half a minute and 2 GB, or 4 GB if each party's adults and children are served apart. Many different diets and popularities are slower still: 100,000 parties who nearly all differ in diet, with 500 mains of mixed popularity, took 4 minutes.
 
 ## What's only tested
 
-- Reading JSON, with its defaults, and matching a need's spellings. The proofs start from the `Event` that those give.
+- Reading JSON, with its defaults, and matching a need's spellings. In a calling program, read an event with `Event.from_json`, since `json.decode` skips a misspelled field.
 - Which name a `BadReservation` gives, and its place.
 - That no gap, clash or row of room is listed twice, and the order that they're in.
 - That the printed quote has a note for each clash, and then one for each dish with extra trays, after the other notes.
 - That an event without `fill_to` prints what it did before there were extra trays.
 - That the printed quote warns about nobody else, and puts warnings before notes.
-- That each line of the bill has the right label, and still adds up once the table is laid out.
+- That each row of the printed bill has the right label and amount, and that the rows still add up once the table is laid out.
 - The rest of the printed quote: the heading, the headcount and needs in a warning or note, and the tables of trays, staff, rentals and room. Tests read the tables back for generated events, and check that their costs come to the bill's lines.
 - That a name can't add a line to the printed quote. Its words aren't checked, so a rental may be called "Total".
 - That another project can add the library and call it.
