@@ -89,13 +89,22 @@ fn main_dish(name: Str, serves: Int, price: Int, more: Str = "") -> Text {
   if more.is_empty() { "\{{fields}}" } else { "\{{fields}, {more}}" }
 }
 
+fn closed_up_rows(printed: Str) -> List<Text> {
+  printed.lines().map(line => line.words().map(word => Text(word)).join(" "))
+}
+
+fn expect_rows(input: Str, rows: [Str]) {
+  printed = closed_up_rows(run_command("", input).stdout)
+  for row in rows { expect printed.has(row) }
+}
+
 // Returns the exit code, and the quote's warnings, notes, dishes, total and room, with their
 // columns closed up. `with_food` adds the bill's lines for food and the top-up.
 fn outline(input: Str, with_food: Bool = false) -> Text {
   run = run_command("", input)
   var lines: List<Text> = ["exit {run.exit_code}"]
   for block in run.stdout.split_text("\n\n") {
-    rows = block.lines().map(line => line.words().map(word => Text(word)).join(" "))
+    rows = closed_up_rows(block)
     match rows[0].cut(' ').0 {
       "WARNING:" | "Note:" => lines.extend(rows)
       "Course" | "Room" => lines.extend(rows[1..])
@@ -470,5 +479,88 @@ test "a dish that's reserved for a party with nobody of its age gets no note" wi
   with_tool(() => {
     expect outline(event(family_of_8, menu))
       .starts_with("exit 0\nmain Turkey 8.00 10 1 $100.00\nmain Macaroni 0.00 10 0 $0.00\n")
+  })
+}
+
+test "the sample's potatoes stop before they'd need a seventh chafing dish" with scenarios {
+  filled = fill(feast_json.utf8_lossy(), "Mashed potatoes", "6")
+  with_tool(() => {
+    expect_rows(filled, [
+      "Note: the top-up buys 1 extra tray of Mashed potatoes",
+      "side Mashed potatoes 49.50 20 4 $192.00",
+      "Chafing dish 6 $54.00",
+      "Food $1,385.50",
+      "Top-up to the $1,500.00 food minimum $114.50",
+      "Rentals $408.25",
+      "Total $2,975.83",
+    ])
+  })
+}
+
+test "a dish that a rental stops leaves the top-up to later ones" with scenarios {
+  with_soup = fill(feast_json.utf8_lossy(), "Squash soup", "5")
+  filled = fill(fill(with_soup, "Mashed potatoes", "6"), "Pumpkin pie", "9")
+  expected = """
+    exit 1
+    WARNING: no main course for Theo (1 adult; vegan, nut-free)
+    Note: no dessert for Aunt June (1 adult; gluten-free)
+    Note: no dessert for Theo (1 adult; vegan, nut-free)
+    Note: the top-up buys 1 extra tray of Squash soup
+    Note: the top-up buys 2 extra trays of Pumpkin pie
+    starter Squash soup 50.50 20 4 $240.00
+    main Roast turkey 22.75 15 2 $330.00
+    main Chestnut Wellington 26.75 12 3 $360.00
+    side Mashed potatoes 49.50 20 3 $144.00
+    side Green beans 51.50 20 3 $127.50
+    dessert Pumpkin pie 48.50 8 9 $252.00
+    Food $1,453.50
+    Top-up to the $1,500.00 food minimum $46.50
+    Total $2,975.83
+    no dietary needs 8 Green beans
+    """
+  with_tool(() => {
+    expect outline(filled, with_food: true).starts_with(expected)
+  })
+}
+
+fn rolls_event(platter: Str) -> Text {
+  menu = [
+    main_dish("Turkey", 10, 100),
+    `{"name": "Rolls", "course": "side", "serves": 10, "price": 5, "fill_to": 1000}`,
+  ]
+  rates = `"food_minimum": 500, "rentals": [{"name": "Platter", "per": "tray", ` + platter + "}]"
+  event(family_of_8, menu, rates)
+}
+
+test "there's no extra tray, and no note, if each would need a platter" with scenarios {
+  input = rolls_event(`"price": 9`)
+  with_tool(() => {
+    expect not outline(input).contains("Note")
+    expect_rows(input, [
+      "side Rolls 8.00 10 1 $5.00",
+      "Platter 2 $18.00",
+      "Top-up to the $500.00 food minimum $395.00",
+      "Total $518.00",
+    ])
+  })
+}
+
+test "extra trays fill a platter that's rented anyway" with scenarios {
+  with_tool(() => {
+    expect_rows(rolls_event(`"price": 9, "covers": 5`), [
+      "Note: the top-up buys 3 extra trays of Rolls",
+      "Platter 1 $9.00",
+      "Total $509.00",
+    ])
+  })
+}
+
+test "a free platter stops nothing" with scenarios {
+  with_tool(() => {
+    expect_rows(rolls_event(`"price": 0, "covers": 1`), [
+      "Note: the top-up buys 79 extra trays of Rolls",
+      "Platter 81 $0.00",
+      "Total $500.00",
+    ])
   })
 }
