@@ -325,6 +325,17 @@ pub proof fn nobody_is_forgotten(event: Event, at: Size, age: Age, course: Cours
   }
 }
 
+// The top-up only spends what's owed anyway, so an event costs the same without any `fill_to`.
+pub proof fn fill_to_never_changes_the_total(event: Event, plain: Event) {
+  require plain.guests == event.guests, plain.appetites == event.appetites
+  require plain.rates == event.rates
+  require plain.menu == event.menu.map(dish => Dish { ..dish, fill_to: none })
+
+  claim if quote(event) returns filled and quote(plain) returns unfilled {
+    filled.bill.total == unfilled.bill.total
+  }
+}
+
 // If a row of the quote says that more guests fit, inviting any number up to that and quoting again
 // orders the same trays. Inviting more needs another tray of the dish that the row names.
 pub proof fn invited_guests_fit(event: Event, larger: Event, room: Room) {

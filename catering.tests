@@ -2,8 +2,8 @@ import ./src/guests { list_diets }
 import ./src/menu { Course }
 import ./src/rentals { RentalRate }
 import ./src/samples {
-  SmallGuests, SmallMenu, SmallMinimum, dish, feast_json, model_served, model_unserved, needs,
-  party, small_event,
+  CheapRentals, SmallGuests, SmallMenu, SmallMinimum, dish, feast_json, model_served,
+  model_unserved, needs, party, small_event,
 }
 import ./src/staff { StaffRates }
 
@@ -277,6 +277,21 @@ test "trays and flags match a plain model" (guests: SmallGuests, menu: SmallMenu
   expect quoted.is_anyone_unfed() == List.filled_by(guests.size, at => at).any(at => {
     Age.all.any(age => model_unserved(guests, at, age, :main, menu) > 0)
   })
+}
+
+test "the total is the same with fill_to as without it" (
+  guests: SmallGuests,
+  menu: SmallMenu,
+  minimum: SmallMinimum,
+  rentals: CheapRentals,
+  percent: Percent,
+) {
+  var event = small_event(guests, menu, minimum, rentals)
+  event.rates.service_percent = percent
+  event.rates.tax_percent = percent
+  filled = quote(event)
+  for edit food in event.menu { food.fill_to = none }
+  expect filled.bill.total == quote(event).bill.total
 }
 
 test "extra trays match a model that buys one at a time" (

@@ -5,6 +5,7 @@ import ../catering { Event }
 import ./diet { Need }
 import ./guests { Appetites, Party }
 import ./menu { Age, Course, Dish, FillLimit, PartyNames, Popularity }
+import ./rentals { Basis, RentalRate }
 
 pub const feast_json: [u8] = embed "../examples/feast.json"
 
@@ -35,6 +36,7 @@ pub data SmallDish {
   diet: Diet,
   settings: Settings?,
   cents: Few,
+  is_hot: Bool,
   fill_to: Few,
 } where serves > 0
 
@@ -42,6 +44,9 @@ pub data SmallDish {
 pub type SmallMinimum = Int where 0 <= it <= 400
 pub type SmallGuests = List<SmallParty> where 1 <= it.size <= 6
 pub type SmallMenu = List<SmallDish> where it.size <= 8
+
+pub data CheapRental { cents: Few, per: Basis, covers: Few } where covers > 0
+pub type CheapRentals = List<CheapRental> where it.size <= 4
 
 fn Diet.labels(self) -> Text {
   (if @is_vegan { "vegan " } else { "" })
@@ -59,6 +64,7 @@ fn small_dish(small: SmallDish, guests: SmallGuests) -> Dish {
   plain = Dish {
     ..dish("Dish", small.course, small.serves, small.diet.labels()),
     price: Dollars.units(small.cents),
+    is_hot: small.is_hot,
     fill_to: FillLimit.of(small.fill_to),
   }
 
@@ -72,7 +78,7 @@ fn small_dish(small: SmallDish, guests: SmallGuests) -> Dish {
   }
 }
 
-pub fn small_event(guests: SmallGuests, menu: SmallMenu, minimum: SmallMinimum = 0) -> Event {
+pub fn small_event(guests: SmallGuests, menu: SmallMenu, minimum: SmallMinimum = 0, rentals: CheapRentals = []) -> Event {
   Event {
     guests: List.filled_by(guests.size, at => Party {
       ..party(guests[at].adults, guests[at].children, guests[at].diet.labels()),
@@ -80,7 +86,16 @@ pub fn small_event(guests: SmallGuests, menu: SmallMenu, minimum: SmallMinimum =
     }),
     menu: menu.map(small => small_dish(small, guests)),
     appetites: Appetites { side: 2 },
-    rates: Rates { staff: none, food_minimum: Dollars.units(minimum) },
+    rates: Rates {
+      staff: none,
+      rentals: rentals.map(rental => RentalRate {
+        name: "Item",
+        price: Dollars.units(rental.cents),
+        per: rental.per,
+        covers: rental.covers,
+      }),
+      food_minimum: Dollars.units(minimum),
+    },
   }
 }
 
