@@ -1,13 +1,13 @@
 # Notes
 
 ## Open questions about the spec
-- **Should an extra tray be bought when its rental raises the total?** Here it is, since an extra tray counts on the bill as any other does. The top-up pays only for the food, so a rental that goes by trays is charged on top. In the sample, `fill_to` 5 on the soup buys 2 extra trays, which need another chafing dish, and the total goes up by $9.79.
+None.
 
 ## Rules that must always hold
 1. No guest is given a portion of a dish that they can't eat, that isn't for their age, or that's reserved only for others.
 2. Anyone who is left without a main course is flagged.
 3. In each course, every adult and child has their whole appetite ordered for or is reported as going without, unless the menu has no such course.
-4. The trays always cover the portions, and I never pay for a tray that they don't need, other than the extra trays that I let the top-up buy.
+4. The trays always cover the portions, and I never pay for a tray that they don't need, other than the extra trays that I let the top-up buy. Those only spend money that I owed anyway: the total is the same with `fill_to` as without it.
 5. Only food counts toward the food minimum. Rentals and tax never do.
 6. The total is the sum of the lines that I'm shown.
 7. If any row says that more guests fit, I can invite them without another tray.
@@ -35,9 +35,9 @@
 - A row of room shows 0 if those adults would be served no main course. It doesn't say if they'd miss another course.
 - Only trays of food count toward the food minimum, so staff, delivery and service don't.
 - The rates say what service and tax are charged on. Unless they do, service is charged on food, and tax on everything, service included.
-- Once the portions have their trays, the top-up to the food minimum buys extra trays of the dishes that have `fill_to`, in the menu's order. Each takes as many as its `fill_to` allows and what's left pays for in full. A dish that nobody is served, or that's priced at $0, takes none, and `fill_to` never takes a tray away.
+- Once the portions have their trays, the top-up to the food minimum buys extra trays of the dishes that have `fill_to`, in the menu's order. Each takes as many as its `fill_to` allows and what's left pays for in full, but stops before the first that would raise the rentals' cost. Later dishes still get their turn, and a rental that's priced at $0 stops nothing. A dish that nobody is served, or that's priced at $0, takes none, and `fill_to` never takes a tray away.
 - An extra tray changes no portions. It counts as any other does in the table of trays, on the bill, for rentals and in the room for more guests.
 - Each dish that takes extra trays gets a note. These follow all the other notes, in the menu's order, and don't change the exit code.
-- What's left of the top-up stays on its line, and bears service and tax as food does.
+- What's left of the top-up stays on its line, with no note, and bears service and tax as food does.
 - Wages, service and tax are each rounded once, to the nearest cent, and half a cent rounds up. Portions are exact, and are shown rounded up to two places.
 - Prices are in dollars, with at most two decimal places. Percentages are from 0 to 100, with at most four.

@@ -128,8 +128,11 @@ pub fn quote(event: Event) -> Quote fails TooLarge | BadReservation {
     every order in result.orders { is_spread(order, event.guests, event.menu, event.appetites) }
   }
 
-  // In the menu's order, each dish takes as many extra trays as it may and the top-up pays for.
-  claim if succeeds { is_topped_up(result.orders, event.rates.food_minimum) }
+  // In the menu's order, each dish takes as many extra trays as it may and the top-up pays for,
+  // and stops before the first that would raise the rentals' cost.
+  claim if succeeds {
+    is_topped_up(result.orders, event.rates.food_minimum, event.rates.rentals)
+  }
 
   // An extra tray never takes the food above the minimum, or a dish above its `fill_to`. It's never
   // of a dish that's free, or that nobody is served.
@@ -260,7 +263,7 @@ pub fn quote(event: Event) -> Quote fails TooLarge | BadReservation {
   headcount = Headcount.of(event.guests)
   menu = Menu(event.menu)
   var orders = order_trays(event.guests, menu, event.appetites)
-  spend_top_up(edit orders, event.rates.food_minimum)
+  spend_top_up(edit orders, event.rates.food_minimum, event.rates.rentals)
   spec is_ordinary =
     is_ordinary_meal(event.guests, event.menu, event.appetites) and are_ordinary_rates(event.rates)
   prove if is_ordinary {
@@ -340,7 +343,8 @@ pub proof fn fill_to_never_changes_the_total(event: Event, plain: Event) {
 // orders the same trays. Inviting more needs another tray of the dish that the row names.
 pub proof fn invited_guests_fit(event: Event, larger: Event, room: Room) {
   require larger.menu == event.menu, larger.appetites == event.appetites
-  require larger.rates.food_minimum == event.rates.food_minimum
+  require (larger.rates.food_minimum == event.rates.food_minimum
+      and larger.rates.rentals == event.rates.rentals)
     or every dish in event.menu { dish.fill_to is none }
   require only_adds_adults(event.guests, larger.guests, newcomer(room, event.guests), event.menu)
 
@@ -365,6 +369,7 @@ pub proof fn invited_guests_fit(event: Event, larger: Event, room: Room) {
       event.menu,
       event.appetites,
       event.rates.food_minimum,
+      event.rates.rentals,
     )
   }
 }

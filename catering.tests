@@ -101,7 +101,12 @@ test "an event of ordinary size is quoted when the top-up fills its largest tray
     appetites: Appetites { main: 0.01 },
     rates: Rates {
       staff: none,
-      rentals: List.filled(100, RentalRate { name: "Item", price: 100_000, per: :tray }),
+      rentals: List.filled(100, RentalRate {
+        name: "Item",
+        price: 100_000,
+        per: :tray,
+        covers: 500_000,
+      }),
       food_minimum: 1_000_000_000,
     },
   })
@@ -118,8 +123,8 @@ test "an extra tray counts as any other does, on the bill, for rentals and for r
     rates: Rates {
       staff: none,
       rentals: [
-        RentalRate { name: "Spoon", price: 1, per: :tray },
-        RentalRate { name: "Chafing dish", price: 9, per: :hot_tray, covers: 2 },
+        RentalRate { name: "Spoon", price: 0, per: :tray },
+        RentalRate { name: "Chafing dish", price: 9, per: :hot_tray, covers: 3 },
       ],
       food_minimum: 350,
       service_percent: 20,
@@ -128,17 +133,17 @@ test "an extra tray counts as any other does, on the bill, for rentals and for r
 
   turkey = quoted.orders[0]
   expect ("{turkey.portions}", turkey.trays, turkey.extra_trays) == ("8.00", 3, 2)
-  expect quoted.rentals.map(rental => rental.quantity) == [3, 2]
+  expect quoted.rentals.map(rental => rental.quantity) == [3, 1]
   expect quoted.room[0].adults == 22
   expect quoted.bill == Bill {
     food: 300,
     top_up: 50,
     staff: 0,
-    rentals: 21,
+    rentals: 9,
     delivery: 0,
     service: 70,
     tax: 0,
-    total: 441,
+    total: 429,
   }
 }
 
@@ -294,17 +299,37 @@ test "the total is the same with fill_to as without it" (
   expect filled.bill.total == quote(event).bill.total
 }
 
+// Returns the cost of the items that go by trays, given each dish's trays.
+fn model_rent(rentals: CheapRentals, menu: SmallMenu, trays: [Int]) -> Int {
+  var cents = 0
+  for rental in rentals {
+    var uncovered = 0
+    for at, food in menu {
+      if rental.per == :tray or (rental.per == :hot_tray and food.is_hot) { uncovered += trays[at] }
+    }
+
+    while uncovered > 0 {
+      uncovered -= rental.covers
+      cents += rental.cents
+    }
+  }
+
+  cents
+}
+
 test "extra trays match a model that buys one at a time" (
   guests: SmallGuests,
   menu: SmallMenu,
   minimum: SmallMinimum,
+  rentals: CheapRentals,
 ) {
-  var event = small_event(guests, menu, minimum)
+  var event = small_event(guests, menu, minimum, rentals)
   filled = quote(event)
   for edit food in event.menu { food.fill_to = none }
   plain = quote(event)
 
   var left = plain.bill.top_up.units
+  var trays: List<Int> = plain.orders.map(order => order.trays)
   for at, food in menu {
     is_served = List.filled_by(guests.size, party_at => party_at).any(party_at => {
       Age.all.any(age => {
@@ -313,14 +338,16 @@ test "extra trays match a model that buys one at a time" (
       })
     })
 
-    var trays = plain.orders[at].trays
-    while is_served and trays < food.fill_to and 0 < food.cents <= left {
-      trays += 1
+    while is_served and trays[at] < food.fill_to and 0 < food.cents <= left {
+      var more = trays
+      more[at] += 1
+      if model_rent(rentals, menu, more) > model_rent(rentals, menu, trays) { break }
+      trays = more
       left -= food.cents
     }
 
     order = filled.orders[at]
-    expect (order.trays, order.extra_trays) == (trays, trays - plain.orders[at].trays)
+    expect (order.trays, order.extra_trays) == (trays[at], trays[at] - plain.orders[at].trays)
     expect order.shares == plain.orders[at].shares
     expect "{order.portions}" == "{plain.orders[at].portions}"
   }
@@ -344,8 +371,9 @@ test "the extra guests need no other tray, and one more does" (
   guests: SmallGuests,
   menu: SmallMenu,
   minimum: SmallMinimum,
+  rentals: CheapRentals,
 ) {
-  event = small_event(guests, menu, each<SmallMinimum>(0, minimum))
+  event = small_event(guests, menu, each<SmallMinimum>(0, minimum), rentals)
   for room in quote(event).room {
     full = room.first_to_run_out else continue
     var places: List<Int?> = [room.joining]

@@ -7,6 +7,7 @@ import ./guests { Appetites, Party, list_diets }
 import ./menu { Age, Course, Dish, is_reserved_for }
 import ./ordinary { are_ordinary_appetites, is_ordinary_order, most_dishes }
 import ./portions { Appetite, Portions, fits_in, shares_that_fit }
+import ./rentals { RentalRate }
 import ./serving { Diner, Menu, is_served, total_popularity }
 import ./top_up { extras_are_paid_for, grows_within, is_topped_up, same_trays_are_bought }
 import ./trays {

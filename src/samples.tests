@@ -78,7 +78,12 @@ fn small_dish(small: SmallDish, guests: SmallGuests) -> Dish {
   }
 }
 
-pub fn small_event(guests: SmallGuests, menu: SmallMenu, minimum: SmallMinimum = 0, rentals: CheapRentals = []) -> Event {
+pub fn small_event(
+  guests: SmallGuests,
+  menu: SmallMenu,
+  minimum: SmallMinimum = 0,
+  rentals: CheapRentals = [],
+) -> Event {
   Event {
     guests: List.filled_by(guests.size, at => Party {
       ..party(guests[at].adults, guests[at].children, guests[at].diet.labels()),

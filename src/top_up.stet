@@ -3,29 +3,51 @@ part proofs/top_up
 
 import ./amounts { Count, Price, total }
 import ./ordinary { is_ordinary_order, most_cents, most_dishes, most_portions }
+import ./rentals {
+  Basis, RentalRate, extras_for, is_fewest_left, needed_for, places_left, spare_places,
+}
 import ./trays { Order, is_same_but_for_extras, needed_trays }
 
 spec fn needed_cents(order: Order) -> Int { needed_trays(order) * order.dish.price.units }
 spec fn extra_cents(order: Order) -> Int { order.extra_trays * order.dish.price.units }
 
-// The dish has as many extra trays as its `fill_to` allows and `cents_left` pays for in full.
-spec fn has_its_extras(order: Order, cents_left: Int) -> Bool {
+// The dish has as many extra trays as its `fill_to` allows and `cents_left` pays for in full. It
+// only has fewer if a rental stopped it.
+spec fn has_its_extras(order: Order, cents_left: Int, is_stopped: Bool) -> Bool {
   limit = order.dish.fill_to else return order.extra_trays == 0
   price = order.dish.price.units
   if order.shares.is_empty() or price == 0 { return order.extra_trays == 0 }
   (order.extra_trays == 0 or (order.trays <= limit and extra_cents(order) <= cents_left))
-    and (order.trays >= limit or cents_left - extra_cents(order) < price)
+    and (order.trays >= limit or cents_left - extra_cents(order) < price or is_stopped)
 }
 
-// Each dish in turn has taken its extra trays from what the earlier ones left of the top-up.
-spec fn took_turns(orders: [Order], top_up: Int) -> Bool {
-  every at, order in orders {
-    has_its_extras(order, top_up - orders[..at].sum(earlier => extra_cents(earlier)))
+// At the end of this dish's turn, one more tray of it would need another of an item that isn't
+// free.
+spec fn is_stopped_by_rental(orders: [Order], at: Int, rentals: [RentalRate]) -> Bool {
+  require 0 <= at < orders.size
+
+  any rate in rentals {
+    rate.price > 0
+      and rate.per.counts_trays_of(orders[at].dish)
+      and extras_for(rate.per, orders[..at + 1]) == spare_places(rate, orders)
   }
 }
 
-pub spec fn is_topped_up(orders: [Order], minimum: Price) -> Bool {
-  took_turns(orders, minimum.units - orders.sum(order => needed_cents(order)))
+// The extra trays need no more of any item, unless it's free.
+spec fn extras_fit_rentals(orders: [Order], rentals: [RentalRate]) -> Bool {
+  every rate in rentals {
+    if rate.price > 0 { extras_for(rate.per, orders) <= spare_places(rate, orders) }
+  }
+}
+
+// Each dish in turn has taken its extra trays from what the earlier ones left of the top-up, and of
+// the places on the rentals.
+pub spec fn is_topped_up(orders: [Order], minimum: Price, rentals: [RentalRate]) -> Bool {
+  top_up = minimum.units - orders.sum(order => needed_cents(order))
+  extras_fit_rentals(orders, rentals) and every at, order in orders {
+    cents_left = top_up - orders[..at].sum(earlier => extra_cents(earlier))
+    has_its_extras(order, cents_left, is_stopped_by_rental(orders, at, rentals))
+  }
 }
 
 // Either there are no extra trays, or the food is within the minimum.
@@ -35,7 +57,7 @@ pub spec fn extras_are_paid_for(orders: [Order], minimum: Price) -> Bool {
 }
 
 // Earlier dishes get the first choice.
-pub fn spend_top_up(edit orders: List<Order>, minimum: Price) {
+pub fn spend_top_up(edit orders: List<Order>, minimum: Price, rentals: [RentalRate]) {
   proved require every order in orders { order.extra_trays == 0 }
 
   spec before = old orders
@@ -49,7 +71,7 @@ pub fn spend_top_up(edit orders: List<Order>, minimum: Price) {
   }
 
   claim if succeeds {
-    is_topped_up(orders, minimum) and extras_are_paid_for(orders, minimum)
+    is_topped_up(orders, minimum, rentals) and extras_are_paid_for(orders, minimum)
   }
 
   prove if before.size <= most_dishes and every order in before { is_ordinary_order(order) } {
@@ -60,17 +82,23 @@ pub fn spend_top_up(edit orders: List<Order>, minimum: Price) {
 
   top_up = minimum.units - total(orders, order => order.cost.units)
   var cents_left = top_up
+  var places = places_left(:tray, rentals, orders)
+  var hot_places = places_left(:hot_tray, rentals, orders)
   for at, edit order in orders {
     invariant orders.size == before.size and orders[at..] == before[at..]
     invariant every done in 0..at { is_same_but_for_extras(orders[done], before[done]) }
     invariant cents_left == top_up - orders[..at].sum(done => extra_cents(done))
     invariant cents_left <= top_up
     invariant cents_left >= 0 or every done in orders[..at] { done.extra_trays == 0 }
-    invariant took_turns(orders[..at], top_up)
 
-    extra = trays_to_add(order, cents_left)
+    var extra = trays_to_add(order, cents_left)
+    if places is some(left) { extra = min(extra, left) }
+    if order.dish.is_hot and hot_places is some(left) { extra = min(extra, left) }
+
     order.add_extra_trays(extra)
     cents_left -= extra * order.dish.price.units
+    if places is some(left) { places = left - extra }
+    if order.dish.is_hot and hot_places is some(left) { hot_places = left - extra }
   }
 
   proof extras_add_to_cost(before, orders)

@@ -1,3 +1,4 @@
+import ./amounts { Positive }
 import ./guests { Appetites }
 import ./menu { Dish, FillLimit }
 import ./samples { dish, party }
@@ -9,9 +10,9 @@ fn side(price: Price, fill_to: FillLimit?) -> Dish {
 }
 
 // Returns the extra trays of each dish, for 8 adults who need one tray of each.
-fn extras(dishes: [Dish], minimum: Price) -> List<Int> {
+fn extras(dishes: [Dish], minimum: Price, rentals: [RentalRate] = []) -> List<Int> {
   var orders = order_trays([party(8)], Menu(dishes), Appetites {})
-  spend_top_up(edit orders, minimum)
+  spend_top_up(edit orders, minimum, rentals)
   orders.map(order => order.extra_trays)
 }
 
@@ -41,4 +42,24 @@ test "a dish that's free, or that nobody is served, takes none" {
 test "the largest minimum doesn't overflow" {
   minimum = Price.units(Int.max_value())
   expect extras([side(0.01, 1000), side(Price.units(1 << 61), 1000)], minimum) == [999, 2]
+}
+
+fn item(per: Basis, covers: Positive, price: Price = 9) -> RentalRate {
+  RentalRate { name: "Item", price, per, covers }
+}
+
+test "the rental with the fewest places left stops a dish, unless it's free" {
+  rentals = [item(:tray, 8), item(:tray, 4), item(:tray, 2, price: 0), item(:guest, 1)]
+  expect extras([side(10, 9)], 9000, rentals) == [3]
+}
+
+test "a hot tray takes a place on both kinds of rental, and a cold one on just one" {
+  hot = Dish { ..side(10, 9), is_hot: true }
+  rentals = [item(:tray, 7), item(:hot_tray, 3)]
+  expect extras([hot, side(10, 9)], 9000, rentals) == [2, 3]
+  expect extras([side(10, 5), hot], 9000, rentals) == [4, 1]
+}
+
+test "an item that covers the most trays doesn't overflow" {
+  expect extras([side(1, 1000)], 9000, [item(:tray, Int.max_value())]) == [999]
 }

@@ -355,11 +355,11 @@ test "the sample's top-up buys beans, and then pie with what's left" with scenar
   })
 }
 
-test "an extra tray's rental is charged on top of the minimum" with scenarios {
+test "an extra tray isn't bought if its rental would be charged on top" with scenarios {
   with_tool(() => {
     printed = outline(fill(feast_json.utf8_lossy(), "Squash soup", "5"))
-    expect printed.contains("2 extra trays of Squash soup\n")
-    expect printed.contains("\nTotal $2,985.62\n")
+    expect printed.contains("1 extra tray of Squash soup\n")
+    expect printed.contains("\nTotal $2,975.83\n")
   })
 }
 

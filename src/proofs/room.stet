@@ -173,13 +173,14 @@ pub proof fn room_is_just_what_fits(
   dishes: [Dish],
   appetites: Appetites,
   minimum: Price,
+  rentals: [RentalRate],
 ) {
   require is_exact_room(room, diner, before, dishes, appetites),
     only_adds_adults(parties, more, diner, dishes)
   require before.map(order => order.dish) == dishes, after.map(order => order.dish) == dishes
   require every order in before { is_spread(order, parties, dishes, appetites) }
   require every order in after { is_spread(order, more, dishes, appetites) }
-  require is_topped_up(before, minimum), is_topped_up(after, minimum)
+  require is_topped_up(before, minimum, rentals), is_topped_up(after, minimum, rentals)
   require extras_are_paid_for(before, minimum)
   claim if extra_adults(parties, more) <= room.adults {
     every at, order in before { after[at].trays == order.trays }
@@ -204,6 +205,6 @@ pub proof fn room_is_just_what_fits(
       served_dishes_need_trays(after[at], more, dishes, appetites)
     }
 
-    same_trays_are_bought(before, after, minimum, before.size)
+    same_trays_are_bought(before, after, minimum, rentals, before.size)
   }
 }
