@@ -7,20 +7,23 @@ import ./src/bill { adds_up }
 import ./src/diet { is_same_diet }
 import ./src/gaps { find_gaps, has_gap, is_gap_of }
 import ./src/guests { count_of }
-import ./src/menu { is_safe }
+import ./src/menu { is_safe, without_fill_to }
 import ./src/ordinary {
   are_ordinary_rates, is_ordinary_meal, most_cents, most_dishes, most_portions, most_rentals,
 }
 import ./src/portions
-import ./src/rentals { is_rental_for }
+import ./src/rentals { is_rental_for, spare_places_are_free }
 import ./src/reservations { are_valid_reservations, find_clashes, find_named, is_clash, is_named }
 import ./src/room {
   extra_adults, is_exact_room, list_room, newcomer, only_adds_adults, room_is_just_what_fits,
 }
 import ./src/serving { Menu }
 import ./src/staff { is_crew_for }
-import ./src/top_up { extras_are_paid_for, is_topped_up, spend_top_up }
-import ./src/trays { is_fully_ordered, is_spread, order_trays, served_guests_are_fully_ordered }
+import ./src/top_up { extras_are_paid_for, extras_only_add_cost, is_topped_up, spend_top_up }
+import ./src/trays {
+  is_fully_ordered, is_spread, needed_trays, needs_ignore_fill_to, order_trays,
+  served_guests_are_fully_ordered,
+}
 
 // The modules in src/ are private, so callers get their types from here. These make up an event.
 pub type Party = guests.Party
@@ -332,10 +335,44 @@ pub proof fn nobody_is_forgotten(event: Event, at: Size, age: Age, course: Cours
 pub proof fn fill_to_never_changes_the_total(event: Event, plain: Event) {
   require plain.guests == event.guests, plain.appetites == event.appetites
   require plain.rates == event.rates
-  require plain.menu == event.menu.map(dish => Dish { ..dish, fill_to: none })
+  require plain.menu == event.menu.map(dish => without_fill_to(dish))
 
   claim if quote(event) returns filled and quote(plain) returns unfilled {
     filled.bill.total == unfilled.bill.total
+  }
+
+  if quote(event) returns filled and quote(plain) returns unfilled {
+    prove every at, order in filled.orders { unfilled.orders[at].trays == needed_trays(order) } by {
+      needs_ignore_fill_to(
+        order,
+        unfilled.orders[at],
+        event.guests,
+        event.menu,
+        plain.menu,
+        event.appetites,
+      )
+    }
+
+    prove every at, rate in event.rates.rentals {
+      filled.rentals[at].cost == unfilled.rentals[at].cost
+    } by {
+      spare_places_are_free(
+        rate,
+        filled.rentals[at],
+        unfilled.rentals[at],
+        filled.headcount,
+        filled.orders,
+        unfilled.orders,
+      )
+    }
+
+    prove filled.bill.rentals == unfilled.bill.rentals
+    prove filled.crew.servers == unfilled.crew.servers
+    prove filled.bill.staff == unfilled.bill.staff
+    extras_only_add_cost(unfilled.orders, filled.orders)
+    prove filled.bill.food + filled.bill.top_up == unfilled.bill.food + unfilled.bill.top_up
+    prove filled.bill.service == unfilled.bill.service
+    prove filled.bill.tax == unfilled.bill.tax
   }
 }
 

@@ -26,6 +26,8 @@ pub data Dish {
 // A null is refused, since reading it as "for everyone" would hide a setting that was lost.
 pub Dish is Json { null_is_none = false }
 
+pub spec fn without_fill_to(dish: Dish) -> Dish { Dish { ..dish, fill_to: none } }
+
 pub spec fn is_safe(dish: Dish, needs: [Need]) -> Bool {
   every need in needs { is_met(need, dish.suits) }
 }

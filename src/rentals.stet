@@ -1,4 +1,6 @@
 // How many plates, tables and chafing dishes to rent.
+part proofs/rentals
+
 import ./amounts { Count, Positive, Price, TooLarge, cost_of, total }
 import ./guests { Headcount }
 import ./menu { Dish }

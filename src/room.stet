@@ -11,8 +11,8 @@ import ./rentals { RentalRate }
 import ./serving { Diner, Menu, is_served, total_popularity }
 import ./top_up { extras_are_paid_for, grows_within, is_topped_up, same_trays_are_bought }
 import ./trays {
-  Order, crumbs_eaten, is_spread, multiple_divides, needed_trays, portions_by_party, scale_of,
-  served_dishes_need_trays, ways_divide_scale,
+  Order, crumbs_eaten, fits_when_scaled, is_spread, multiple_divides, needed_trays,
+  portions_by_party, scale_of, served_dishes_need_trays, trays_are_fewest, ways_divide_scale,
 }
 
 // How many more adults with these needs could come before any dish needs another tray.

@@ -2,6 +2,7 @@
 part proofs/top_up
 
 import ./amounts { Count, Price, total }
+import ./menu { Dish }
 import ./ordinary { is_ordinary_order, most_cents, most_dishes, most_portions }
 import ./rentals {
   Basis, RentalRate, extras_for, is_fewest_left, needed_for, places_left, spare_places,
@@ -13,23 +14,21 @@ spec fn extra_cents(order: Order) -> Int { order.extra_trays * order.dish.price.
 
 // The dish has as many extra trays as its `fill_to` allows and `cents_left` pays for in full. It
 // only has fewer if a rental stopped it.
-spec fn has_its_extras(order: Order, cents_left: Int, is_stopped: Bool) -> Bool {
+spec fn has_its_extras(order: Order, cents_left: Int, was_stopped: Bool) -> Bool {
   limit = order.dish.fill_to else return order.extra_trays == 0
   price = order.dish.price.units
   if order.shares.is_empty() or price == 0 { return order.extra_trays == 0 }
   (order.extra_trays == 0 or (order.trays <= limit and extra_cents(order) <= cents_left))
-    and (order.trays >= limit or cents_left - extra_cents(order) < price or is_stopped)
+    and (order.trays >= limit or cents_left - extra_cents(order) < price or was_stopped)
 }
 
-// At the end of this dish's turn, one more tray of it would need another of an item that isn't
-// free.
-spec fn is_stopped_by_rental(orders: [Order], at: Int, rentals: [RentalRate]) -> Bool {
-  require 0 <= at < orders.size
-
+// Once the dish has had its turn, as the last of `done`, one more tray of it would need another of
+// an item that isn't free.
+spec fn is_stopped(dish: Dish, done: [Order], rentals: [RentalRate], orders: [Order]) -> Bool {
   any rate in rentals {
     rate.price > 0
-      and rate.per.counts_trays_of(orders[at].dish)
-      and extras_for(rate.per, orders[..at + 1]) == spare_places(rate, orders)
+      and rate.per.counts_trays_of(dish)
+      and extras_for(rate.per, done) == spare_places(rate, orders)
   }
 }
 
@@ -42,12 +41,19 @@ spec fn extras_fit_rentals(orders: [Order], rentals: [RentalRate]) -> Bool {
 
 // Each dish in turn has taken its extra trays from what the earlier ones left of the top-up, and of
 // the places on the rentals.
-pub spec fn is_topped_up(orders: [Order], minimum: Price, rentals: [RentalRate]) -> Bool {
-  top_up = minimum.units - orders.sum(order => needed_cents(order))
-  extras_fit_rentals(orders, rentals) and every at, order in orders {
-    cents_left = top_up - orders[..at].sum(earlier => extra_cents(earlier))
-    has_its_extras(order, cents_left, is_stopped_by_rental(orders, at, rentals))
+spec fn took_turns(done: [Order], top_up: Int, rentals: [RentalRate], orders: [Order]) -> Bool {
+  every at, order in done {
+    has_its_extras(
+      order,
+      top_up - done[..at].sum(earlier => extra_cents(earlier)),
+      is_stopped(order.dish, done[..at + 1], rentals, orders),
+    )
   }
+}
+
+pub spec fn is_topped_up(orders: [Order], minimum: Price, rentals: [RentalRate]) -> Bool {
+  took_turns(orders, minimum.units - orders.sum(order => needed_cents(order)), rentals, orders)
+    and extras_fit_rentals(orders, rentals)
 }
 
 // Either there are no extra trays, or the food is within the minimum.
@@ -76,7 +82,9 @@ pub fn spend_top_up(edit orders: List<Order>, minimum: Price, rentals: [RentalRa
 
   prove if before.size <= most_dishes and every order in before { is_ordinary_order(order) } {
     orders.sum(order => order.cost.units) <= most_dishes * most_portions * most_cents
+      and orders.sum(order => order.trays) <= most_dishes * most_portions
   } by {
+    sum_bounds(orders, order => order.trays, 0, most_portions)
     sum_bounds(orders, order => order.cost.units, 0, most_portions * most_cents)
   }
 
@@ -90,6 +98,15 @@ pub fn spend_top_up(edit orders: List<Order>, minimum: Price, rentals: [RentalRa
     invariant cents_left == top_up - orders[..at].sum(done => extra_cents(done))
     invariant cents_left <= top_up
     invariant cents_left >= 0 or every done in orders[..at] { done.extra_trays == 0 }
+    invariant is_fewest_left(places, extras_for(:tray, orders[..at]), :tray, rentals, before)
+    invariant is_fewest_left(
+      hot_places,
+      extras_for(:hot_tray, orders[..at]),
+      :hot_tray,
+      rentals,
+      before,
+    )
+    invariant took_turns(orders[..at], top_up, rentals, before)
 
     var extra = trays_to_add(order, cents_left)
     if places is some(left) { extra = min(extra, left) }
@@ -102,6 +119,9 @@ pub fn spend_top_up(edit orders: List<Order>, minimum: Price, rentals: [RentalRa
   }
 
   proof extras_add_to_cost(before, orders)
+  prove every rate in rentals { spare_places(rate, orders) == spare_places(rate, before) } by {
+    same_trays_are_needed(rate.per, before, orders)
+  }
 }
 
 // `cents_left` is negative if the food is over the minimum.

@@ -3,13 +3,13 @@ part proofs/trays
 
 import ./amounts { Count, Price, cost_of, plus }
 import ./guests { Appetites, Party, count_of, units_eaten }
-import ./menu { Age, Course, Dish }
+import ./menu { Age, Course, Dish, without_fill_to }
 import ./ordinary {
   are_ordinary_appetites, guest_count, is_ordinary_dish, is_ordinary_meal, is_ordinary_order,
   most_guests, most_per_guest, most_portions,
 }
 import ./portions { Portions, Share, fits_in, is_sum_of, total_appetite }
-import ./serving { Menu, Serving, has_own_dish, ignores_age, is_served, total_popularity }
+import ./serving { Diner, Menu, Serving, has_own_dish, ignores_age, is_served, total_popularity }
 
 // What's ordered of one dish, and for whom.
 pub type Order {

@@ -132,16 +132,6 @@ proof fn requoted_order(
   }
 }
 
-proof fn fits_when_scaled(portions: Portions, capacity: Int, factor: Int) {
-  require factor > 0
-  claim fits_in(portions, capacity)
-    == (factor * portions.numerator.value() <= capacity * portions.denominator.value() * factor)
-}
-
-proof fn trays_are_fewest(order: Order, trays: Int) {
-  claim fits_in(order.portions, trays * order.dish.serves) == (trays >= needed_trays(order))
-}
-
 proof fn fits_as_shares(
   portions: Portions,
   capacity: Int,
