@@ -89,3 +89,31 @@ diff - printed <<'END'
 3 trays, 2 of them extra
 true true
 END
+
+# A misspelled "needs" is refused however a caller reads it, and a saved event can be read back.
+cat > src/main.stet <<'END'
+import feast/catering { Event }
+import feast/catering/report
+import json
+
+const sample: [u8] = embed "feast.json"
+const ann = `{"guests":[{"name":"Ann","adults":1,"need":["nut-free"]}],"menu":[{"name":"Pecan roast","course":"main","serves":10,"price":100}],"rates":{}}`
+
+fn outcome(read: fn() -> Event fails json.Error) -> Text {
+  event = read() catch _ { return "refused" }
+  if catering.quote(event).is_anyone_unfed() { "flagged" } else { "served" }
+}
+
+fn main() {
+  for field in [`"need"`, `"needs"`] {
+    source = ann.replace(`"need"`, field)
+    Console.print(outcome(() => Event.from_json(source)))
+    Console.print(outcome(() => json.decode<Event>(source)))
+  }
+
+  event = json.decode<Event>(json.encode(Event.from_json(sample)))
+  Console.print(report.render(event, catering.quote(event)).trim_end())
+}
+END
+stet run > printed
+printf '%s\n' refused refused flagged flagged | cat - "$library/examples/feast.txt" | diff - printed
