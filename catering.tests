@@ -194,6 +194,37 @@ test "a mistake in an event is refused, with where it is" {
     == "rates: can't charge service on service"
 }
 
+// A caller's own record, which has an event inside it.
+data Booking is Json { event: Event }
+
+// Returns what each way of reading makes of the source, or none where it's refused.
+fn read_every_way(source: Str) -> List<Event?> {
+  [
+    Event.from_json(source) catch _ { none },
+    json.decode<Event>(source) catch _ { none },
+    json.try_decode<Event>(source),
+    json.decode_strict<Event>(source, ignores_unknown_names: true) catch _ { none },
+    json.parse(source).root().decode<Event>() catch _ { none },
+    json.try_decode<List<Event>>("[{source}]").map(events => events[0]),
+    json.try_decode<Booking>("\{\"event\": {source}}").map(booking => booking.event),
+  ]
+}
+
+test "every way of reading takes a saved event, and refuses it with any field misspelled" (
+  guests: SmallGuests,
+  menu: SmallMenu,
+  pick: Size,
+) {
+  event = Event { ..small_event(guests, menu), rates: Event.from_json(feast_json).rates }
+  saved = json.encode(event)
+  for read in read_every_way(saved) { expect read == event }
+
+  // Each of these pieces but the last ends with a field's name.
+  var pieces = saved.split_text(`":`).map(piece => Text(piece))
+  pieces[pick % (pieces.size - 1)] += "x"
+  for read in read_every_way(pieces.join(`":`)) { expect read is none }
+}
+
 test "a popularity is a whole number from 1 to 100" {
   pie = `"serves": 8`
   expect refusal(pie, pie + `, "popularity": ` + each("1", "100")) == "accepted"
