@@ -14,6 +14,7 @@ None.
 8. An event of ordinary size gets a quote, with any valid settings on its dishes. README.md gives that size, which the owner has accepted.
 9. Extra trays never take the food above the minimum, or a dish above its `fill_to`.
 10. An event without `fill_to` prints exactly what it did before there were extra trays, and as fast.
+11. Every way to read an event refuses a misspelled field.
 
 ## Other rules
 - Needs match whatever their case, and whether their words are joined by spaces, hyphens or underscores. That includes the no-break spaces, dashes and the like that pasted text has. Any other difference makes them different needs, so the dish is withheld.

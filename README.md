@@ -66,6 +66,8 @@ fn main() {
 }
 ```
 
+Save an event with `json.encode`, and read one with `Event.from_json`, which says where a mistake is. `json.decode` refuses the same events, even inside a record of your own, but doesn't name the field. That check belongs to `Event`, so read parties, dishes or rates that aren't in one with `json.decode_strict`.
+
 A `Dish` takes the same settings, as in `popularity: 3, only_for: :adults, reserved_for: ["Family"], fill_to: 5`. Their types rule out other values, so check one from outside with `Popularity.of`, `PartyNames.of` or `FillLimit.of`. `quote` fails with `BadReservation` for a name that isn't just one party's.
 
 In a quote, each of `orders` has a dish's `trays` in all, and `extra_trays` says how many of those the top-up buys. Each of `gaps` has a party and a course, with how many `adults` and `children` go without. `clashes` has the dishes that are reserved for a party who can't eat them, and `joining` has the party that a row of `room` is for, if any. Parties and dishes are given by their positions.
@@ -121,7 +123,8 @@ Time and memory aren't proved, and grow with the number of parties times the num
 
 ## What's only tested
 
-- Reading JSON, with its defaults, and matching a need's spellings. In a calling program, read an event with `Event.from_json`, since `json.decode` skips a misspelled field.
+- Reading JSON, with its defaults, and matching a need's spellings.
+- That every way to read an event refuses a misspelled field, and that a saved event reads back the same.
 - Which name a `BadReservation` gives, and its place.
 - That no gap, clash or row of room is listed twice, and the order that they're in.
 - That the printed quote has a note for each clash, and then one for each dish with extra trays, after the other notes.

@@ -76,10 +76,40 @@ pub data Event {
   rates: Rates,
 }
 
-pub Event is Json
+// An event's JSON. It's private, since a general-purpose reader would skip an unknown field in it.
+data EventFields is Json {
+  guests: GuestList,
+  menu: List<Dish>,
+  appetites: Appetites = Appetites {},
+  rates: Rates,
+}
 
 // An unknown field is refused, since skipping a misspelled "needs" would hide an allergy.
-pub fn Event.from_json(source: [u8]) -> Event fails json.Error { json.decode_strict<Event>(source) }
+pub fn Event.from_json(source: [u8]) -> Event fails json.Error {
+  EventFields { guests: parties, menu: dishes, appetites, rates } =
+    json.decode_strict<EventFields>(source)
+  Event { guests: parties, menu: dishes, appetites, rates }
+}
+
+pub Event is Json
+
+// Every other reader goes through `from_json`, even for an event inside a caller's own record.
+pub Event is StandIn {
+  rejection = "must be a valid event with no unknown field (Event.from_json says what's wrong)"
+
+  fn stand_in(self) -> json.RawJson {
+    json.encode_raw(EventFields {
+      guests: @guests,
+      menu: @menu,
+      appetites: @appetites,
+      rates: @rates,
+    })
+  }
+
+  fn from_stand_in(take raw: json.RawJson) -> Event? {
+    Event.from_json(raw.text()) catch _ { none }
+  }
+}
 
 pub data Quote {
   headcount: Headcount,
