@@ -117,3 +117,27 @@ fn main() {
 END
 stet run > printed
 printf '%s\n' refused refused flagged flagged | cat - "$library/examples/feast.txt" | diff - printed
+
+# A quote prints as it was made, whatever has happened to its event since.
+cat > src/main.stet <<'END'
+import feast/catering { Event }
+import feast/catering/report
+
+const sample: [u8] = embed "feast.json"
+
+fn print_old_quote(change: fn(edit Event)) {
+  var event = Event.from_json(sample)
+  quote = catering.quote(event)
+  change(edit event)
+  Console.print(report.render(event, quote).trim_end())
+}
+
+fn main() {
+  print_old_quote(event => event.guests = event.guests.reversed())
+  print_old_quote(event => event.menu.reverse())
+  print_old_quote(event => event.rates.tax_percent = 5)
+  print_old_quote(event => event.guests = [event.guests[0]])
+}
+END
+stet run > printed
+for _ in 1 2 3 4; do cat "$library/examples/feast.txt"; done | diff - printed
