@@ -111,19 +111,32 @@ pub Event is StandIn {
   }
 }
 
-pub data Quote {
-  headcount: Headcount,
-  orders: List<Order>,  // one for each dish, in the menu's order
-  gaps: List<Gap>,
-  clashes: List<Clash>,  // dishes that are reserved for a party who can't eat them
-  crew: Crew,
-  rentals: List<Rental>,
-  bill: Bill,
-  room: List<Room>,  // for no needs, each diet on the guest list, and each party that a dish names
+// Only `quote` makes one, and a caller can't change it. So its positions of parties and dishes are
+// always those in its own `event`.
+pub type Quote {
+  pub readonly event: Event,  // as it was when it was quoted
+  pub readonly headcount: Headcount,
+  pub readonly orders: List<Order>,  // one for each dish, in the menu's order
+  pub readonly gaps: List<Gap>,
+  pub readonly clashes: List<Clash>,  // dishes that are reserved for a party who can't eat them
+  pub readonly crew: Crew,
+  pub readonly rentals: List<Rental>,
+  pub readonly bill: Bill,
+  // For no needs, each diet on the guest list, and each party that a dish names.
+  pub readonly room: List<Room>,
 }
+  claim @orders.map(order => order.dish) == @event.menu
+  claim every gap in @gaps { gap.party < @event.guests.size }
+  claim every clash in @clashes {
+    clash.dish < @event.menu.size and clash.party < @event.guests.size
+  }
+  claim every row in @room {
+    (if row.joining is some(at) { at < @event.guests.size })
+      and if row.first_to_run_out is some(full) { full < @orders.size }
+  }
 
 // An event is quoted even if it leaves someone without a main course, so ask `is_anyone_unfed`.
-pub fn quote(event: Event) -> Quote fails TooLarge | BadReservation {
+pub fn quote(take event: Event) -> Quote fails TooLarge | BadReservation {
   // The only recursion is in big's multiplication and division, which halve their numbers.
   claim never panics except ["deep recursion"]
   claim terminates
@@ -137,6 +150,8 @@ pub fn quote(event: Event) -> Quote fails TooLarge | BadReservation {
       and are_valid_reservations(event.guests, event.menu) {
     succeeds
   }
+
+  claim if succeeds { result.event == event }
 
   // Nobody is given a dish that they can't eat, that isn't for their age, or that's reserved only
   // for others.
@@ -328,7 +343,7 @@ pub fn quote(event: Event) -> Quote fails TooLarge | BadReservation {
   gaps = find_gaps(event.guests, menu)
   clashes = find_clashes(event.guests, menu)
   room = list_room(event.guests, named, orders, menu, event.appetites)
-  Quote { headcount, orders, gaps, clashes, crew, rentals, bill, room }
+  Quote { event, headcount, orders, gaps, clashes, crew, rentals, bill, room }
 }
 
 // Returns true if any guest is left without a main course.

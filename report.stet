@@ -16,9 +16,11 @@ import ./src/trays { Order }
 
 // `quote` has to be this event's, since it refers to guests and dishes by their positions.
 pub fn render(event: Event, quote: Quote) -> Text {
-  claim every gap in quote.gaps { result.contains(gap_line(event.guests[gap.party], gap)) }
+  claim every gap in quote.gaps {
+    result.contains(gap_line(quote.event.guests[gap.party], gap))
+  }
 
-  claim result.contains(bill_table(bill_lines(event.rates, quote.bill)))
+  claim result.contains(bill_table(bill_lines(quote.event.rates, quote.bill)))
 
   sections = [
     "Catering quote for {people(quote.headcount)}\n",
