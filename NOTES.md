@@ -15,6 +15,7 @@ None.
 9. Extra trays never take the food above the minimum, or a dish above its `fill_to`.
 10. An event without `fill_to` prints exactly what it did before there were extra trays, and as fast.
 11. Every way to read an event refuses a misspelled field.
+12. A quote is printed as it was made, whatever has happened to its event since.
 
 ## Other rules
 - Needs match whatever their case, and whether their words are joined by spaces, hyphens or underscores. That includes the no-break spaces, dashes and the like that pasted text has. Any other difference makes them different needs, so the dish is withheld.

@@ -70,7 +70,7 @@ Save an event with `json.encode`, and read one with `Event.from_json`, which say
 
 A `Dish` takes the same settings, as in `popularity: 3, only_for: :adults, reserved_for: ["Family"], fill_to: 5`. Their types rule out other values, so check one from outside with `Popularity.of`, `PartyNames.of` or `FillLimit.of`. `quote` fails with `BadReservation` for a name that isn't just one party's.
 
-In a quote, each of `orders` has a dish's `trays` in all, and `extra_trays` says how many of those the top-up buys. Each of `gaps` has a party and a course, with how many `adults` and `children` go without. `clashes` has the dishes that are reserved for a party who can't eat them, and `joining` has the party that a row of `room` is for, if any. Parties and dishes are given by their positions.
+In a quote, each of `orders` has a dish's `trays` in all, and `extra_trays` says how many of those the top-up buys. Each of `gaps` has a party and a course, with how many `adults` and `children` go without. `clashes` has the dishes that are reserved for a party who can't eat them, and `joining` has the party that a row of `room` is for, if any. Parties and dishes are given by their positions in `quote.event`, which is the event as it was quoted. A quote is read-only, and `render(quote)` needs nothing else.
 
 ## What's proved
 
@@ -109,7 +109,7 @@ When `quote` fails:
   - $100,000 for a tray, a rented item or a server's hour, 1,000 hours, and a minimum of 100,000 servers
   - $1,000,000,000 each for the food minimum and delivery
 
-The printed quote, so long as `render` is given the event that the quote was made from:
+The printed quote, which goes by the event as it was quoted:
 - It has a warning that names each party in which anyone has no main course. For each other course that anyone misses, it has a note that names the party and the course.
 - The bill's last row is the quote's total, and the rows above add up to that, in exact dollars and cents. Which amount goes on which of those rows, and lining them up, are only tested.
 

@@ -14,8 +14,7 @@ import ./src/guests { Headcount, Party }
 import ./src/menu { Course, Dish }
 import ./src/trays { Order }
 
-// `quote` has to be this event's, since it refers to guests and dishes by their positions.
-pub fn render(event: Event, quote: Quote) -> Text {
+pub fn render(quote: Quote) -> Text {
   claim every gap in quote.gaps {
     result.contains(gap_line(quote.event.guests[gap.party], gap))
   }
@@ -24,11 +23,11 @@ pub fn render(event: Event, quote: Quote) -> Text {
 
   sections = [
     "Catering quote for {people(quote.headcount)}\n",
-    notes_section(event, quote),
+    notes_section(quote),
     trays_section(quote.orders),
-    hire_section(event.rates, quote),
-    bill_table(bill_lines(event.rates, quote.bill)),
-    room_section(event.guests, quote),
+    hire_section(quote),
+    bill_table(bill_lines(quote.event.rates, quote.bill)),
+    room_section(quote),
   ]
   shown = sections.filter(section => not section.is_empty())
   page = shown.join("\n")
@@ -43,11 +42,11 @@ pub fn render(event: Event, quote: Quote) -> Text {
 // Anyone who is served no main course is warned about by name in the printed quote.
 pub proof fn unfed_guests_are_shown(event: Event, party: Party) {
   require event.guests.has(party), has_gap(party, :main, event.menu)
-  claim if catering.quote(event) returns quote and render(event, quote) returns page {
+  claim if catering.quote(event) returns quote and render(quote) returns page {
     page.contains(warning_about(party))
   }
 
-  if catering.quote(event) returns quote and render(event, quote) returns page {
+  if catering.quote(event) returns quote and render(quote) returns page {
     if event.guests.find(party) is some(at) {
       gap = quote.gaps.first_where(gap => gap.party == at and gap.course == :main) else never
       contains_start(page, gap_line(party, gap), warning_about(party))
@@ -58,11 +57,11 @@ pub proof fn unfed_guests_are_shown(event: Event, party: Party) {
 // The same goes for a note about any other course in which they're served nothing.
 pub proof fn missed_courses_are_shown(event: Event, party: Party, course: Course) {
   require event.guests.has(party), course != :main, has_gap(party, course, event.menu)
-  claim if catering.quote(event) returns quote and render(event, quote) returns page {
+  claim if catering.quote(event) returns quote and render(quote) returns page {
     page.contains(note_about(party, course))
   }
 
-  if catering.quote(event) returns quote and render(event, quote) returns page {
+  if catering.quote(event) returns quote and render(quote) returns page {
     if event.guests.find(party) is some(at) {
       gap = quote.gaps.first_where(gap => gap.party == at and gap.course == course) else never
       contains_start(page, gap_line(party, gap), note_about(party, course))
@@ -72,7 +71,7 @@ pub proof fn missed_courses_are_shown(event: Event, party: Party, course: Course
 
 // The printed quote has a bill whose total is the sum of the lines above it.
 pub proof fn shown_total_is_the_sum(event: Event) {
-  claim if catering.quote(event) returns quote and render(event, quote) returns page {
+  claim if catering.quote(event) returns quote and render(quote) returns page {
     lines = bill_lines(event.rates, quote.bill)
     page.contains(bill_table(lines)) and ends_with_sum(lines, quote.bill)
   }
@@ -88,9 +87,12 @@ spec fn note_about(party: Party, course: Course) -> [u8] {
 
 // Those who have no main course come first, then other missed courses, then reserved dishes that
 // can't be eaten, and extra trays last.
-fn notes_section(event: Event, quote: Quote) -> Text {
-  claim every gap in quote.gaps { result.contains(gap_line(event.guests[gap.party], gap)) }
+fn notes_section(quote: Quote) -> Text {
+  claim every gap in quote.gaps {
+    result.contains(gap_line(quote.event.guests[gap.party], gap))
+  }
 
+  event = quote.event
   gaps = quote.gaps.sorted_by(gap => gap.course != :main)
   lines = gaps.map(gap => gap_line(event.guests[gap.party], gap))
   notes = quote.clashes.map(clash => clash_line(event.menu[clash.dish], event.guests[clash.party]))
@@ -143,9 +145,9 @@ fn trays_section(orders: [Order]) -> Text {
   unicode.format_table(rows, [:left, :left, :right, :right, :right, :right])
 }
 
-fn hire_section(rates: Rates, quote: Quote) -> Text {
+fn hire_section(quote: Quote) -> Text {
   var rows: List<List<Text>> = [["Staff and rentals", "Count", "Cost"]]
-  if rates.staff is some(staff) {
+  if quote.event.rates.staff is some(staff) {
     hours = staff.hours.text().without_trailing_zeros()
     rows.push(["Server, {hours} h", "{quote.crew.servers}", money(quote.crew.cost)])
   }
@@ -207,7 +209,7 @@ fn bill_table(lines: [BillLine]) -> Text {
   unicode.format_table(rows, [:left, :right])
 }
 
-fn room_section(parties: [Party], quote: Quote) -> Text {
+fn room_section(quote: Quote) -> Text {
   var rows: List<List<Text>> = [["Room for more guests (any one row)", "Adults", "Limited by"]]
   for room in quote.room {
     limit = if room.first_to_run_out is some(at) {
@@ -217,7 +219,7 @@ fn room_section(parties: [Party], quote: Quote) -> Text {
     }
 
     who = if room.joining is some(at) {
-      "joining {parties[at].name}"
+      "joining {quote.event.guests[at].name}"
     } else {
       diet_name(room.needs)
     }

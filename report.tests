@@ -76,7 +76,7 @@ test "the printed total is the sum of the printed lines" (
 ) {
   event = priced_event(guests, menu, rates)
   quote = catering.quote(event)
-  page = render(event, quote)
+  page = render(quote)
   lines = section(page, "Food")
   expect lines.size == 8
   expect lines[..7].sum(line => cents_on(line)) == cents_on(lines[7])
@@ -112,7 +112,7 @@ test "each dish, server, rental and diet has a row with its own numbers" (
   var event = priced_event(guests, menu, rates)
   for at, edit rental in event.rates.rentals { rental.name = "Item {at}" }
   quote = catering.quote(event)
-  page = render(event, quote)
+  page = render(quote)
 
   dishes = section(page, "Course")[1..].map(line => cells(line))
   expect dishes.size == menu.size
@@ -190,7 +190,7 @@ test "just the guests with no main course are warned about, before any note" (
     notes.push(printf.replace_control_chars(note))
   }
 
-  lines = render(event, quote).lines().map(line => Text(line))
+  lines = render(quote).lines().map(line => Text(line))
   expect lines.count(line => line.starts_with("WARNING")) == warnings.size
   expect lines.count(line => line.starts_with("Note")) == notes.size
   for at, start in warnings + notes { expect lines[2 + at].starts_with(start) }

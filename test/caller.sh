@@ -20,7 +20,7 @@ const sample: [u8] = embed "feast.json"
 
 fn main() {
   event = Event.from_json(sample)
-  Console.print(report.render(event, catering.quote(event)).trim_end())
+  Console.print(report.render(catering.quote(event)).trim_end())
 }
 END
 stet run > printed
@@ -112,7 +112,7 @@ fn main() {
   }
 
   event = json.decode<Event>(json.encode(Event.from_json(sample)))
-  Console.print(report.render(event, catering.quote(event)).trim_end())
+  Console.print(report.render(catering.quote(event)).trim_end())
 }
 END
 stet run > printed
@@ -129,7 +129,7 @@ fn print_old_quote(change: fn(edit Event)) {
   var event = Event.from_json(sample)
   quote = catering.quote(event)
   change(edit event)
-  Console.print(report.render(event, quote).trim_end())
+  Console.print(report.render(quote).trim_end())
 }
 
 fn main() {
@@ -141,3 +141,22 @@ fn main() {
 END
 stet run > printed
 for _ in 1 2 3 4; do cat "$library/examples/feast.txt"; done | diff - printed
+
+# Nor can a caller change a quote's event, or give it another.
+for misuse in 'quote.event.menu.reverse()' 'quote = catering.Quote { ..quote, event }'; do
+  cat > src/main.stet <<END
+import feast/catering { Event }
+import feast/catering/report
+
+const sample: [u8] = embed "feast.json"
+
+fn main() {
+  event = Event.from_json(sample)
+  var quote = catering.quote(event)
+  $misuse
+  Console.print(report.render(quote))
+}
+END
+  if stet check > printed 2>&1; then echo "expected '$misuse' to be refused"; exit 1; fi
+  grep -q private-field printed || { cat printed; exit 1; }
+done

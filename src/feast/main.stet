@@ -23,7 +23,7 @@ fn main() -> u8 {
     if io.with_stdout failed _ {
       result == 3
     } else {
-      io.printed() == report.render(event, quote).bytes
+      io.printed() == report.render(quote).bytes
         and result == if quote.is_anyone_unfed() { 1 } else { 0 }
     }
   }
@@ -39,7 +39,7 @@ fn main() -> u8 {
 
   event = Event.from_json(source) catch e { return io.report(bad_input, "feast: {e}") }
   quote = catering.quote(event) catch e { return io.report(bad_input, "feast: {e}") }
-  io.with_stdout(print => print(report.render(event, quote))) catch e {
+  io.with_stdout(print => print(report.render(quote))) catch e {
     return io.report(output_lost, "feast: the quote is incomplete: {e}")
   }
 
