@@ -155,18 +155,41 @@ test "an event is read from JSON" {
   expect event.rates.tax_percent == 8.875
 }
 
-test "a label that was pasted with a no-break space or hyphen still meets the need" {
-  label = each("nut\u{a0}free", "nut\u{2011}free")
+// Returns the trays of Turkey, which has this label, and of Lamb, which meets the need. Then the
+// total.
+fn turkey_and_lamb(need: Str, label: Str) -> (Int, Int, Price) {
   quoted = quote(Event {
-    guests: [party(20, diet: "nut-free")],
+    guests: [Party { name: "Family", adults: 20, needs: [Need(need)] }],
     menu: [
       Dish { name: "Turkey", course: :main, serves: 10, price: 100, suits: [Need(label)] },
-      Dish { name: "Ham", course: :main, serves: 10, price: 300, suits: needs("nut-free") },
+      Dish { name: "Lamb", course: :main, serves: 10, price: 300, suits: [Need(need)] },
     ],
     rates: Rates { staff: none },
   })
 
-  expect quoted.bill.total == 400
+  (quoted.orders[0].trays, quoted.orders[1].trays, quoted.bill.total)
+}
+
+test "a label that was pasted with a no-break space or hyphen still meets the need" {
+  expect turkey_and_lamb("nut-free", each("nut\u{a0}free", "nut\u{2011}free")) == (1, 1, 400)
+}
+
+test "a label that reads the same as a need meets it" {
+  (need, label) = each(
+    ("glutensiz", "GLUTENSİZ"),
+    ("fındıksız", "FINDIKSIZ"),
+    ("χωρίς γλουτένη", "ΧΩΡΙΣ ΓΛΟΥΤΕΝΗ"),
+    ("sans lait d'amande", "sans lait d’amande"),
+    ("nut-free", "nut\u{2212}free"),
+    ("nut-free", "nut\u{2043}free"),
+    ("nut-free", "\u{200f}nut-free"),
+  )
+  expect turkey_and_lamb(need, label) == (1, 1, 400)
+}
+
+test "any other difference withholds the dish" {
+  expect turkey_and_lamb("không cá", "không cà") == (0, 2, 600)
+  expect turkey_and_lamb("nut-free", each("nut-fre", "peanut-free")) == (0, 2, 600)
 }
 
 // Returns why the sample is refused after this edit.
