@@ -41,7 +41,7 @@ test "two needs are the same only if they have the same words in order" (a: Labe
 // Needs are pasted from menus and mail, so a character that isn't on a keyboard may join their
 // words.
 test "every space, dash and underscore joins words, and no other character does" {
-  var joiners = Set<Int>()
+  var joiners = Set<Int>.of([0x2212, 0x2043])  // the minus sign and the hyphen bullet
   for kind in ["White_Space", "Dash_Punctuation", "Connector_Punctuation"] {
     ranges = unicode.property_ranges(kind) else panic("Unicode has no {kind}")
     for range in ranges.chunks(2) {
@@ -63,4 +63,52 @@ test "digits and letters outside ASCII tell needs apart" {
   expect Need("e220-free") != Need("e621-free")
   expect Need("без орехов") != Need("без глютена")
   expect Need("БЕЗ ОРЕХОВ") == Need("без-орехов")
+}
+
+// Each row has the ways to write one character. No two rows are the same character.
+const spellings: List<List<Text>> = [
+  ["i", "ı", "İ", "I", "I\u{307}", "i\u{307}"],
+  ["í", "Í", "i\u{301}", "ı\u{301}"],
+  ["î", "Î"],
+  ["a", "A"],
+  ["á", "Á", "a\u{301}", "a\u{200e}\u{301}"],
+  ["à", "À"],
+  ["z", "Z"],
+  ["ż", "Ż", "z\u{307}"],
+  ["α", "Α", "ά", "Ά", "α\u{301}", "ὰ", "ᾶ", "Ἄ", "ἁ"],
+  ["ι", "Ι", "ί", "ϊ", "Ϊ", "ΐ"],
+  ["σ", "ς", "Σ"],
+  ["и", "И"],
+  ["й", "Й"],
+  ["'", "’"],
+  ["‘"],
+]
+
+type Mark = unmarked | left_to_right | right_to_left | arabic
+data Spelled { row: u8, way: u8, mark: Mark }
+
+fn Spelled.write(self) -> Text {
+  ways = spellings[@row % spellings.size]
+  ["", "\u{200e}", "\u{200f}", "\u{61c}"][Int(@mark)] + ways[@way % ways.size]
+}
+
+// Needs are the same just when they print the same, so this also keeps the rows apart.
+test "a need is the plain form of each of its characters, however they're written" (
+  word: List<Spelled>,
+) {
+  need = Need(word.map(spelled => spelled.write()).join(""))
+  expect "{need}" == word.map(spelled => spellings[spelled.row % spellings.size][0]).join("")
+}
+
+test "every letter is the same need in capitals and in lower case" {
+  for range in (unicode.category_ranges("LC") else panic("no cased letters")).chunks(2) {
+    for code in range[0]..=range[1] {
+      letter = "{Char.of(u32(code)) else continue}"
+      expect Need(unicode.upper(letter)) == Need(unicode.lower(letter))
+    }
+  }
+}
+
+test "a need reads back from how it's printed" (label: Text) {
+  expect Need("{Need(label)}") == Need(label)
 }
