@@ -18,7 +18,10 @@ None.
 12. A quote is printed as it was made, whatever has happened to its event since.
 
 ## Other rules
-- Needs match whatever their case, and whether their words are joined by spaces, hyphens or underscores. That includes the no-break spaces, dashes and the like that pasted text has. Any other difference makes them different needs, so the dish is withheld.
+- Needs match whatever their case, and whether their words are joined by spaces, hyphens or underscores. README.md lists the other spellings that match, and any other difference withholds the dish.
+- The Greek accents that are ignored include the diaeresis, which capitals can add, and the breathings of older spelling. A dot over an i is always ignored.
+- A need with a comma in it is one need.
+- JSON refuses a blank need or label, which includes one that's only joiners and direction marks. A blank need that a calling program makes withholds dishes as any other does.
 - A label that no guest needs isn't pointed out, even if it's a typo.
 - In each course, a party's adults and its children are served separately, from the dishes that meet their needs and are for their age. If any of those are reserved for their party, they're served just those, and otherwise those that aren't reserved. Their appetite is divided among them exactly in proportion to popularity.
 - A name in `reserved_for` has to match just one party, exactly, and counts once if it's repeated. Parties may share a name that no dish lists. If several names are wrong, the first on the menu is reported.

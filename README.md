@@ -26,6 +26,15 @@ An event has `guests`, a `menu`, `rates` and, if you like, `appetites`. Fields i
 
 A need can be any words. **A guest can eat a dish only if its `suits` lists every one of their needs.** The one exception is that a `vegan` dish also suits a `vegetarian`.
 
+A need and a label match despite these differences, and the quote prints a need in its plainest form:
+- Capitals or lower case, where i, ı, İ and I are one letter
+- Accents on Greek letters
+- Words that are joined by any kind of space, hyphen, dash or underscore, by a minus sign (U+2212) or by a hyphen bullet (U+2043)
+- A curly apostrophe (U+2019) for a straight one
+- The invisible direction marks U+200E, U+200F and U+061C
+
+**Any other difference withholds the dish,** which can change the price with no warning. That includes a typo, any other invisible character, and any other accent, since `cá` and `cà` are different foods.
+
 ### Whom a dish is for
 
 | Setting | Value | If it's left out |

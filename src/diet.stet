@@ -1,20 +1,50 @@
 // Dietary needs, and when a dish's labels meet them.
 import unicode
+import ./marks { without_direction_marks }
 
 // A dietary need, such as "vegan" or "sesame-free". Any words will do, since no fixed list has
 // every allergy.
 pub type Need { key: Text }
 
-// Case doesn't matter, and nor does whether words are joined by spaces, hyphens or underscores.
+// Labels that read the same are the same need, whatever their case and however their words are
+// joined.
 pub fn Need.new(label: Str) -> Need {
-  key = unicode.name_key(label)
+  key = if label.is_ascii() { label.lower_ascii() } else { plain_form(label) }
   words = unicode.split_where(key, joins_words).filter(word => not word.is_empty())
   Need { key: words.join("-") }
 }
 
+const dot_above = '\u{307}'
+const minus_sign = '\u{2212}'
+const hyphen_bullet = '\u{2043}'
+
+// Folding case isn't enough for Turkish, which pairs i with İ and ı with I, or for Greek, which
+// drops its accents in capitals. Other accents stay, since they can tell one food from another.
+fn plain_form(label: Str) -> Text {
+  folded = unicode.name_key(without_direction_marks(label)).replace("’", "'")
+  if not folded.chars.any(c => c == 'ı' or c == dot_above or is_greek(c)) { return folded }
+
+  var plain = "", letter: Char = ' '
+  for c in unicode.nfd(folded.replace("ı", "i")).chars {
+    if unicode.category(c) != :nonspacing_mark { letter = c }
+    if (letter == 'i' and c == dot_above) or (is_greek(letter) and is_accent(c)) { continue }
+    plain.push_char(c)
+  }
+
+  unicode.nfc(plain)
+}
+
+fn is_greek(c: Char) -> Bool { unicode.script(c) == :greek and unicode.is_letter(c) }
+
+// These run from the grave accent to the Greek circumflex, and include the breathings.
+fn is_accent(c: Char) -> Bool { c is '\u{300}'..='\u{342}' }
+
 // Pasted text has spaces and hyphens that only look like a keyboard's, such as the no-break ones.
 fn joins_words(c: Char) -> Bool {
-  c.is_space() or unicode.category(c) is :dash_punctuation | :connector_punctuation
+  c.is_space()
+    or c == minus_sign
+    or c == hyphen_bullet
+    or unicode.category(c) is :dash_punctuation | :connector_punctuation
 }
 
 pub Need is Ordered
