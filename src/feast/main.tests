@@ -564,3 +564,39 @@ test "a free platter stops nothing" with scenarios {
     ])
   })
 }
+
+fn brisket_event(party: Str, dish: Str) -> Text {
+  guests = [
+    `{"name": "` + party + `", "adults": 2, "needs": ["vegan"]}`,
+    `{"name": "Family", "adults": 6}`,
+  ]
+  event(guests, [main_dish(dish, 10, 100, `"fill_to": 2`)], `"food_minimum": 200`)
+}
+
+test "a pasted name's direction mark is left out of warnings and notes" with scenarios {
+  mark = each(`\u200f`, `\u200e`, `\u061c`)
+  expected = """
+    exit 1
+    WARNING: no main course for Cohen (2 adults; vegan)
+    Note: the top-up buys 1 extra tray of Brisket
+    main Brisket 6.00 10 2 $200.00
+    """
+  with_tool(() => {
+    expect outline(brisket_event("{mark}Cohen", "{mark}Brisket")).starts_with(expected)
+  })
+}
+
+test "a line break in a name is replaced" with scenarios {
+  with_tool(() => {
+    expect_rows(brisket_event(`A\nB`, "Brisket"), [
+      "WARNING: no main course for A\u{fffd}B (2 adults; vegan)",
+    ])
+  })
+}
+
+test "a direction mark still counts in reserved_for" with scenarios {
+  with_tool(() => {
+    expect refusal(risotto_event().replace(`["Theo"]`, `["\u200fTheo"]`))
+      .starts_with(`"menu[1].reserved_for[0]": no party is named `)
+  })
+}
