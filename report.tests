@@ -196,6 +196,43 @@ test "just the guests with no main course are warned about, before any note" (
   for at, start in warnings + notes { expect lines[2 + at].starts_with(start) }
 }
 
+// The party and the dishes have this name, which is in two tables, a warning and each kind of note.
+fn expect_one_reading(middle: Str) {
+  name = "<{middle}>"
+  page = render(catering.quote(Event {
+    guests: [Party { name, adults: 1, needs: [Need("vegan")] }, Party { name: "Hall", adults: 1 }],
+    menu: [
+      Dish { name, course: :main, serves: 1, price: 1, fill_to: 2 },
+      Dish { name, course: :side, serves: 1, price: 1, reserved_for: [name] },
+    ],
+    rates: Rates { staff: none, food_minimum: 2 },
+  }))
+
+  row = section(page, "Course")[1]
+  shown = "<{(row.cut('<').1 else panic("no name in {row}")).cut_last('>').0}>"
+  expect not shown.chars.any(c => c.is_unsafe_to_print())
+  expect section(page, "Room")[3].starts_with("joining {shown}  ")
+  expect section(page, "WARNING") == [
+    "WARNING: no main course for {shown} (1 adult; vegan)",
+    "Note: no side for {shown} (1 adult; vegan)",
+    "Note: no side for Hall (1 adult; no dietary needs)",
+    "Note: {shown} is reserved for {shown}, who can't eat it",
+    "Note: the top-up buys 1 extra tray of {shown}",
+  ]
+}
+
+test "any name reads the same in warnings and notes as in the tables" (name: Text) {
+  expect_one_reading(name)
+}
+
+test "so does a name with any control, invisible or spacing character" {
+  for kind in ["Cc", "Cf", "Z"] {
+    for range in (unicode.category_ranges(kind) else panic("Unicode has no {kind}")).chunks(2) {
+      for code in range[0]..=range[1] { expect_one_reading("{Char.of(u32(code)) else continue}") }
+    }
+  }
+}
+
 test money {
   0                         => "$0.00"
   0.05                      => "$0.05"
