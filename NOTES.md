@@ -44,5 +44,6 @@ None.
 - An extra tray changes no portions. It counts as any other does in the table of trays, on the bill, for rentals and in the room for more guests.
 - Each dish that takes extra trays gets a note. These follow all the other notes, in the menu's order, and don't change the exit code.
 - What's left of the top-up stays on its line, with no note, and bears service and tax as food does.
+- A name reads the same in warnings, notes and tables. Its direction marks (U+200E, U+200F and U+061C) are left out, though they still count in `reserved_for`. A line break or other control character prints as `�`.
 - Wages, service and tax are each rounded once, to the nearest cent, and half a cent rounds up. Portions are exact, and are shown rounded up to two places.
 - Prices are in dollars, with at most two decimal places. Percentages are from 0 to 100, with at most four.

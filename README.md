@@ -141,6 +141,6 @@ Time and memory aren't proved, and grow with the number of parties times the num
 - That the printed quote warns about nobody else, and puts warnings before notes.
 - That each row of the printed bill has the right label and amount, and that the rows still add up once the table is laid out.
 - The rest of the printed quote: the heading, the headcount and needs in a warning or note, and the tables of trays, staff, rentals and room. Tests read the tables back for generated events, and check that their costs come to the bill's lines.
-- That a name can't add a line to the printed quote. Its words aren't checked, so a rental may be called "Total".
+- That a name reads the same in warnings, notes and tables, and can't add a line to the printed quote. Its words aren't checked, so a rental may be called "Total".
 - That another project can add the library and call it.
 - The command's arguments, and its error messages.

@@ -11,6 +11,7 @@ import ./catering { Event, Quote }
 import ./src/diet { Need }
 import ./src/gaps { Gap, has_gap }
 import ./src/guests { Headcount, Party }
+import ./src/marks { without_direction_marks }
 import ./src/menu { Course, Dish }
 import ./src/trays { Order }
 
@@ -78,11 +79,11 @@ pub proof fn shown_total_is_the_sum(event: Event) {
 }
 
 spec fn warning_about(party: Party) -> [u8] {
-  "WARNING: no main course for " + printf.replace_control_chars(party.name) + " ("
+  "WARNING: no main course for " + printable(party.name) + " ("
 }
 
 spec fn note_about(party: Party, course: Course) -> [u8] {
-  "Note: no " + course.name + " for " + printf.replace_control_chars(party.name) + " ("
+  "Note: no " + course.name + " for " + printable(party.name) + " ("
 }
 
 // Those who have no main course come first, then other missed courses, then reserved dishes that
@@ -103,12 +104,12 @@ fn notes_section(quote: Quote) -> Text {
 fn extra_trays_line(order: Order) -> Text? {
   if order.extra_trays == 0 { return none }
   trays = order.extra_trays.with_noun("extra tray", "extra trays")
-  "Note: the top-up buys {trays} of {printf.replace_control_chars(order.dish.name)}\n"
+  "Note: the top-up buys {trays} of {printable(order.dish.name)}\n"
 }
 
 fn clash_line(dish: Dish, party: Party) -> Text {
-  dish_name = printf.replace_control_chars(dish.name)
-  party_name = printf.replace_control_chars(party.name)
+  dish_name = printable(dish.name)
+  party_name = printable(party.name)
   "Note: {dish_name} is reserved for {party_name}, who can't eat it\n"
 }
 
@@ -119,11 +120,14 @@ fn gap_line(party: Party, gap: Gap) -> Text {
 
   course = gap.course
   problem = if course == :main { "WARNING: no main course" } else { "Note: no {course.name}" }
-  name = printf.replace_control_chars(party.name)
+  name = printable(party.name)
   size = people(Headcount { adults: gap.adults, children: gap.children })
-  diet = printf.replace_control_chars(diet_name(party.needs))
+  diet = printable(diet_name(party.needs))
   "{problem} for {name} ({size}; {diet})\n"
 }
+
+// Returns the text as a table would show it, where it can't add a line.
+fn printable(text: Str) -> Text { printf.replace_control_chars(without_direction_marks(text)) }
 
 fn trays_section(orders: [Order]) -> Text {
   var rows: List<List<Text>> = [["Course", "Dish", "Portions", "Per tray", "Trays", "Cost"]]

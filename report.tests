@@ -164,7 +164,7 @@ test "just the guests with no main course are warned about, before any note" (
       adults = model_unserved(guests, at, :adults, course, menu)
       children = model_unserved(guests, at, :children, course, menu)
       if adults + children == 0 { continue }
-      name = printf.replace_control_chars(event.guests[at].name)
+      name = printable(event.guests[at].name)
       who = "{name} ({people(Headcount { adults, children })}; "
       if course == :main {
         warnings.push("WARNING: no main course for {who}")
@@ -178,7 +178,7 @@ test "just the guests with no main course are warned about, before any note" (
     for at, party in guests {
       if not food.owners(guests).has(at) or model_can_eat(party.diet, food.diet) { continue }
       note = "Note: Dish {dish_at} {surname} is reserved for Party {at} {surname}, who can't eat it"
-      notes.push(printf.replace_control_chars(note))
+      notes.push(printable(note))
     }
   }
 
@@ -187,7 +187,7 @@ test "just the guests with no main course are warned about, before any note" (
     if order.extra_trays == 0 { continue }
     trays = if order.extra_trays == 1 { "tray" } else { "trays" }
     note = "Note: the top-up buys {order.extra_trays} extra {trays} of Dish {at} {surname}"
-    notes.push(printf.replace_control_chars(note))
+    notes.push(printable(note))
   }
 
   lines = render(quote).lines().map(line => Text(line))
