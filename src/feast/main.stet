@@ -19,7 +19,7 @@ const output_lost: u8 = 3
 fn main() -> u8 {
   // Once there's a quote, it's printed whole and the exit code says whether anyone is unfed, or
   // else the exit code says that it was lost.
-  claim every catering.quote(event) returned quote {
+  claim every catering.quote(_) returned quote {
     if io.with_stdout failed _ {
       result == 3
     } else {
