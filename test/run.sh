@@ -45,6 +45,16 @@ expect_line '^Note: the top-up buys 100 extra trays of Dish 4$'
 expect_line '^Top-up .* \$50\.00$'
 expect_line '^Total +\$770,055\.00$'
 
+# The 6,000 needed trays take 10 racks, which have 500 places to spare. So that's all that the top-up
+# buys, and the total is the minimum and those racks, with tax.
+sed 's/"tax_percent"/"rentals": [{"name": "Rack", "price": 5, "per": "tray", "covers": 650}], &/' \
+  filled.json > racks.json
+"$PROGRAM" racks.json > out
+expect_line '^Note: the top-up buys 500 extra trays of Dish 3$'
+expect_line '^main +Dish 4 +1000\.00 +10 +100 '
+expect_line '^Rack +10 '
+expect_line '^Total +\$770,110\.00$'
+
 # One dish is reserved for all 30,000 vegans by name, so it's all that they're served. Each of them
 # gets a row of room. The others split their appetite 1 to 3 between the two open dishes.
 sed 's/\], "menu".*//' large.json > reserved.json
