@@ -91,6 +91,8 @@ fn count_unserved(party: Party, course: Course, menu: Menu) -> (Count, Count) {
 
   var adults = party.adults, children = party.children
   for at, dish in menu.dishes {
+    // Each count drops to 0 once a dish is offered to that age, which means that they're served
+    // one.
     invariant adults
       == if is_offered_any(menu.dishes[..at], course, party.diner(:adults)) {
         0

@@ -22,12 +22,7 @@ pub proof fn spare_places_are_free(
 
   if rate.per is :tray | :hot_tray and rate.price > 0 {
     needed = needed_for(rate.per, orders)
-    prove number_to_cover(rate.per, headcount, plain) == needed by { cases rate.per }
-    prove number_to_cover(rate.per, headcount, orders) == needed + extras_for(rate.per, orders) by {
-      cases rate.per
-    }
-
-    prove needed + spare_places(rate, orders) == plain_rental.quantity * rate.covers
-    prove rental.quantity == plain_rental.quantity
+    prove number_to_cover(rate.per, headcount, plain) == needed
+    prove number_to_cover(rate.per, headcount, orders) == needed + extras_for(rate.per, orders)
   }
 }

@@ -172,7 +172,6 @@ proof fn rental_stops_both(rate: RentalRate, before: [Order], after: [Order], at
   }
 
   per = rate.per
-  split_counts(per, before, at)
   split_counts(per, after, at)
   needs_grow_within_trays(per, before, after)
   needs_grow_within_trays(per, before[at + 1..], after[at + 1..])
