@@ -127,7 +127,10 @@ fn gap_line(party: Party, gap: Gap) -> Text {
 }
 
 // Returns the text as a table would show it, where it can't add a line.
-fn printable(text: Str) -> Text { printf.replace_control_chars(without_direction_marks(text)) }
+fn printable(text: Str) -> Text {
+  if not text.chars.any(c => c.is_unsafe_to_print()) { return text }
+  printf.replace_control_chars(without_direction_marks(text))
+}
 
 fn trays_section(orders: [Order]) -> Text {
   var rows: List<List<Text>> = [["Course", "Dish", "Portions", "Per tray", "Trays", "Cost"]]

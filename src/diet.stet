@@ -1,6 +1,6 @@
 // Dietary needs, and when a dish's labels meet them.
 import unicode
-import ./marks { without_direction_marks }
+import ./marks { has_direction_mark, without_direction_marks }
 
 // A dietary need, such as "vegan" or "sesame-free". Any words will do, since no fixed list has
 // every allergy.
@@ -21,11 +21,17 @@ const hyphen_bullet = '\u{2043}'
 // Folding case isn't enough for Turkish, which pairs i with İ and ı with I, or for Greek, which
 // drops its accents in capitals. Other accents stay, since they can tell one food from another.
 fn plain_form(label: Str) -> Text {
-  folded = unicode.name_key(without_direction_marks(label)).replace("’", "'")
-  if not folded.chars.any(c => c == 'ı' or c == dot_above or is_greek(c)) { return folded }
+  folded = if has_direction_mark(label) {
+    unicode.name_key(without_direction_marks(label))
+  } else {
+    unicode.name_key(label)
+  }
+
+  // Most labels have nothing more to change, and taking their accents apart is slow.
+  if not folded.chars.any(c => c is '’' | 'ı' or c == dot_above or is_greek(c)) { return folded }
 
   var plain = "", letter: Char = ' '
-  for c in unicode.nfd(folded.replace("ı", "i")).chars {
+  for c in unicode.nfd(folded.replace("’", "'").replace("ı", "i")).chars {
     if unicode.category(c) != :nonspacing_mark { letter = c }
     if (letter == 'i' and c == dot_above) or (is_greek(letter) and is_accent(c)) { continue }
     plain.push_char(c)
@@ -34,7 +40,10 @@ fn plain_form(label: Str) -> Text {
   unicode.nfc(plain)
 }
 
-fn is_greek(c: Char) -> Bool { unicode.script(c) == :greek and unicode.is_letter(c) }
+// These are Unicode's two blocks for Greek.
+fn is_greek(c: Char) -> Bool {
+  c is '\u{370}'..='\u{3ff}' | '\u{1f00}'..='\u{1fff}' and unicode.is_letter(c)
+}
 
 // These run from the grave accent to the Greek circumflex, and include the breathings.
 fn is_accent(c: Char) -> Bool { c is '\u{300}'..='\u{342}' }
