@@ -45,5 +45,6 @@ None.
 - Each dish that takes extra trays gets a note. These follow all the other notes, in the menu's order, and don't change the exit code.
 - What's left of the top-up stays on its line, with no note, and bears service and tax as food does.
 - A name reads the same in warnings, notes and tables. Its direction marks (U+200E, U+200F and U+061C) are left out, though they still count in `reserved_for`. A line break or other control character prints as `�`.
+- A rental may have any name, even "Total".
 - Wages, service and tax are each rounded once, to the nearest cent, and half a cent rounds up. Portions are exact, and are shown rounded up to two places.
 - Prices are in dollars, with at most two decimal places. Percentages are from 0 to 100, with at most four.

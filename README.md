@@ -53,7 +53,9 @@ If the food falls short of the minimum, the top-up can buy more of it. Give a di
 
 Once the portions have their trays, each dish with `fill_to`, in the menu's order, takes as many extra trays as that allows and what's left of the top-up pays for in full. A dish that nobody is served, or that's priced at $0, takes none, and `fill_to` never takes a tray away. The quote has a note for each dish that takes any, such as `Note: the top-up buys 2 extra trays of Pumpkin pie`.
 
-Portions don't change, and an extra tray counts as any other does. So it makes room for more guests, and **it can raise the total if a rental goes by trays**, since the top-up pays only for food.
+**`fill_to` never changes the total.** A dish stops before the first extra tray that would raise the rentals' cost, and later dishes still get their turn. A rental that's priced at $0 stops nothing. What's left stays on the top-up's line.
+
+Portions don't change, and an extra tray counts as any other does, so it makes room for more guests.
 
 ## The library
 
@@ -94,8 +96,9 @@ Who eats what:
 
 Trays:
 - Apart from its extra trays, each dish has the fewest trays that cover its portions.
-- In the menu's order, each dish takes just as many extra trays as its `fill_to` allows and what's left of the top-up pays for in full. It takes none if it has no `fill_to`, is priced at $0 or is served to nobody.
-- Extra trays never take the food's cost above the minimum, or a dish above its `fill_to`. Their rentals can still raise the total.
+- In the menu's order, each dish takes just as many extra trays as its `fill_to` allows and what's left of the top-up pays for in full, but stops before the first that would need another of a rental that isn't free. It takes none if it has no `fill_to`, is priced at $0 or is served to nobody.
+- Extra trays never take the food's cost above the minimum, or a dish above its `fill_to`.
+- The total is the same as if no dish had `fill_to`.
 
 The bill:
 - Every guest is counted. The servers are the fewest that meet the caterer's ratio and minimum, and their wages are right to the nearest cent.
@@ -118,8 +121,9 @@ When `quote` fails:
   - $100,000 for a tray, a rented item or a server's hour, 1,000 hours, and a minimum of 100,000 servers
   - $1,000,000,000 each for the food minimum and delivery
 
-The printed quote, which goes by the event as it was quoted:
-- It has a warning that names each party in which anyone has no main course. For each other course that anyone misses, it has a note that names the party and the course.
+The printed quote:
+- A quote holds the event that it was made from, and its warnings and bill are printed from that.
+- It has a warning that names each party in which anyone has no main course. For each other course that anyone misses, it has a note that names the party and the course. How a name's characters are printed is only tested.
 - The bill's last row is the quote's total, and the rows above add up to that, in exact dollars and cents. Which amount goes on which of those rows, and lining them up, are only tested.
 
 The command:
