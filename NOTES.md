@@ -13,7 +13,7 @@ None.
 7. If any row says that more guests fit, I can invite them without another tray.
 8. An event of ordinary size gets a quote, with any valid settings on its dishes. README.md gives that size, which the owner has accepted.
 9. Extra trays never take the food above the minimum, or a dish above its `fill_to`.
-10. An event without `fill_to` prints exactly what it did before there were extra trays, and as fast.
+10. An event without `fill_to` prints exactly what it did before there were extra trays, and as fast. The only exceptions are the rules below for spelling needs and printing names.
 11. Every way to read an event refuses a misspelled field.
 12. A quote is printed as it was made, whatever has happened to its event since.
 
