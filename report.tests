@@ -1,5 +1,6 @@
 // These tests read the printed quote back, as the host would.
 import ./src/amounts { Dollars }
+import ./src/pages { cents_on, page_for, read_page }
 import ./src/rentals { Basis, RentalRate }
 import ./src/samples {
   Few, SmallGuests, SmallMenu, SmallMinimum, model_can_eat, model_unserved, small_event,
@@ -48,27 +49,6 @@ fn priced_event(guests: SmallGuests, menu: SmallMenu, small: SmallRates) -> Even
   event
 }
 
-// Returns the lines of the section that begins with these words, or no lines if none does.
-fn section(page: Str, start: Str) -> List<Text> {
-  for block in page.split_text("\n\n") {
-    if block.starts_with(start) { return block.lines().map(line => Text(line)) }
-  }
-
-  []
-}
-
-fn cells(line: Str) -> List<Text> {
-  line.split_text("  ").filter(cell => not cell.is_blank()).map(cell => Text(cell.trim()))
-}
-
-// Reads the amount that ends a line.
-fn cents_on(line: Str) -> Int {
-  amount = line.cut_last('$').1 else panic("no amount in {line}")
-  (dollars, cents) = amount.cut('.')
-  expect cents is some(digits) and digits.size == 2
-  (dollars.replace(",", "") + (cents else "")).to_int() else panic("a bad amount in {line}")
-}
-
 test "the printed total is the sum of the printed lines" (
   guests: SmallGuests,
   menu: SmallMenu,
@@ -76,8 +56,8 @@ test "the printed total is the sum of the printed lines" (
 ) {
   event = priced_event(guests, menu, rates)
   quote = catering.quote(event)
-  page = render(quote)
-  lines = section(page, "Food")
+  page = page_for(event)
+  lines = page.bill
   expect lines.size == 8
   expect lines[..7].sum(line => cents_on(line)) == cents_on(lines[7])
 
@@ -98,10 +78,9 @@ test "the printed total is the sum of the printed lines" (
   }
 
   // The itemized tables come to the bill's lines for food, and for staff and rentals.
-  expect section(page, "Course")[1..].sum(line => cents_on(line)) == cents_on(lines[0])
-  hired = section(page, "Staff and rentals").filter(line => line.has('$'))
-  expect hired.size == rates.rentals.size + Int(rates.hourly_cents is not none)
-  expect hired.sum(line => cents_on(line)) == cents_on(lines[2]) + cents_on(lines[3])
+  expect page.trays.sum(row => cents_on(row)) == cents_on(lines[0])
+  expect page.hire.size == rates.rentals.size + Int(rates.hourly_cents is not none)
+  expect page.hire.sum(row => cents_on(row)) == cents_on(lines[2]) + cents_on(lines[3])
 }
 
 test "each dish, server, rental and diet has a row with its own numbers" (
@@ -112,34 +91,25 @@ test "each dish, server, rental and diet has a row with its own numbers" (
   var event = priced_event(guests, menu, rates)
   for at, edit rental in event.rates.rentals { rental.name = "Item {at}" }
   quote = catering.quote(event)
-  page = render(quote)
+  page = page_for(event)
 
-  dishes = section(page, "Course")[1..].map(line => cells(line))
-  expect dishes.size == menu.size
+  expect page.trays.size == menu.size
   for at, order in quote.orders {
-    expect dishes.has([
-      menu[at].course.name,
-      "Dish {at}",
-      "{order.portions}",
-      "{menu[at].serves}",
-      "{order.trays}",
-      money(order.cost),
-    ])
+    numbers = "{order.portions} | {menu[at].serves} | {order.trays} | {money(order.cost)}"
+    expect page.trays.has("{menu[at].course.name} | Dish {at} | {numbers}")
   }
 
-  hired = section(page, "Staff and rentals").map(line => cells(line))
-  expect hired.has(["Server, 4.25 h", "{quote.crew.servers}", money(quote.crew.cost)])
+  expect page.hire.has("Server, 4.25 h | {quote.crew.servers} | {money(quote.crew.cost)}")
     == (rates.hourly_cents is not none)
   for at, rental in quote.rentals {
-    expect hired.has(["Item {at}", "{rental.quantity}", money(rental.cost)])
+    expect page.hire.has("Item {at} | {rental.quantity} | {money(rental.cost)}")
   }
 
-  diets = section(page, "Room")[1..].map(line => cells(line))
-  expect diets.size == quote.room.size
+  expect page.room.size == quote.room.size
   for at, room in quote.room {
     limit = room.first_to_run_out.map(full => "Dish {full}") else "no main course"
     who = room.joining.map(party => "joining Party {party}") else diet_name(room.needs)
-    expect diets[at] == [who, "{room.adults}", limit]
+    expect page.room[at] == "{who} | {room.adults} | {limit}"
   }
 }
 
@@ -190,16 +160,15 @@ test "just the guests with no main course are warned about, before any note" (
     notes.push(printable(note))
   }
 
-  lines = render(quote).lines().map(line => Text(line))
-  expect lines.count(line => line.starts_with("WARNING")) == warnings.size
-  expect lines.count(line => line.starts_with("Note")) == notes.size
-  for at, start in warnings + notes { expect lines[2 + at].starts_with(start) }
+  printed = page_for(event).notes
+  expect printed.size == warnings.size + notes.size
+  for at, start in warnings + notes { expect printed[at].starts_with(start) }
 }
 
 // The party and the dishes have this name, which is in two tables, a warning and each kind of note.
 fn expect_one_reading(middle: Str) {
   name = "<{middle}>"
-  page = render(catering.quote(Event {
+  printed = render(catering.quote(Event {
     guests: [Party { name, adults: 1, needs: [Need("vegan")] }, Party { name: "Hall", adults: 1 }],
     menu: [
       Dish { name, course: :main, serves: 1, price: 1, fill_to: 2 },
@@ -208,11 +177,12 @@ fn expect_one_reading(middle: Str) {
     rates: Rates { staff: none, food_minimum: 2 },
   }))
 
-  row = section(page, "Course")[1]
+  // A name may have a run of spaces, so it's taken from its row as that's printed.
+  row = printed.lines().first_where(line => line.starts_with("main ")) else panic("no main")
   shown = "<{(row.cut('<').1 else panic("no name in {row}")).cut_last('>').0}>"
   expect not shown.chars.any(c => c.is_unsafe_to_print())
-  expect section(page, "Room")[3].starts_with("joining {shown}  ")
-  expect section(page, "WARNING") == [
+  expect (printed.lines().last() else "").starts_with("joining {shown}  ")
+  expect read_page(printed).notes == [
     "WARNING: no main course for {shown} (1 adult; vegan)",
     "Note: no side for {shown} (1 adult; vegan)",
     "Note: no side for Hall (1 adult; no dietary needs)",
