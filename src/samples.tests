@@ -1,7 +1,7 @@
 // Short ways to write a test's guests and dishes, and small events for tests to generate.
-import ./amounts { Count, Dollars, Positive }
+import ./amounts { Count, Dollars, Positive, Price }
 import ./bill { Rates }
-import ../catering { Event }
+import ../catering { Event, GuestList }
 import ./diet { Need }
 import ./guests { Appetites, Party }
 import ./menu { Age, Course, Dish, FillLimit, PartyNames, Popularity }
@@ -9,15 +9,30 @@ import ./rentals { Basis, RentalRate }
 
 pub const feast_json: [u8] = embed "../examples/feast.json"
 
+pub fn feast() -> Event { Event.from_json(feast_json) }
+
 // Reads needs that are separated by spaces.
 pub fn needs(labels: Str) -> List<Need> { labels.words().map(label => Need(label)) }
 
-pub fn dish(name: Str, course: Course, serves: Positive = 10, suits: Str = "") -> Dish {
-  Dish { name, course, serves, price: 100, suits: needs(suits) }
+pub fn dish(
+  name: Str,
+  course: Course,
+  serves: Positive = 10,
+  price: Price = 100,
+  suits: Str = "",
+) -> Dish {
+  Dish { name, course, serves, price, suits: needs(suits) }
 }
 
-pub fn party(adults: Count, children: Count = 0, diet: Str = "") -> Party {
-  Party { name: "Guests", adults, children, needs: needs(diet) }
+pub fn party(adults: Count, children: Count = 0, diet: Str = "", name: Str = "Guests") -> Party {
+  Party { name, adults, children, needs: needs(diet) }
+}
+
+pub const family = party(8, name: "Family")
+pub const no_rates = Rates { staff: none }
+
+pub fn dinner(guests: GuestList, menu: [Dish], rates: Rates = no_rates) -> Event {
+  Event { guests, menu, rates }
 }
 
 // These are small, so that generated guests share diets, and dishes share courses.
@@ -62,7 +77,7 @@ pub fn SmallDish.owners(self, guests: SmallGuests) -> List<Int> {
 
 fn small_dish(small: SmallDish, guests: SmallGuests) -> Dish {
   plain = Dish {
-    ..dish("Dish", small.course, small.serves, small.diet.labels()),
+    ..dish("Dish", small.course, small.serves, suits: small.diet.labels()),
     price: Dollars.units(small.cents),
     is_hot: small.is_hot,
     fill_to: FillLimit.of(small.fill_to),

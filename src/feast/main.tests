@@ -1,6 +1,7 @@
 // These tests run the real main on a simulated machine.
+import json
 import server/scenarios { CommandResult, run_command }
-import ../samples { feast_json }
+import ../samples { CheapRentals, SmallGuests, SmallMenu, SmallMinimum, feast_json, small_event }
 
 const feast_quote: [u8] = embed "../../examples/feast.txt"
 
@@ -58,6 +59,21 @@ test "a drop-off has no staff, rentals or warnings" with scenarios {
   })
 }
 
+test "any event gets the library's quote, and exits with 1 just if someone is unfed" (
+  guests: SmallGuests,
+  menu: SmallMenu,
+  minimum: SmallMinimum,
+  rentals: CheapRentals,
+) with scenarios {
+  event = small_event(guests, menu, minimum, rentals)
+  quote = catering.quote(event)
+  with_tool(() => {
+    run = run_command("", input: json.encode(event))
+    expect run.stdout == report.render(quote)
+    expect run.exit_code == if quote.is_anyone_unfed() { 1 } else { 0 }
+  })
+}
+
 test "a name can't forge a line of the quote" with scenarios {
   with_tool(() => {
     forged = drop_off
@@ -99,8 +115,8 @@ fn expect_rows(input: Str, rows: [Str]) {
 }
 
 // Returns the exit code, and the quote's warnings, notes, dishes, total and room, with their
-// columns closed up. `with_food` adds the bill's lines for food and the top-up.
-fn outline(input: Str, with_food: Bool = false) -> Text {
+// columns closed up.
+fn outline(input: Str) -> Text {
   run = run_command("", input)
   var lines: List<Text> = ["exit {run.exit_code}"]
   for block in run.stdout.split_text("\n\n") {
@@ -108,10 +124,7 @@ fn outline(input: Str, with_food: Bool = false) -> Text {
     match rows[0].cut(' ').0 {
       "WARNING:" | "Note:" => lines.extend(rows)
       "Course" | "Room" => lines.extend(rows[1..])
-      "Food" => {
-        if with_food { lines.extend(rows[..2]) }
-        lines.extend(rows.last_items(1))
-      }
+      "Food" => lines.extend(rows.last_items(1))
       else => {}
     }
   }
@@ -304,106 +317,7 @@ fn fill(input: Str, dish: Str, fill_to: Str) -> Text {
   input.replace("\"{dish}\"", "\"{dish}\", \"fill_to\": {fill_to}")
 }
 
-test "the sample's top-up buys more pie" with scenarios {
-  expected = """
-    exit 1
-    WARNING: no main course for Theo (1 adult; vegan, nut-free)
-    Note: no dessert for Aunt June (1 adult; gluten-free)
-    Note: no dessert for Theo (1 adult; vegan, nut-free)
-    Note: the top-up buys 2 extra trays of Pumpkin pie
-    starter Squash soup 50.50 20 3 $180.00
-    main Roast turkey 22.75 15 2 $330.00
-    main Chestnut Wellington 26.75 12 3 $360.00
-    side Mashed potatoes 49.50 20 3 $144.00
-    side Green beans 51.50 20 3 $127.50
-    dessert Pumpkin pie 48.50 8 9 $252.00
-    Food $1,393.50
-    Top-up to the $1,500.00 food minimum $106.50
-    Total $2,975.83
-    no dietary needs 8 Green beans
-    vegetarian 8 Green beans
-    gluten-free 7 Roast turkey
-    nut-free, vegan 0 no main course
-    """
-  with_tool(() => {
-    expect outline(fill(feast_json.utf8_lossy(), "Pumpkin pie", "9"), with_food: true) == expected
-  })
-}
-
-test "the sample's top-up buys beans, and then pie with what's left" with scenarios {
-  filled = fill(fill(feast_json.utf8_lossy(), "Green beans", "5"), "Pumpkin pie", "20")
-  expected = """
-    exit 1
-    WARNING: no main course for Theo (1 adult; vegan, nut-free)
-    Note: no dessert for Aunt June (1 adult; gluten-free)
-    Note: no dessert for Theo (1 adult; vegan, nut-free)
-    Note: the top-up buys 2 extra trays of Green beans
-    Note: the top-up buys 2 extra trays of Pumpkin pie
-    starter Squash soup 50.50 20 3 $180.00
-    main Roast turkey 22.75 15 2 $330.00
-    main Chestnut Wellington 26.75 12 3 $360.00
-    side Mashed potatoes 49.50 20 3 $144.00
-    side Green beans 51.50 20 5 $212.50
-    dessert Pumpkin pie 48.50 8 9 $252.00
-    Food $1,478.50
-    Top-up to the $1,500.00 food minimum $21.50
-    Total $2,975.83
-    no dietary needs 9 Squash soup
-    """
-  with_tool(() => {
-    expect outline(filled, with_food: true).starts_with(expected)
-  })
-}
-
-test "an extra tray isn't bought if its rental would be charged on top" with scenarios {
-  with_tool(() => {
-    printed = outline(fill(feast_json.utf8_lossy(), "Squash soup", "5"))
-    expect printed.contains("1 extra tray of Squash soup\n")
-    expect printed.contains("\nTotal $2,975.83\n")
-  })
-}
-
 const family_of_8: [Str] = [`{"name": "Family", "adults": 8}`]
-
-fn turkey_outline(rates: Str) -> Text {
-  outline(
-    event(family_of_8, [main_dish("Turkey", 10, 100, `"fill_to": 5`)], rates),
-    with_food: true,
-  )
-}
-
-test "a top-up can be spent to the last cent" with scenarios {
-  expected = """
-    exit 0
-    Note: the top-up buys 2 extra trays of Turkey
-    main Turkey 8.00 10 3 $300.00
-    Food $300.00
-    Top-up to the $300.00 food minimum $0.00
-    Total $300.00
-    no dietary needs 22 Turkey
-    """
-  with_tool(() => { expect turkey_outline(`"food_minimum": 300`) == expected })
-}
-
-test "a top-up that's a cent short buys one tray fewer" with scenarios {
-  expected = """
-    exit 0
-    Note: the top-up buys 1 extra tray of Turkey
-    main Turkey 8.00 10 2 $200.00
-    Food $200.00
-    Top-up to the $299.99 food minimum $99.99
-    Total $299.99
-    no dietary needs 12 Turkey
-    """
-  with_tool(() => { expect turkey_outline(`"food_minimum": 299.99`) == expected })
-}
-
-test "with no top-up, there's no extra tray and no note" with scenarios {
-  with_tool(() => {
-    expect turkey_outline(each(`"food_minimum": 100`, ""))
-      .starts_with("exit 0\nmain Turkey 8.00 10 1 $100.00\nFood $100.00\n")
-  })
-}
 
 fn pie_event(fill_to: Str) -> Text {
   menu = [
@@ -411,57 +325,6 @@ fn pie_event(fill_to: Str) -> Text {
     `{"name": "Pie", "course": "dessert", "serves": 8, "price": 30}`,
   ]
   fill(event(family_of_8, menu, `"food_minimum": 200`), "Pie", fill_to)
-}
-
-test "a dish that the top-up can't pay for leaves it to the next" with scenarios {
-  expected = """
-    exit 0
-    Note: the top-up buys 2 extra trays of Pie
-    main Turkey 8.00 10 1 $100.00
-    dessert Pie 8.00 8 3 $90.00
-    Food $190.00
-    Top-up to the $200.00 food minimum $10.00
-    Total $200.00
-    no dietary needs 2 Turkey
-    """
-  with_tool(() => {
-    expect outline(pie_event(each("5", "1000")), with_food: true) == expected
-  })
-}
-
-test "a dish that's already at its fill_to takes none" with scenarios {
-  expected = """
-    exit 0
-    main Turkey 8.00 10 1 $100.00
-    dessert Pie 8.00 8 1 $30.00
-    Food $130.00
-    Top-up to the $200.00 food minimum $70.00
-    Total $200.00
-    no dietary needs 0 Pie
-    """
-  with_tool(() => { expect outline(pie_event("1"), with_food: true) == expected })
-}
-
-test "fill_to takes no tray away, and adds none that's free or served to nobody" with scenarios {
-  guests = [`{"name": "Family", "adults": 25}`]
-  menu = [
-    main_dish("Turkey", 10, 100, `"fill_to": 2`),
-    main_dish("Macaroni", 10, 45, `"only_for": "children", "fill_to": 4`),
-    `{"name": "Rolls", "course": "side", "serves": 30, "price": 0, "fill_to": 4}`,
-  ]
-  expected = """
-    exit 0
-    main Turkey 25.00 10 3 $300.00
-    main Macaroni 0.00 10 0 $0.00
-    side Rolls 25.00 30 1 $0.00
-    Food $300.00
-    Top-up to the $1,000.00 food minimum $700.00
-    Total $1,000.00
-    no dietary needs 5 Turkey
-    """
-  with_tool(() => {
-    expect outline(event(guests, menu, `"food_minimum": 1000`), with_food: true) == expected
-  })
 }
 
 test "a bad fill_to is refused, with its place" with scenarios {
@@ -479,89 +342,6 @@ test "a dish that's reserved for a party with nobody of its age gets no note" wi
   with_tool(() => {
     expect outline(event(family_of_8, menu))
       .starts_with("exit 0\nmain Turkey 8.00 10 1 $100.00\nmain Macaroni 0.00 10 0 $0.00\n")
-  })
-}
-
-test "the sample's potatoes stop before they'd need a seventh chafing dish" with scenarios {
-  filled = fill(feast_json.utf8_lossy(), "Mashed potatoes", "6")
-  with_tool(() => {
-    expect_rows(filled, [
-      "Note: the top-up buys 1 extra tray of Mashed potatoes",
-      "side Mashed potatoes 49.50 20 4 $192.00",
-      "Chafing dish 6 $54.00",
-      "Food $1,385.50",
-      "Top-up to the $1,500.00 food minimum $114.50",
-      "Rentals $408.25",
-      "Total $2,975.83",
-    ])
-  })
-}
-
-test "a dish that a rental stops leaves the top-up to later ones" with scenarios {
-  with_soup = fill(feast_json.utf8_lossy(), "Squash soup", "5")
-  filled = fill(fill(with_soup, "Mashed potatoes", "6"), "Pumpkin pie", "9")
-  expected = """
-    exit 1
-    WARNING: no main course for Theo (1 adult; vegan, nut-free)
-    Note: no dessert for Aunt June (1 adult; gluten-free)
-    Note: no dessert for Theo (1 adult; vegan, nut-free)
-    Note: the top-up buys 1 extra tray of Squash soup
-    Note: the top-up buys 2 extra trays of Pumpkin pie
-    starter Squash soup 50.50 20 4 $240.00
-    main Roast turkey 22.75 15 2 $330.00
-    main Chestnut Wellington 26.75 12 3 $360.00
-    side Mashed potatoes 49.50 20 3 $144.00
-    side Green beans 51.50 20 3 $127.50
-    dessert Pumpkin pie 48.50 8 9 $252.00
-    Food $1,453.50
-    Top-up to the $1,500.00 food minimum $46.50
-    Total $2,975.83
-    no dietary needs 8 Green beans
-    """
-  with_tool(() => {
-    expect outline(filled, with_food: true).starts_with(expected)
-  })
-}
-
-fn rolls_event(platter: Str) -> Text {
-  menu = [
-    main_dish("Turkey", 10, 100),
-    `{"name": "Rolls", "course": "side", "serves": 10, "price": 5, "fill_to": 1000}`,
-  ]
-  rates = `"food_minimum": 500, "rentals": [{"name": "Platter", "per": "tray", ` + platter + "}]"
-  event(family_of_8, menu, rates)
-}
-
-test "there's no extra tray, and no note, if each would need a platter" with scenarios {
-  input = rolls_event(`"price": 9`)
-  with_tool(() => {
-    expect not outline(input).contains("Note")
-    expect_rows(input, [
-      "side Rolls 8.00 10 1 $5.00",
-      "Platter 2 $18.00",
-      "Top-up to the $500.00 food minimum $395.00",
-      "Total $518.00",
-    ])
-  })
-}
-
-test "extra trays fill a platter that's rented anyway" with scenarios {
-  with_tool(() => {
-    expect_rows(rolls_event(`"price": 9, "covers": 5`), [
-      "Note: the top-up buys 3 extra trays of Rolls",
-      "Platter 1 $9.00",
-      "Total $509.00",
-    ])
-  })
-}
-
-test "a free platter stops nothing" with scenarios {
-  with_tool(() => {
-    expect_rows(rolls_event(`"price": 0, "covers": 1`), [
-      "Note: the top-up buys 79 extra trays of Rolls",
-      "Platter 81 $0.00",
-      "Total $500.00",
-    ])
   })
 }
 
