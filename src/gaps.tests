@@ -1,4 +1,5 @@
-import ./samples { dish, party }
+import ./pages { page_for }
+import ./samples { dinner, dish, party }
 
 test "a guest who can eat no main is flagged, whatever else they can eat" {
   dishes = [dish("Turkey", :main), dish("Beans", :side, suits: "vegan")]
@@ -30,4 +31,24 @@ test "a party is never flagged for an age that it has nobody of" {
   expect find_gaps([party(2), party(2, 3)], Menu(dishes))
     == [Gap { party: 1, course: :main, adults: 0, children: 3 }]
   expect find_gaps([party(0, 3)], Menu([Dish { ..dishes[0], only_for: :children }])) == []
+}
+
+test "a warning or a note counts only those who go without" {
+  page = page_for(
+    dinner(
+      [party(2, 3, name: "Lees")],
+      [
+        Dish { ..dish("Macaroni", :main, price: 45), only_for: :children },
+        Dish { ..dish("Rum cake", :dessert, serves: 8, price: 30), only_for: :adults },
+      ],
+    )
+  )
+  expect page.notes == [
+    "WARNING: no main course for Lees (2 adults; no dietary needs)",
+    "Note: no dessert for Lees (3 children; no dietary needs)",
+  ]
+  expect page.trays
+    == ["main | Macaroni | 1.50 | 10 | 1 | $45.00", "dessert | Rum cake | 2.00 | 8 | 1 | $30.00"]
+  expect page.total() == "$75.00"
+  expect page.room == ["no dietary needs | 0 | no main course"]
 }

@@ -1,5 +1,6 @@
 import ./menu { PartyNames }
-import ./samples { dish, needs }
+import ./pages { page_for }
+import ./samples { dinner, dish, family, needs, party }
 
 fn parties_named(names: Str) -> List<Party> { names.words().map(name => Party { name, adults: 1 }) }
 
@@ -32,4 +33,33 @@ test "a clash is about needs, whatever age the dish is for" {
   for_children = Dish { ..reserved(["Theo"]), only_for: :children }
   dishes = [Dish { ..for_children, suits: needs("vegan") }, for_children, dish("Ham", :main)]
   expect find_clashes(parties, Menu(dishes)) == [Clash { dish: 1, party: 0 }]
+}
+
+const theo = party(1, diet: "nut-free", name: "Theo")
+const turkey = dish("Turkey", :main, suits: "nut-free")
+const risotto = Dish { ..reserved(["Theo"]), serves: 1, price: 24 }
+
+test "a reservation never overrides a need" {
+  page = page_for(dinner([family, theo], [turkey, risotto]))
+  expect page.notes == ["Note: Risotto is reserved for Theo, who can't eat it"]
+  expect page.trays
+    == ["main | Turkey | 9.00 | 10 | 1 | $100.00", "main | Risotto | 0.00 | 1 | 0 | $0.00"]
+  expect page.total() == "$100.00"
+  expect page.room
+    == ["no dietary needs | 1 | Turkey", "nut-free | 1 | Turkey", "joining Theo | 1 | Turkey"]
+}
+
+test "parties may share a name that no dish lists" {
+  page = page_for(dinner([family, theo, party(1, name: "Family")], [turkey, risotto]))
+  expect page.notes == ["Note: Risotto is reserved for Theo, who can't eat it"]
+  expect page.trays[0] == "main | Turkey | 10.00 | 10 | 1 | $100.00"
+}
+
+test "a dish that's reserved for a party with nobody of its age gets no note" {
+  macaroni = dish("Macaroni", :main, price: 45)
+  menu = [turkey, Dish { ..macaroni, only_for: :children, reserved_for: ["Family"] }]
+  page = page_for(dinner([family], menu))
+  expect page.notes == []
+  expect page.trays
+    == ["main | Turkey | 8.00 | 10 | 1 | $100.00", "main | Macaroni | 0.00 | 10 | 0 | $0.00"]
 }

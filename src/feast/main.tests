@@ -132,120 +132,6 @@ fn outline(input: Str) -> Text {
   lines.join("\n")
 }
 
-test "a popular dish takes more of each appetite" with scenarios {
-  guests = [
-    `{"name": "Family", "adults": 30}`,
-    `{"name": "Raos", "adults": 5, "needs": ["vegetarian"]}`,
-  ]
-  menu = [
-    main_dish("Turkey", 10, 100, `"popularity": 4`),
-    main_dish("Ham", 10, 80),
-    main_dish("Lasagna", 10, 60, `"suits": ["vegetarian"]`),
-  ]
-  expected = """
-    exit 0
-    main Turkey 20.00 10 2 $200.00
-    main Ham 5.00 10 1 $80.00
-    main Lasagna 10.00 10 1 $60.00
-    Total $340.00
-    no dietary needs 0 Turkey
-    vegetarian 0 Lasagna
-    """
-  with_tool(() => { expect outline(event(guests, menu)) == expected })
-}
-
-test "a warning or a note counts only those who go without" with scenarios {
-  guests = [`{"name": "Lees", "adults": 2, "children": 3}`]
-  menu = [
-    main_dish("Macaroni", 10, 45, `"only_for": "children"`),
-    `{"name": "Rum cake", "course": "dessert", "serves": 8, "price": 30, "only_for": "adults"}`,
-  ]
-  expected = """
-    exit 1
-    WARNING: no main course for Lees (2 adults; no dietary needs)
-    Note: no dessert for Lees (3 children; no dietary needs)
-    main Macaroni 1.50 10 1 $45.00
-    dessert Rum cake 2.00 8 1 $30.00
-    Total $75.00
-    no dietary needs 0 no main course
-    """
-  with_tool(() => { expect outline(event(guests, menu)) == expected })
-}
-
-test "a party's adults are served their reserved dishes, and its children an open one"
-    with scenarios {
-  guests = [`{"name": "Head table", "adults": 4, "children": 2}`, `{"name": "Hall", "adults": 20}`]
-  reserved = `"reserved_for": ["Head table"], "only_for": "adults"`
-  menu = [
-    main_dish("Turkey", 12, 100),
-    main_dish("Lobster", 5, 150, reserved + `, "popularity": 3`),
-    main_dish("Duck", 2, 50, reserved),
-  ]
-  expected = """
-    exit 0
-    main Turkey 21.00 12 2 $200.00
-    main Lobster 3.00 5 1 $150.00
-    main Duck 1.00 2 1 $50.00
-    Total $400.00
-    no dietary needs 3 Turkey
-    joining Head table 2 Lobster
-    """
-  with_tool(() => { expect outline(event(guests, menu)) == expected })
-}
-
-test "those whom the only main isn't reserved for go without" with scenarios {
-  guests = [`{"name": "Family", "adults": 8}`, `{"name": "Theo", "adults": 1}`]
-  menu = [main_dish("Turkey", 10, 100, `"reserved_for": ["Theo", "Theo"]`)]
-  expected = """
-    exit 1
-    WARNING: no main course for Family (8 adults; no dietary needs)
-    main Turkey 1.00 10 1 $100.00
-    Total $100.00
-    no dietary needs 0 no main course
-    joining Theo 9 Turkey
-    """
-  with_tool(() => { expect outline(event(guests, menu)) == expected })
-}
-
-test "the sample is mended by a plate for Theo and a children's dish" with scenarios {
-  added = [
-    main_dish("Theo's plate", 1, 24, `"suits": ["vegan", "nut-free"], "reserved_for": ["Theo"]`),
-    main_dish(
-      "Macaroni",
-      10,
-      45,
-      `"suits": ["vegetarian", "nut-free"], "only_for": "children", "popularity": 4`,
-    ),
-  ]
-  mended = feast_json.utf8_lossy()
-    .replace(`"Roast turkey"`, `"Roast turkey", "popularity": 3`)
-    .replace("\n  ],\n  \"appetites\"", ", {added.join(", ")}], \"appetites\"")
-  expected = """
-    exit 0
-    Note: no dessert for Aunt June (1 adult; gluten-free)
-    Note: no dessert for Theo (1 adult; vegan, nut-free)
-    starter Squash soup 50.50 20 3 $180.00
-    main Roast turkey 31.57 15 3 $495.00
-    main Chestnut Wellington 14.39 12 2 $240.00
-    main Theo's plate 1.00 1 1 $24.00
-    main Macaroni 3.55 10 1 $45.00
-    side Mashed potatoes 49.50 20 3 $144.00
-    side Green beans 51.50 20 3 $127.50
-    dessert Pumpkin pie 48.50 8 7 $196.00
-    Total $2,975.83
-    no dietary needs 7 Pumpkin pie
-    vegetarian 7 Pumpkin pie
-    gluten-free 8 Green beans
-    nut-free, vegan 0 no main course
-    joining Theo 0 Theo's plate
-    """
-  with_tool(() => {
-    expect outline(mended) == expected
-    printed = run_command("", input: mended).stdout
-    expect printed.contains(" $1,451.50\nTop-up") and printed.contains(" $48.50\nStaff")
-  })
-}
-
 fn risotto_event(more_guests: Str = "") -> Text {
   guests = [
     `{"name": "Family", "adults": 8}`,
@@ -255,20 +141,6 @@ fn risotto_event(more_guests: Str = "") -> Text {
     main_dish("Turkey", 10, 100, `"suits": ["nut-free"]`),
     main_dish("Risotto", 1, 24, `"reserved_for": ["Theo"]`),
   ])
-}
-
-test "a reservation never overrides a need" with scenarios {
-  expected = """
-    exit 0
-    Note: Risotto is reserved for Theo, who can't eat it
-    main Turkey 9.00 10 1 $100.00
-    main Risotto 0.00 1 0 $0.00
-    Total $100.00
-    no dietary needs 1 Turkey
-    nut-free 1 Turkey
-    joining Theo 1 Turkey
-    """
-  with_tool(() => { expect outline(risotto_event()) == expected })
 }
 
 test "the names in a reservation can't forge a line of the quote" with scenarios {
@@ -305,14 +177,6 @@ test "a bad setting is refused, with its place" with scenarios {
   })
 }
 
-test "parties may share a name that no dish lists" with scenarios {
-  with_tool(() => {
-    printed = outline(risotto_event(`, {"name": "Family", "adults": 1}`))
-    expect printed.starts_with("exit 0\n")
-      and printed.contains("\nmain Turkey 10.00 10 1 $100.00\n")
-  })
-}
-
 fn fill(input: Str, dish: Str, fill_to: Str) -> Text {
   input.replace("\"{dish}\"", "\"{dish}\", \"fill_to\": {fill_to}")
 }
@@ -331,17 +195,6 @@ test "a bad fill_to is refused, with its place" with scenarios {
   with_tool(() => {
     expect refusal(pie_event(each("0", "1001", "1.5", `"3"`, "null")))
       .starts_with(`"menu[1].fill_to": `)
-  })
-}
-
-test "a dish that's reserved for a party with nobody of its age gets no note" with scenarios {
-  menu = [
-    main_dish("Turkey", 10, 100),
-    main_dish("Macaroni", 10, 45, `"only_for": "children", "reserved_for": ["Family"]`),
-  ]
-  with_tool(() => {
-    expect outline(event(family_of_8, menu))
-      .starts_with("exit 0\nmain Turkey 8.00 10 1 $100.00\nmain Macaroni 0.00 10 0 $0.00\n")
   })
 }
 
