@@ -1,9 +1,10 @@
 // These tests read the printed quote back, as the host would.
 import ./src/amounts { Dollars }
-import ./src/pages { cents_on, page_for, read_page }
+import ./src/pages { Page, cents_on, page_for, read_page }
 import ./src/rentals { Basis, RentalRate }
 import ./src/samples {
-  Few, SmallGuests, SmallMenu, SmallMinimum, model_can_eat, model_unserved, small_event,
+  Few, SmallGuests, SmallMenu, SmallMinimum, dinner, dish, family, model_can_eat, model_unserved,
+  no_rates, party, small_event,
 }
 import ./src/staff { StaffRates }
 
@@ -201,6 +202,51 @@ test "so does a name with any control, invisible or spacing character" {
       for code in range[0]..=range[1] { expect_one_reading("{Char.of(u32(code)) else continue}") }
     }
   }
+}
+
+// Two vegans go without the only dish, and the top-up buys an extra tray of it.
+fn brisket_page(party_name: Str, dish_name: Str) -> Page {
+  guests: List<Party> = [party(2, diet: "vegan", name: party_name), party(6)]
+  brisket = Dish { ..dish(dish_name, :main), fill_to: 2 }
+  page_for(dinner(guests, [brisket], Rates { ..no_rates, food_minimum: 200 }))
+}
+
+test "a pasted name's direction mark is left out of warnings and notes" {
+  mark = each("\u{200f}", "\u{200e}", "\u{61c}")
+  page = brisket_page("{mark}Cohen", "{mark}Brisket")
+  expect page.notes == [
+    "WARNING: no main course for Cohen (2 adults; vegan)",
+    "Note: the top-up buys 1 extra tray of Brisket",
+  ]
+  expect page.trays == ["main | Brisket | 6.00 | 10 | 2 | $200.00"]
+}
+
+test "a line break in a name is replaced" {
+  expect brisket_page("A\nB", "Brisket").notes[0]
+    == "WARNING: no main course for A\u{fffd}B (2 adults; vegan)"
+}
+
+fn expect_no_forgery(event: Event) {
+  printed = render(catering.quote(event))
+  expect printed.count("\nTotal") == 1 and not printed.has(0x1b)
+}
+
+test "a name can't forge a line of the quote" {
+  forger = party(7, diet: "\u{1b}[2J", name: "A\nTotal $1")
+  expect_no_forgery(dinner([forger], [dish("B\nTotal $1", :main)]))
+}
+
+test "the names in a reservation can't forge a line of the quote" {
+  name = "A\nTotal $1\u{1b}"
+  expect_no_forgery(
+    dinner(
+      [family, party(1, diet: "nut-free", name: name)],
+      [
+        dish("Turkey", :main, suits: "nut-free"),
+        Dish { ..dish("B\nTotal $1", :main), reserved_for: [name] },
+      ],
+    )
+  )
 }
 
 test money {

@@ -35,6 +35,17 @@ pub fn dinner(guests: GuestList, menu: [Dish], rates: Rates = no_rates) -> Event
   Event { guests, menu, rates }
 }
 
+// The JSON of an event whose second dish has this setting, with a value that an Event might not
+// hold.
+pub fn json_with_setting(field: Str, value: Str) -> Text {
+  """
+    \{"guests": [\{"name": "Theo", "adults": 1}],
+     "menu": [\{"name": "Ham", "course": "main", "serves": 10, "price": 90},
+              \{"name": "Pie", "course": "dessert", "serves": 8, "price": 30, "{field}": {value}}],
+     "rates": \{}}
+    """
+}
+
 // These are small, so that generated guests share diets, and dishes share courses.
 pub type Few = Int where 0 <= it <= 12
 pub data Diet { is_vegan: Bool, is_vegetarian: Bool, is_nut_free: Bool }

@@ -1,15 +1,16 @@
-// These tests run the real main on a simulated machine.
+// These tests run the real main on a simulated machine. They're about its input, messages and exit
+// codes. The rules of a quote are tested beside the modules that have them.
+import catering { Dish, GuestList, PartyNames }
 import json
 import server/scenarios { CommandResult, run_command }
-import ../samples { CheapRentals, SmallGuests, SmallMenu, SmallMinimum, feast_json, small_event }
+import ../samples {
+  CheapRentals, SmallGuests, SmallMenu, SmallMinimum, dinner, dish, family, feast, feast_json,
+  json_with_setting, needs, party, small_event,
+}
 
 const feast_quote: [u8] = embed "../../examples/feast.txt"
 
-const drop_off = """
-  \{"guests": [\{"name": "Family", "adults": 7}],
-   "menu": [\{"name": "Ham", "course": "main", "serves": 10, "price": 90}],
-   "rates": \{}}
-  """
+const ham = dish("Ham", :main, price: 90)
 
 fn with_tool(scene: fn()) {
   scenarios.run(main, autostart: false, files: [("feast.json", feast_json)], scene)
@@ -26,15 +27,24 @@ test "a guest without a main course is in the quote, and in the exit code" with 
 }
 
 test "a missing dessert is only a note" with scenarios {
+  var event = feast()
+  for edit food in event.menu {
+    if food.name == "Chestnut Wellington" { food.suits = needs("vegan nut-free") }
+  }
+
   with_tool(() => {
-    mended = feast_json.utf8_lossy().replace(`["vegan"]`, `["vegan", "nut-free"]`)
-    run = run_command("", input: mended)
+    run = run_command("", input: json.encode(event))
     expect (run.exit_code, run.stderr) == (0, "")
     expect run.stdout.contains("Note: no dessert for Theo") and not run.stdout.contains("WARNING")
   })
 }
 
 test "a drop-off has no staff, rentals or warnings" with scenarios {
+  drop_off = """
+    \{"guests": [\{"name": "Family", "adults": 7}],
+     "menu": [\{"name": "Ham", "course": "main", "serves": 10, "price": 90}],
+     "rates": \{}}
+    """
   expected = """
     Catering quote for 7 adults
 
@@ -74,80 +84,19 @@ test "any event gets the library's quote, and exits with 1 just if someone is un
   })
 }
 
-test "a name can't forge a line of the quote" with scenarios {
-  with_tool(() => {
-    forged = drop_off
-      .replace(`"Family"`, `"A\nTotal $1", "needs": ["\u001b[2J"]`)
-      .replace("Ham", `B\nTotal $1`)
-    printed = run_command("", input: forged).stdout
-    expect printed.count("\nTotal") == 1 and not printed.has(0x1b)
-  })
-}
-
 test "bad input gets one line and no quote" with scenarios {
+  empty_tray = """
+    \{"guests": [\{"name": "Family", "adults": 7}],
+     "menu": [\{"name": "Ham", "course": "main", "serves": 0, "price": 90}],
+     "rates": \{}}
+    """
   with_tool(() => {
     expect run_command("x")
       == CommandResult { exit_code: 2, stderr: "feast: \"x\": no such file or folder\n" }
-    expect run_command("", input: drop_off.replace("10", "0"))
+    expect run_command("", input: empty_tray)
       == CommandResult { exit_code: 2, stderr: "feast: \"menu[0].serves\": must be at least 1\n" }
-    expect run_command("", input: drop_off.replace("7", "9223372036854775807"))
+    expect run_command("", input: json.encode(dinner([party(Int.max_value())], [ham])))
       == CommandResult { exit_code: 2, stderr: "feast: the numbers are too large to quote\n" }
-  })
-}
-
-// An event from the JSON of its parties, of its dishes and of its rates' fields.
-fn event(guests: [Str], menu: [Text], rates: Str = "") -> Text {
-  "\{\"guests\": [{guests.join(", ")}], \"menu\": [{menu.join(", ")}], \"rates\": \{{rates}}}"
-}
-
-fn main_dish(name: Str, serves: Int, price: Int, more: Str = "") -> Text {
-  fields = "\"name\": \"{name}\", \"course\": \"main\", \"serves\": {serves}, \"price\": {price}"
-  if more.is_empty() { "\{{fields}}" } else { "\{{fields}, {more}}" }
-}
-
-fn closed_up_rows(printed: Str) -> List<Text> {
-  printed.lines().map(line => line.words().map(word => Text(word)).join(" "))
-}
-
-fn expect_rows(input: Str, rows: [Str]) {
-  printed = closed_up_rows(run_command("", input).stdout)
-  for row in rows { expect printed.has(row) }
-}
-
-// Returns the exit code, and the quote's warnings, notes, dishes, total and room, with their
-// columns closed up.
-fn outline(input: Str) -> Text {
-  run = run_command("", input)
-  var lines: List<Text> = ["exit {run.exit_code}"]
-  for block in run.stdout.split_text("\n\n") {
-    rows = closed_up_rows(block)
-    match rows[0].cut(' ').0 {
-      "WARNING:" | "Note:" => lines.extend(rows)
-      "Course" | "Room" => lines.extend(rows[1..])
-      "Food" => lines.extend(rows.last_items(1))
-      else => {}
-    }
-  }
-
-  lines.join("\n")
-}
-
-fn risotto_event(more_guests: Str = "") -> Text {
-  guests = [
-    `{"name": "Family", "adults": 8}`,
-    `{"name": "Theo", "adults": 1, "needs": ["nut-free"]}` + more_guests,
-  ]
-  event(guests, [
-    main_dish("Turkey", 10, 100, `"suits": ["nut-free"]`),
-    main_dish("Risotto", 1, 24, `"reserved_for": ["Theo"]`),
-  ])
-}
-
-test "the names in a reservation can't forge a line of the quote" with scenarios {
-  with_tool(() => {
-    forged = risotto_event().replace("Theo", `A\nTotal $1\u001b`).replace("Risotto", `B\nTotal $1`)
-    printed = run_command("", input: forged).stdout
-    expect printed.count("\nTotal") == 1 and not printed.has(0x1b)
   })
 }
 
@@ -160,76 +109,42 @@ fn refusal(input: Str) -> Text {
 
 test "a bad setting is refused, with its place" with scenarios {
   with_tool(() => {
-    reserved_for = risotto_event().replace(`["Theo"]`, "NAMES")
-    expect refusal(reserved_for.replace("NAMES", `["theo"]`))
-      == `"menu[1].reserved_for[0]": no party is named theo`
-    expect refusal(reserved_for.replace("NAMES", `["Theo", "Zoë's\nguests"]`))
-      == `"menu[1].reserved_for[1]": no party is named "Zoë's\x0aguests"`
-    expect refusal(reserved_for.replace("NAMES", "[]")) == `"menu[1].reserved_for": can't be empty`
-    expect refusal(risotto_event(`, {"name": "Theo", "adults": 1}`))
-      == `"menu[1].reserved_for[0]": more than one party is named Theo`
-
-    turkey = risotto_event().replace(`"suits"`, `SETTING, "suits"`)
-    expect refusal(turkey.replace("SETTING", `"popularity": ` + each("0", "101", "1.5")))
-      .starts_with(`"menu[0].popularity": must be`)
-    expect refusal(turkey.replace("SETTING", `"only_for": "teens"`))
-      == `"menu[0].only_for": must be adults or children`
+    expect refusal(json_with_setting("reserved_for", "[]"))
+      == `"menu[1].reserved_for": can't be empty`
+    expect refusal(json_with_setting("popularity", each("0", "101", "1.5")))
+      .starts_with(`"menu[1].popularity": must be`)
+    expect refusal(json_with_setting("only_for", `"teens"`))
+      == `"menu[1].only_for": must be adults or children`
   })
-}
-
-fn fill(input: Str, dish: Str, fill_to: Str) -> Text {
-  input.replace("\"{dish}\"", "\"{dish}\", \"fill_to\": {fill_to}")
-}
-
-const family_of_8: [Str] = [`{"name": "Family", "adults": 8}`]
-
-fn pie_event(fill_to: Str) -> Text {
-  menu = [
-    main_dish("Turkey", 10, 100, `"fill_to": 5`),
-    `{"name": "Pie", "course": "dessert", "serves": 8, "price": 30}`,
-  ]
-  fill(event(family_of_8, menu, `"food_minimum": 200`), "Pie", fill_to)
 }
 
 test "a bad fill_to is refused, with its place" with scenarios {
   with_tool(() => {
-    expect refusal(pie_event(each("0", "1001", "1.5", `"3"`, "null")))
+    expect refusal(json_with_setting("fill_to", each("0", "1001", "1.5", `"3"`, "null")))
       .starts_with(`"menu[1].fill_to": `)
   })
 }
 
-fn brisket_event(party: Str, dish: Str) -> Text {
-  guests = [
-    `{"name": "` + party + `", "adults": 2, "needs": ["vegan"]}`,
-    `{"name": "Family", "adults": 6}`,
-  ]
-  event(guests, [main_dish(dish, 10, 100, `"fill_to": 2`)], `"food_minimum": 200`)
+const theo = party(1, name: "Theo")
+
+fn reservation_refusal(guests: GuestList, names: PartyNames) -> Text {
+  refusal(json.encode(dinner(guests, [ham, Dish { ..ham, reserved_for: names }])))
 }
 
-test "a pasted name's direction mark is left out of warnings and notes" with scenarios {
-  mark = each(`\u200f`, `\u200e`, `\u061c`)
-  expected = """
-    exit 1
-    WARNING: no main course for Cohen (2 adults; vegan)
-    Note: the top-up buys 1 extra tray of Brisket
-    main Brisket 6.00 10 2 $200.00
-    """
+test "a name that isn't just one party's is refused, with its place" with scenarios {
   with_tool(() => {
-    expect outline(brisket_event("{mark}Cohen", "{mark}Brisket")).starts_with(expected)
-  })
-}
-
-test "a line break in a name is replaced" with scenarios {
-  with_tool(() => {
-    expect_rows(brisket_event(`A\nB`, "Brisket"), [
-      "WARNING: no main course for A\u{fffd}B (2 adults; vegan)",
-    ])
+    expect reservation_refusal([family, theo], ["theo"])
+      == `"menu[1].reserved_for[0]": no party is named theo`
+    expect reservation_refusal([family, theo], ["Theo", "Zoë's\nguests"])
+      == `"menu[1].reserved_for[1]": no party is named "Zoë's\x0aguests"`
+    expect reservation_refusal([family, theo, theo], ["Theo"])
+      == `"menu[1].reserved_for[0]": more than one party is named Theo`
   })
 }
 
 test "a direction mark still counts in reserved_for" with scenarios {
   with_tool(() => {
-    expect refusal(risotto_event().replace(`["Theo"]`, `["\u200fTheo"]`))
+    expect reservation_refusal([family, theo], ["\u{200f}Theo"])
       .starts_with(`"menu[1].reserved_for[0]": no party is named `)
   })
 }
