@@ -1,9 +1,10 @@
 import ./src/guests { list_diets }
 import ./src/menu { Course }
+import ./src/pages { page_for }
 import ./src/rentals { RentalRate }
 import ./src/samples {
-  CheapRentals, SmallGuests, SmallMenu, SmallMinimum, dish, feast_json, model_served,
-  model_unserved, needs, party, small_event,
+  CheapRentals, SmallGuests, SmallMenu, SmallMinimum, dinner, dish, family, feast_json,
+  model_served, model_unserved, needs, no_rates, party, small_event,
 }
 import ./src/staff { StaffRates }
 
@@ -34,6 +35,40 @@ test "a dinner is priced from its trays, crew and rentals" {
     tax: 110,
     total: 1210,
   }
+}
+
+test "guests who are served nothing still count for servers and rentals" {
+  rates = Rates {
+    staff: StaffRates { guests_per_server: 12, hours: 4, hourly_rate: 25 },
+    rentals: [
+      RentalRate { name: "Plate", price: 2, per: :guest },
+      RentalRate { name: "Booster", price: 3, per: :child },
+    ],
+  }
+
+  lees = party(2, 3, diet: "vegan", name: "Lees")
+  page = page_for(dinner([family, lees], [dish("Turkey", :main)], rates))
+  expect page.notes == ["WARNING: no main course for Lees (2 adults and 3 children; vegan)"]
+  expect page.hire == ["Server, 4 h | 2 | $200.00", "Plate | 13 | $26.00", "Booster | 3 | $9.00"]
+  expect page.total() == "$335.00"
+}
+
+test "an empty menu is quoted at the food minimum, with everyone flagged" {
+  rates = Rates { ..no_rates, food_minimum: 200, delivery: 25, service_percent: 10, tax_percent: 5 }
+  page = page_for(dinner([family], [], rates))
+  expect page.notes == ["WARNING: no main course for Family (8 adults; no dietary needs)"]
+  expect page.trays == []
+  expect page.bill == [
+    "Food | $0.00",
+    "Top-up to the $200.00 food minimum | $200.00",
+    "Staff | $0.00",
+    "Rentals | $0.00",
+    "Delivery | $25.00",
+    "Service at 10% | $20.00",
+    "Tax at 5% | $12.25",
+    "Total | $257.25",
+  ]
+  expect page.room == ["no dietary needs | 0 | no main course"]
 }
 
 test "an event at every edge of ordinary size is quoted" {

@@ -114,6 +114,26 @@ test "each dish, server, rental and diet has a row with its own numbers" (
   }
 }
 
+test "the table of trays goes by course, and a tie for room goes by the menu" {
+  page = page_for(dinner([family], [dish("Pie", :dessert, price: 30), dish("Turkey", :main)]))
+  expect page.trays
+    == ["main | Turkey | 8.00 | 10 | 1 | $100.00", "dessert | Pie | 8.00 | 10 | 1 | $30.00"]
+  expect page.total() == "$130.00"
+  expect page.room == ["no dietary needs | 2 | Pie"]
+}
+
+test "an empty menu's table of trays has just its heading" {
+  expect render(catering.quote(dinner([family], [])))
+    .contains("\n\nCourse  Dish  Portions  Per tray  Trays  Cost\n\n")
+}
+
+test "a rental may be called Total" {
+  rates = Rates { ..no_rates, rentals: [RentalRate { name: "Total", price: 5, per: :event }] }
+  page = page_for(dinner([family], [dish("Turkey", :main)], rates))
+  expect page.hire == ["Total | 1 | $5.00"]
+  expect page.total() == "$105.00"
+}
+
 test "just the guests with no main course are warned about, before any note" (
   guests: SmallGuests,
   menu: SmallMenu,

@@ -1,3 +1,7 @@
+import ./guests { Party }
+import ./pages { page_for }
+import ./samples { dinner, dish, family }
+
 test "a need is the same however it's typed" {
   label = each("gluten-free", "Gluten Free", " GLUTEN_FREE ", "gluten - free")
   expect Need(label) == Need("gluten-free")
@@ -14,6 +18,23 @@ test "vegan food is vegetarian, and nothing else is inferred" {
   expect Need("vegetarian").is_met_by([Need("vegan")])
   expect not Need("vegan").is_met_by([Need("vegetarian")])
   expect not Need("dairy-free").is_met_by([Need("vegan")])
+}
+
+test "a need with a comma in it is one need" {
+  theo = Party { name: "Theo", adults: 1, needs: [Need("vegan, nut-free")] }
+  squash = dish("Squash", :main, price: 60, suits: "vegan nut-free")
+  page = page_for(dinner([family, theo], [squash]))
+  expect page.notes == ["WARNING: no main course for Theo (1 adult; vegan,-nut-free)"]
+  expect page.trays == ["main | Squash | 8.00 | 10 | 1 | $60.00"]
+  expect page.total() == "$60.00"
+}
+
+test "a blank need that a calling program makes withholds dishes" {
+  ann = Party { name: "Ann", adults: 1, needs: [Need("")] }
+  page = page_for(dinner([ann], [dish("Turkey", :main)]))
+  expect page.notes == ["WARNING: no main course for Ann (1 adult; )"]
+  expect page.trays == ["main | Turkey | 0.00 | 10 | 0 | $0.00"]
+  expect page.total() == "$0.00"
 }
 
 type Word = nut | peanut | nuts | free | vegan

@@ -52,3 +52,13 @@ test "a warning or a note counts only those who go without" {
   expect page.total() == "$75.00"
   expect page.room == ["no dietary needs | 0 | no main course"]
 }
+
+test "guests who go without one course eat no more of another" {
+  jelly = Dish { ..dish("Wine jelly", :dessert, price: 30), only_for: :adults }
+  page = page_for(dinner([party(0, 10, name: "Kids")], [dish("Turkey", :main, serves: 50), jelly]))
+  expect page.notes == ["Note: no dessert for Kids (10 children; no dietary needs)"]
+  expect page.trays
+    == ["main | Turkey | 5.00 | 50 | 1 | $100.00", "dessert | Wine jelly | 0.00 | 10 | 0 | $0.00"]
+  expect page.total() == "$100.00"
+  expect page.room == ["no dietary needs | 0 | Wine jelly"]
+}

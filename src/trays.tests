@@ -1,4 +1,5 @@
-import ./samples { dish, party }
+import ./pages { page_for }
+import ./samples { dinner, dish, family, party }
 
 fn summary(parties: [Party], dishes: [Dish]) -> Text {
   orders = order_trays(parties, Menu(dishes), Appetites {})
@@ -45,4 +46,12 @@ test "adults and children each spread their appetite over their own dishes" {
     children,
     Share { party: 1, age: :adults, appetite: 1, ways: 1 },
   ]
+}
+
+test "a dish that's listed twice is two dishes" {
+  page = page_for(dinner([family], [dish("Turkey", :main), dish("Turkey", :main)]))
+  row = "main | Turkey | 4.00 | 10 | 1 | $100.00"
+  expect page.trays == [row, row]
+  expect page.total() == "$200.00"
+  expect page.room == ["no dietary needs | 12 | Turkey"]
 }
