@@ -1,11 +1,10 @@
+import ./src/generated { SmallEvent }
 import ./src/guests { list_diets }
 import ./src/menu { Course }
+import ./src/model
 import ./src/pages { page_for }
 import ./src/rentals { RentalRate }
-import ./src/samples {
-  CheapRentals, SmallGuests, SmallMenu, SmallMinimum, dinner, dish, family, feast_json,
-  model_served, model_unserved, needs, no_rates, party, small_event,
-}
+import ./src/samples { dinner, dish, family, feast_json, needs, no_rates, party }
 import ./src/staff { StaffRates }
 
 test "a dinner is priced from its trays, crew and rentals" {
@@ -269,11 +268,10 @@ fn read_every_way(source: Str) -> List<Event?> {
 }
 
 test "every way of reading takes a saved event, and refuses it with any field misspelled" (
-  guests: SmallGuests,
-  menu: SmallMenu,
+  small: SmallEvent,
   pick: Size,
 ) {
-  event = Event { ..small_event(guests, menu), rates: Event.from_json(feast_json).rates }
+  event = each(small.event(), Event.from_json(feast_json))
   saved = json.encode(event)
   for read in read_every_way(saved) { expect read == event }
 
@@ -325,123 +323,31 @@ test "an event needs guests" {
   }
 }
 
-// A number of half portions, as a fraction. A small event's can't outgrow an i128.
-data Halves { numerator: i128 = 0, denominator: i128 = 1 }
-
-fn Halves.add(edit self, numerator: i128, denominator: i128) {
-  @numerator = @numerator * denominator + numerator * @denominator
-  @denominator *= denominator
+test "trays and flags match a plain model" (small: SmallEvent) {
+  quoted = quote(small.event())
+  expect quoted.orders.map(order => order.trays - order.extra_trays) == model.needed_trays(small)
+  expect quoted.is_anyone_unfed() == model.is_anyone_unfed(small)
 }
 
-// Gives each dish that the guests are served a ticket for each point of its popularity, and divides
-// their appetite among the tickets.
-fn model_serve(
-  edit eaten: List<Halves>,
-  guests: SmallGuests,
-  party_at: Int,
-  age: Age,
-  menu: SmallMenu,
-) {
-  for course in Course.all {
-    var halves = guests[party_at].count(age)
-    if age == :adults { halves *= 2 }
-    if course == :side { halves *= 2 }
-    served = model_served(guests, party_at, age, course, menu)
-    var tickets = List<Int>()
-    for at in served { tickets.grow_by(menu[at].settings?.popularity else 1, at) }
-    for at in served {
-      eaten[at].add(halves * tickets.count(ticket => ticket == at), tickets.size)
-    }
-  }
+test "extra trays match a model that buys one at a time" (small: SmallEvent) {
+  quoted = quote(small.event())
+  trays = model.topped_up_trays(small)
+  expect quoted.orders.map(order => order.trays) == trays
+  expect quoted.bill.top_up.units == model.top_up(small, trays)
 }
 
-test "trays and flags match a plain model" (guests: SmallGuests, menu: SmallMenu) {
-  var eaten = List.filled(menu.size, Halves {})
-  for at in 0..guests.size {
-    for age in Age.all { model_serve(edit eaten, guests, at, age, menu) }
-  }
-
-  quoted = quote(small_event(guests, menu))
-  for at, food in menu {
-    var trays = 0
-    while eaten[at].denominator * trays * food.serves * 2 < eaten[at].numerator { trays += 1 }
-    expect quoted.orders[at].trays == trays
-  }
-
-  expect quoted.is_anyone_unfed() == List.filled_by(guests.size, at => at).any(at => {
-    Age.all.any(age => model_unserved(guests, at, age, :main, menu) > 0)
-  })
-}
-
-test "the total is the same with fill_to as without it" (
-  guests: SmallGuests,
-  menu: SmallMenu,
-  minimum: SmallMinimum,
-  rentals: CheapRentals,
-  percent: Percent,
-) {
-  var event = small_event(guests, menu, minimum, rentals)
-  event.rates.service_percent = percent
-  event.rates.tax_percent = percent
-  filled = quote(event)
-  for edit food in event.menu { food.fill_to = none }
-  expect filled.bill.total == quote(event).bill.total
-}
-
-// Returns the cost of the items that go by trays, given each dish's trays.
-fn model_rent(rentals: CheapRentals, menu: SmallMenu, trays: [Int]) -> Int {
-  var cents = 0
-  for rental in rentals {
-    var uncovered = 0
-    for at, food in menu {
-      if rental.per == :tray or (rental.per == :hot_tray and food.is_hot) { uncovered += trays[at] }
-    }
-
-    while uncovered > 0 {
-      uncovered -= rental.covers
-      cents += rental.cents
-    }
-  }
-
-  cents
-}
-
-test "extra trays match a model that buys one at a time" (
-  guests: SmallGuests,
-  menu: SmallMenu,
-  minimum: SmallMinimum,
-  rentals: CheapRentals,
-) {
-  var event = small_event(guests, menu, minimum, rentals)
+test "the portions and the total are the same with fill_to as without it" (small: SmallEvent) {
+  var event = small.event()
   filled = quote(event)
   for edit food in event.menu { food.fill_to = none }
   plain = quote(event)
 
-  var left = plain.bill.top_up.units
-  var trays: List<Int> = plain.orders.map(order => order.trays)
-  for at, food in menu {
-    is_served = List.filled_by(guests.size, party_at => party_at).any(party_at => {
-      Age.all.any(age => {
-        guests[party_at].count(age) > 0
-          and model_served(guests, party_at, age, food.course, menu).has(at)
-      })
-    })
-
-    while is_served and trays[at] < food.fill_to and 0 < food.cents <= left {
-      var more = trays
-      more[at] += 1
-      if model_rent(rentals, menu, more) > model_rent(rentals, menu, trays) { break }
-      trays = more
-      left -= food.cents
-    }
-
-    order = filled.orders[at]
-    expect (order.trays, order.extra_trays) == (trays[at], trays[at] - plain.orders[at].trays)
+  for at, order in filled.orders {
+    expect order.trays - order.extra_trays == plain.orders[at].trays
     expect order.shares == plain.orders[at].shares
     expect "{order.portions}" == "{plain.orders[at].portions}"
   }
 
-  expect filled.bill.top_up.units == left
   expect filled.bill.total == plain.bill.total
 }
 
@@ -456,18 +362,13 @@ fn trays_with_more(take event: Event, room: Room, party_at: Int?, adults: Int) -
   quote(event).orders.map(order => order.trays)
 }
 
-test "the extra guests need no other tray, and one more does" (
-  guests: SmallGuests,
-  menu: SmallMenu,
-  minimum: SmallMinimum,
-  rentals: CheapRentals,
-) {
-  event = small_event(guests, menu, each<SmallMinimum>(0, minimum), rentals)
+test "the extra guests need no other tray, and one more does" (small: SmallEvent) {
+  event = each(small, SmallEvent { ..small, minimum_coins: 0 }).event()
   for room in quote(event).room {
     full = room.first_to_run_out else continue
     var places: List<Int?> = [room.joining]
     for at, party in event.guests {
-      is_open = not menu.any(food => food.owners(guests).has(at))
+      is_open = not small.menu.any(food => small.owners(food).has(at))
       if room.joining is none and is_open and party.needs.sorted() == room.needs { places.push(at) }
     }
 
@@ -479,14 +380,11 @@ test "the extra guests need no other tray, and one more does" (
   }
 }
 
-test "the rows for diets are followed by one for each named party, in order" (
-  guests: SmallGuests,
-  menu: SmallMenu,
-) {
-  event = small_event(guests, menu)
+test "the rows for diets are followed by one for each named party, in order" (small: SmallEvent) {
+  event = small.event()
   var expected: List<Int?> = List.filled(list_diets(event.guests).size, none)
-  for at in 0..guests.size {
-    if menu.any(food => food.owners(guests).has(at)) { expected.push(at) }
+  for at in 0..small.guests.size {
+    if small.menu.any(food => small.owners(food).has(at)) { expected.push(at) }
   }
 
   rows = quote(event).room
@@ -496,7 +394,7 @@ test "the rows for diets are followed by one for each named party, in order" (
     if room.joining is some(party_at) {
       expect room.needs == event.guests[party_at].needs
       expect (room.first_to_run_out is none)
-        == model_served(guests, party_at, :adults, :main, menu).is_empty()
+        == model.served(small, party_at, :adults, :main).is_empty()
     }
   }
 }

@@ -1,61 +1,12 @@
 // These tests read the printed quote back, as the host would.
-import ./src/amounts { Dollars }
-import ./src/pages { Page, cents_on, page_for, read_page }
-import ./src/rentals { Basis, RentalRate }
-import ./src/samples {
-  Few, SmallGuests, SmallMenu, SmallMinimum, dinner, dish, family, model_can_eat, model_unserved,
-  no_rates, party, small_event,
-}
-import ./src/staff { StaffRates }
+import ./src/generated { Coin, SmallEvent }
+import ./src/model
+import ./src/pages { Page, cents_on, page_for, read_page, row_of }
+import ./src/rentals { RentalRate }
+import ./src/samples { dinner, dish, family, no_rates, party }
 
-type Cents = Int where 0 <= it <= 10_000_000
-data SmallRental { name: Text, cents: Cents, per: Basis, covers: Few } where covers > 0
-type SmallRentals = List<SmallRental> where it.size <= 4
-
-data SmallRates {
-  hourly_cents: Cents?,
-  rentals: SmallRentals,
-  minimum_cents: Cents,
-  delivery_cents: Cents,
-  service_percent: Percent,
-  tax_percent: Percent,
-}
-
-fn priced_event(guests: SmallGuests, menu: SmallMenu, small: SmallRates) -> Event {
-  var event = small_event(guests, menu)
-  for at, edit dish in event.menu {
-    dish.name = "Dish {at}"
-    dish.price = Dollars.units(9_999 + at * 10_107)
-    dish.is_hot = at % 2 == 0
-  }
-
-  event.rates = Rates {
-    staff: small.hourly_cents.map(cents => StaffRates {
-      guests_per_server: 9,
-      hours: 4.25,
-      hourly_rate: Dollars.units(cents),
-    }),
-    rentals: small.rentals.map(rental => RentalRate {
-      name: rental.name,
-      price: Dollars.units(rental.cents),
-      per: rental.per,
-      covers: rental.covers,
-    }),
-    food_minimum: Dollars.units(small.minimum_cents),
-    delivery: Dollars.units(small.delivery_cents),
-    service_percent: small.service_percent,
-    tax_percent: small.tax_percent,
-  }
-
-  event
-}
-
-test "the printed total is the sum of the printed lines" (
-  guests: SmallGuests,
-  menu: SmallMenu,
-  rates: SmallRates,
-) {
-  event = priced_event(guests, menu, rates)
+test "the printed total is the sum of the printed lines" (small: SmallEvent, coin: Coin) {
+  event = small.event(coin)
   quote = catering.quote(event)
   page = page_for(event)
   lines = page.bill
@@ -65,12 +16,12 @@ test "the printed total is the sum of the printed lines" (
   bill = quote.bill
   labeled: [(Str, Price); 8] = [
     ("Food", bill.food),
-    (if rates.minimum_cents > 0 { "Top-up" } else { "No food minimum" }, bill.top_up),
+    (if small.minimum_coins > 0 { "Top-up" } else { "No food minimum" }, bill.top_up),
     ("Staff", bill.staff),
     ("Rentals", bill.rentals),
     ("Delivery", bill.delivery),
-    ("Service at {rates.service_percent.text().without_trailing_zeros()}%", bill.service),
-    ("Tax at {rates.tax_percent.text().without_trailing_zeros()}%", bill.tax),
+    ("Service at {small.service_percent.text().without_trailing_zeros()}%", bill.service),
+    ("Tax at {small.tax_percent.text().without_trailing_zeros()}%", bill.tax),
     ("Total", bill.total),
   ]
   for at, (label, amount) in labeled {
@@ -80,30 +31,30 @@ test "the printed total is the sum of the printed lines" (
 
   // The itemized tables come to the bill's lines for food, and for staff and rentals.
   expect page.trays.sum(row => cents_on(row)) == cents_on(lines[0])
-  expect page.hire.size == rates.rentals.size + Int(rates.hourly_cents is not none)
+  expect page.hire.size == small.rentals.size + Int(small.hourly_cents is not none)
   expect page.hire.sum(row => cents_on(row)) == cents_on(lines[2]) + cents_on(lines[3])
 }
 
 test "each dish, server, rental and diet has a row with its own numbers" (
-  guests: SmallGuests,
-  menu: SmallMenu,
-  rates: SmallRates,
+  small: SmallEvent,
+  coin: Coin,
 ) {
-  var event = priced_event(guests, menu, rates)
-  for at, edit rental in event.rates.rentals { rental.name = "Item {at}" }
+  event = small.event(coin)
   quote = catering.quote(event)
   page = page_for(event)
 
-  expect page.trays.size == menu.size
+  expect page.trays.size == small.menu.size
   for at, order in quote.orders {
-    numbers = "{order.portions} | {menu[at].serves} | {order.trays} | {money(order.cost)}"
-    expect page.trays.has("{menu[at].course.name} | Dish {at} | {numbers}")
+    food = small.menu[at]
+    numbers = "{order.portions} | {food.serves} | {order.trays} | {money(order.cost)}"
+    expect page.trays.has("{food.course.name} | Dish {at} | {numbers}")
   }
 
   expect page.hire.has("Server, 4.25 h | {quote.crew.servers} | {money(quote.crew.cost)}")
-    == (rates.hourly_cents is not none)
+    == (small.hourly_cents is not none)
   for at, rental in quote.rentals {
-    expect page.hire.has("Item {at} | {rental.quantity} | {money(rental.cost)}")
+    name = printable(small.rentals[at].name)
+    expect page.hire.has(row_of("{name}  {rental.quantity}  {money(rental.cost)}"))
   }
 
   expect page.room.size == quote.room.size
@@ -135,39 +86,37 @@ test "a rental may be called Total" {
 }
 
 test "just the guests with no main course are warned about, before any note" (
-  guests: SmallGuests,
-  menu: SmallMenu,
-  minimum: SmallMinimum,
+  small: SmallEvent,
   surname: Text,
 ) {
-  var event = small_event(guests, menu, minimum)
+  var event = small.event()
   for edit party in event.guests { party.name += " {surname}" }
-  for at, edit dish in event.menu {
-    dish.name = "Dish {at} {surname}"
-    if dish.reserved_for is some(names) {
-      dish.reserved_for = names.map(name => "{name} {surname}")
+  for edit food in event.menu {
+    food.name += " {surname}"
+    if food.reserved_for is some(names) {
+      food.reserved_for = names.map(name => "{name} {surname}")
     }
   }
 
   var warnings = List<Text>(), notes = List<Text>()
-  for at in 0..guests.size {
+  for at in 0..small.guests.size {
     for course in Course.all {
-      adults = model_unserved(guests, at, :adults, course, menu)
-      children = model_unserved(guests, at, :children, course, menu)
+      adults = model.unserved(small, at, :adults, course)
+      children = model.unserved(small, at, :children, course)
       if adults + children == 0 { continue }
       name = printable(event.guests[at].name)
       who = "{name} ({people(Headcount { adults, children })}; "
       if course == :main {
         warnings.push("WARNING: no main course for {who}")
-      } else if menu.any(food => food.course == course) {
+      } else if small.menu.any(food => food.course == course) {
         notes.push("Note: no {course.name} for {who}")
       }
     }
   }
 
-  for dish_at, food in menu {
-    for at, party in guests {
-      if not food.owners(guests).has(at) or model_can_eat(party.diet, food.diet) { continue }
+  for dish_at, food in small.menu {
+    for at, party in small.guests {
+      if not small.owners(food).has(at) or model.can_eat(party.diet, food.diet) { continue }
       note = "Note: Dish {dish_at} {surname} is reserved for Party {at} {surname}, who can't eat it"
       notes.push(printable(note))
     }

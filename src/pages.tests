@@ -21,10 +21,10 @@ pub fn read_page(printed: Str) -> Page {
         expect page == Page {}  // They come together, before any table.
         page.notes = lines.map(line => Text(line))
       }
-      "Course" => page.trays.append(rows(lines[1..]))
-      "Staff" => page.hire.append(rows(lines[1..]))
-      "Food" => page.bill.append(rows(lines))
-      "Room" => page.room.append(rows(lines[1..]))
+      "Course" => page.trays.append(lines[1..].map(row_of))
+      "Staff" => page.hire.append(lines[1..].map(row_of))
+      "Food" => page.bill.append(lines.map(row_of))
+      "Room" => page.room.append(lines[1..].map(row_of))
       else => panic("an unknown section: {section}")
     }
   }
@@ -32,11 +32,9 @@ pub fn read_page(printed: Str) -> Page {
   page
 }
 
-fn rows(lines: [Str]) -> List<Text> {
-  lines.map(line => {
-    cells = line.split_text("  ").filter(cell => not cell.is_blank())
-    cells.map(cell => cell.trim()).join(" | ")
-  })
+// Turns a line of a table into a row. Its cells are at least two spaces apart.
+pub fn row_of(line: Str) -> Text {
+  line.split_text("  ").filter(cell => not cell.is_blank()).map(cell => cell.trim()).join(" | ")
 }
 
 // The page has a warning just when the quote flags someone, so a test of its notes covers both.

@@ -3,10 +3,8 @@
 import catering { Dish, GuestList, PartyNames }
 import json
 import server/scenarios { CommandResult, run_command }
-import ../samples {
-  CheapRentals, SmallGuests, SmallMenu, SmallMinimum, dinner, dish, family, feast, feast_json,
-  json_with_setting, needs, party, small_event,
-}
+import ../generated { SmallEvent }
+import ../samples { dinner, dish, family, feast, feast_json, json_with_setting, needs, party }
 
 const feast_quote: [u8] = embed "../../examples/feast.txt"
 
@@ -70,12 +68,9 @@ test "a drop-off has no staff, rentals or warnings" with scenarios {
 }
 
 test "any event gets the library's quote, and exits with 1 just if someone is unfed" (
-  guests: SmallGuests,
-  menu: SmallMenu,
-  minimum: SmallMinimum,
-  rentals: CheapRentals,
+  small: SmallEvent,
 ) with scenarios {
-  event = small_event(guests, menu, minimum, rentals)
+  event = small.event()
   quote = catering.quote(event)
   with_tool(() => {
     run = run_command("", input: json.encode(event))
