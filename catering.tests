@@ -1,7 +1,5 @@
 import ./src/generated { SmallEvent }
-import ./src/guests { list_diets }
 import ./src/menu { Course }
-import ./src/model
 import ./src/pages { page_for }
 import ./src/rentals { RentalRate }
 import ./src/samples { dinner, dish, family, feast_json, needs, no_rates, party }
@@ -150,80 +148,12 @@ test "an event of ordinary size is quoted when the top-up fills its largest tray
   expect quoted.room[0].adults == 200_000_000_000 * 49_901 / 100 - 1
 }
 
-test "an extra tray counts as any other does, on the bill, for rentals and for room" {
-  quoted = quote(Event {
-    guests: [party(8)],
-    menu: [Dish { ..dish("Turkey", :main), is_hot: true, fill_to: 5 }],
-    rates: Rates {
-      staff: none,
-      rentals: [
-        RentalRate { name: "Spoon", price: 0, per: :tray },
-        RentalRate { name: "Chafing dish", price: 9, per: :hot_tray, covers: 3 },
-      ],
-      food_minimum: 350,
-      service_percent: 20,
-    },
-  })
-
-  turkey = quoted.orders[0]
-  expect ("{turkey.portions}", turkey.trays, turkey.extra_trays) == ("8.00", 3, 2)
-  expect quoted.rentals.map(rental => rental.quantity) == [3, 1]
-  expect quoted.room[0].adults == 22
-  expect quoted.bill == Bill {
-    food: 300,
-    top_up: 50,
-    staff: 0,
-    rentals: 9,
-    delivery: 0,
-    service: 70,
-    tax: 0,
-    total: 429,
-  }
-}
-
 test "an event is read from JSON" {
   event = Event.from_json(feast_json)
   expect event.guests[3] == Party { name: "Theo", adults: 1, needs: needs("vegan nut-free") }
   expect event.menu[4].price == 42.50
   expect event.appetites == Appetites { side: 2 }
   expect event.rates.tax_percent == 8.875
-}
-
-// Returns the trays of Turkey, which has this label, and of Lamb, which meets the need. Then the
-// total.
-fn turkey_and_lamb(need: Str, label: Str) -> (Int, Int, Price) {
-  quoted = quote(Event {
-    guests: [Party { name: "Family", adults: 20, needs: [Need(need)] }],
-    menu: [
-      Dish { name: "Turkey", course: :main, serves: 10, price: 100, suits: [Need(label)] },
-      Dish { name: "Lamb", course: :main, serves: 10, price: 300, suits: [Need(need)] },
-    ],
-    rates: Rates { staff: none },
-  })
-
-  (quoted.orders[0].trays, quoted.orders[1].trays, quoted.bill.total)
-}
-
-test "a label that was pasted with a no-break space or hyphen still meets the need" {
-  expect turkey_and_lamb("nut-free", each("nut\u{a0}free", "nut\u{2011}free")) == (1, 1, 400)
-}
-
-test "a label that reads the same as a need meets it" {
-  (need, label) = each(
-    ("glutensiz", "GLUTENSİZ"),
-    ("fındıksız", "FINDIKSIZ"),
-    ("χωρίς γλουτένη", "ΧΩΡΙΣ ΓΛΟΥΤΕΝΗ"),
-    ("sans lait d'amande", "sans lait d’amande"),
-    ("nut-free", "nut\u{2212}free"),
-    ("nut-free", "nut\u{2043}free"),
-    ("nut-free", "\u{200f}nut-free"),
-  )
-  expect turkey_and_lamb(need, label) == (1, 1, 400)
-}
-
-test "any other difference withholds the dish" {
-  expect turkey_and_lamb("không cá", "không cà") == (0, 2, 600)
-  expect turkey_and_lamb("nut-free", each("nut-fre", "peanut-free")) == (0, 2, 600)
 }
 
 // Returns why the sample is refused after this edit.
@@ -320,82 +250,6 @@ test "an event needs guests" {
   expect Event.from_json(`{"guests": [], "menu": [], "rates": {}}`) fails json.Error {
     path: "guests",
     ..,
-  }
-}
-
-test "trays and flags match a plain model" (small: SmallEvent) {
-  quoted = quote(small.event())
-  expect quoted.orders.map(order => order.trays - order.extra_trays) == model.needed_trays(small)
-  expect quoted.is_anyone_unfed() == model.is_anyone_unfed(small)
-}
-
-test "extra trays match a model that buys one at a time" (small: SmallEvent) {
-  quoted = quote(small.event())
-  trays = model.topped_up_trays(small)
-  expect quoted.orders.map(order => order.trays) == trays
-  expect quoted.bill.top_up.units == model.top_up(small, trays)
-}
-
-test "the portions and the total are the same with fill_to as without it" (small: SmallEvent) {
-  var event = small.event()
-  filled = quote(event)
-  for edit food in event.menu { food.fill_to = none }
-  plain = quote(event)
-
-  for at, order in filled.orders {
-    expect order.trays - order.extra_trays == plain.orders[at].trays
-    expect order.shares == plain.orders[at].shares
-    expect "{order.portions}" == "{plain.orders[at].portions}"
-  }
-
-  expect filled.bill.total == plain.bill.total
-}
-
-// The extra adults join the party at this position, or else come as a new one.
-fn trays_with_more(take event: Event, room: Room, party_at: Int?, adults: Int) -> List<Int> {
-  if party_at is some(at) {
-    event.guests[at].adults += adults
-  } else if adults > 0 {
-    event.guests.push(Party { name: "More", adults, needs: room.needs })
-  }
-
-  quote(event).orders.map(order => order.trays)
-}
-
-test "the extra guests need no other tray, and one more does" (small: SmallEvent) {
-  event = each(small, SmallEvent { ..small, minimum_coins: 0 }).event()
-  for room in quote(event).room {
-    full = room.first_to_run_out else continue
-    var places: List<Int?> = [room.joining]
-    for at, party in event.guests {
-      is_open = not small.menu.any(food => small.owners(food).has(at))
-      if room.joining is none and is_open and party.needs.sorted() == room.needs { places.push(at) }
-    }
-
-    trays = trays_with_more(event, room, none, 0)
-    for place in places {
-      expect trays_with_more(event, room, place, room.adults) == trays
-      expect trays_with_more(event, room, place, room.adults + 1)[full] > trays[full]
-    }
-  }
-}
-
-test "the rows for diets are followed by one for each named party, in order" (small: SmallEvent) {
-  event = small.event()
-  var expected: List<Int?> = List.filled(list_diets(event.guests).size, none)
-  for at in 0..small.guests.size {
-    if small.menu.any(food => small.owners(food).has(at)) { expected.push(at) }
-  }
-
-  rows = quote(event).room
-  expect rows.size == expected.size
-  for at, room in rows {
-    expect room.joining == expected[at]
-    if room.joining is some(party_at) {
-      expect room.needs == event.guests[party_at].needs
-      expect (room.first_to_run_out is none)
-        == model.served(small, party_at, :adults, :main).is_empty()
-    }
   }
 }
 

@@ -1,4 +1,8 @@
+import ./amounts { Price }
+import ./bill { Rates }
+import ../catering { Event }
 import ./guests { Party }
+import ./menu { Dish }
 import ./pages { page_for }
 import ./samples { dinner, dish, family }
 
@@ -18,6 +22,43 @@ test "vegan food is vegetarian, and nothing else is inferred" {
   expect Need("vegetarian").is_met_by([Need("vegan")])
   expect not Need("vegan").is_met_by([Need("vegetarian")])
   expect not Need("dairy-free").is_met_by([Need("vegan")])
+}
+
+// Returns the trays of Turkey, which has this label, and of Lamb, which meets the need. Then the
+// total.
+fn turkey_and_lamb(need: Str, label: Str) -> (Int, Int, Price) {
+  quoted = catering.quote(Event {
+    guests: [Party { name: "Family", adults: 20, needs: [Need(need)] }],
+    menu: [
+      Dish { name: "Turkey", course: :main, serves: 10, price: 100, suits: [Need(label)] },
+      Dish { name: "Lamb", course: :main, serves: 10, price: 300, suits: [Need(need)] },
+    ],
+    rates: Rates { staff: none },
+  })
+
+  (quoted.orders[0].trays, quoted.orders[1].trays, quoted.bill.total)
+}
+
+test "a label that was pasted with a no-break space or hyphen still meets the need" {
+  expect turkey_and_lamb("nut-free", each("nut\u{a0}free", "nut\u{2011}free")) == (1, 1, 400)
+}
+
+test "a label that reads the same as a need meets it" {
+  (need, label) = each(
+    ("glutensiz", "GLUTENSİZ"),
+    ("fındıksız", "FINDIKSIZ"),
+    ("χωρίς γλουτένη", "ΧΩΡΙΣ ΓΛΟΥΤΕΝΗ"),
+    ("sans lait d'amande", "sans lait d’amande"),
+    ("nut-free", "nut\u{2212}free"),
+    ("nut-free", "nut\u{2043}free"),
+    ("nut-free", "\u{200f}nut-free"),
+  )
+  expect turkey_and_lamb(need, label) == (1, 1, 400)
+}
+
+test "any other difference withholds the dish" {
+  expect turkey_and_lamb("không cá", "không cà") == (0, 2, 600)
+  expect turkey_and_lamb("nut-free", each("nut-fre", "peanut-free")) == (0, 2, 600)
 }
 
 test "a need with a comma in it is one need" {

@@ -1,7 +1,10 @@
 import ./amounts { Positive }
-import ./bill { Rates }
+import ./bill { Bill, Rates }
+import ../catering { Event }
+import ./generated { SmallEvent }
 import ./guests { Appetites }
 import ./menu { Dish, FillLimit }
+import ./model
 import ./pages { Page, page_for }
 import ./samples { dinner, dish, family, feast, no_rates, party }
 import ./serving { Menu }
@@ -167,6 +170,37 @@ test "a free platter stops nothing" {
   expect page.total() == "$500.00"
 }
 
+test "an extra tray counts as any other does, on the bill, for rentals and for room" {
+  quoted = catering.quote(Event {
+    guests: [party(8)],
+    menu: [Dish { ..dish("Turkey", :main), is_hot: true, fill_to: 5 }],
+    rates: Rates {
+      staff: none,
+      rentals: [
+        RentalRate { name: "Spoon", price: 0, per: :tray },
+        RentalRate { name: "Chafing dish", price: 9, per: :hot_tray, covers: 3 },
+      ],
+      food_minimum: 350,
+      service_percent: 20,
+    },
+  })
+
+  order = quoted.orders[0]
+  expect ("{order.portions}", order.trays, order.extra_trays) == ("8.00", 3, 2)
+  expect quoted.rentals.map(rental => rental.quantity) == [3, 1]
+  expect quoted.room[0].adults == 22
+  expect quoted.bill == Bill {
+    food: 300,
+    top_up: 50,
+    staff: 0,
+    rentals: 9,
+    delivery: 0,
+    service: 70,
+    tax: 0,
+    total: 429,
+  }
+}
+
 // Returns what's new in examples/feast.txt when these dishes have a `fill_to`. Every other line is
 // as it was, so a test that doesn't list the rentals or the total expects them to stay the same.
 fn feast_changes(limits: [(Str, FillLimit)]) -> List<Text> {
@@ -244,4 +278,26 @@ test "a dish that a rental stops leaves the top-up to later ones" {
     "no dietary needs | 8 | Green beans",
     "vegetarian | 8 | Green beans",
   ]
+}
+
+test "extra trays match a model that buys one at a time" (small: SmallEvent) {
+  quoted = catering.quote(small.event())
+  trays = model.topped_up_trays(small)
+  expect quoted.orders.map(order => order.trays) == trays
+  expect quoted.bill.top_up.units == model.top_up(small, trays)
+}
+
+test "the portions and the total are the same with fill_to as without it" (small: SmallEvent) {
+  var event = small.event()
+  filled = catering.quote(event)
+  for edit food in event.menu { food.fill_to = none }
+  plain = catering.quote(event)
+
+  for at, order in filled.orders {
+    expect order.trays - order.extra_trays == plain.orders[at].trays
+    expect order.shares == plain.orders[at].shares
+    expect "{order.portions}" == "{plain.orders[at].portions}"
+  }
+
+  expect filled.bill.total == plain.bill.total
 }

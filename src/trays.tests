@@ -1,3 +1,6 @@
+import ../catering
+import ./generated { SmallEvent }
+import ./model
 import ./pages { page_for }
 import ./samples { dinner, dish, family, party }
 
@@ -54,4 +57,10 @@ test "a dish that's listed twice is two dishes" {
   expect page.trays == [row, row]
   expect page.total() == "$200.00"
   expect page.room == ["no dietary needs | 12 | Turkey"]
+}
+
+test "trays and flags match a plain model" (small: SmallEvent) {
+  quoted = catering.quote(small.event())
+  expect quoted.orders.map(order => order.trays - order.extra_trays) == model.needed_trays(small)
+  expect quoted.is_anyone_unfed() == model.is_anyone_unfed(small)
 }
