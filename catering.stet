@@ -1,10 +1,10 @@
 // The library's entry point, which turns a guest list, a menu and a caterer's rates into a quote.
 pub module
 
-import json { Json }
 import ./src/amounts { total }
 import ./src/bill { adds_up }
 import ./src/diet { is_same_diet }
+import ./src/events
 import ./src/gaps { find_gaps, has_gap, is_gap_of }
 import ./src/guests { count_of }
 import ./src/menu { is_safe, without_fill_to }
@@ -26,6 +26,8 @@ import ./src/trays {
 }
 
 // The modules in src/ are private, so callers get their types from here. These make up an event.
+pub type Event = events.Event
+pub type GuestList = events.GuestList
 pub type Party = guests.Party
 pub type Appetites = guests.Appetites
 pub type Helping = guests.Helping
@@ -66,50 +68,6 @@ pub type TooLarge = amounts.TooLarge
 
 // The failure when a dish is reserved for a name that isn't just one party's.
 pub type BadReservation = reservations.BadReservation
-
-pub type GuestList = List<Party> where not it.is_empty(), "can't be empty"
-
-pub data Event {
-  guests: GuestList,
-  menu: List<Dish>,
-  appetites: Appetites = Appetites {},
-  rates: Rates,
-}
-
-// An event's JSON. It's private, since a general-purpose reader would skip an unknown field in it.
-data EventFields is Json {
-  guests: GuestList,
-  menu: List<Dish>,
-  appetites: Appetites = Appetites {},
-  rates: Rates,
-}
-
-// An unknown field is refused, since skipping a misspelled "needs" would hide an allergy.
-pub fn Event.from_json(source: [u8]) -> Event fails json.Error {
-  EventFields { guests: parties, menu: dishes, appetites, rates } =
-    json.decode_strict<EventFields>(source)
-  Event { guests: parties, menu: dishes, appetites, rates }
-}
-
-pub Event is Json
-
-// Every other reader goes through `from_json`, even for an event inside a caller's own record.
-pub Event is StandIn {
-  rejection = "must be a valid event with no unknown field (Event.from_json says what's wrong)"
-
-  fn stand_in(self) -> json.RawJson {
-    json.encode_raw(EventFields {
-      guests: @guests,
-      menu: @menu,
-      appetites: @appetites,
-      rates: @rates,
-    })
-  }
-
-  fn from_stand_in(take raw: json.RawJson) -> Event? {
-    Event.from_json(raw.text()) catch _ { none }
-  }
-}
 
 // Only `quote` makes one, and a caller can't change it. So its positions of parties and dishes are
 // always those in its own `event`.

@@ -1,7 +1,7 @@
 // Small events for tests to generate. Everything that's drawn ends up in the event.
 import ./amounts { Dollars, Price }
 import ./bill { Percent, Rates }
-import ../catering { Event }
+import ./events { Event }
 import ./guests { Appetites }
 import ./menu { Age, Course, Dish, FillLimit, PartyNames, Popularity }
 import ./rentals { Basis, RentalRate }

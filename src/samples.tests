@@ -1,8 +1,8 @@
 // Short ways to write a test's guests, dishes and events.
 import ./amounts { Count, Positive, Price }
 import ./bill { Rates }
-import ../catering { Event, GuestList }
 import ./diet { Need }
+import ./events { Event, GuestList }
 import ./guests { Party }
 import ./menu { Course, Dish }
 
