@@ -109,7 +109,7 @@ pub fn find_clashes(parties: [Party], menu: Menu) -> List<Clash> {
   for dish_at, dish in menu.dishes {
     if dish.reserved_for is none { continue }
     for at, party in parties {
-      if menu.reserves(dish_at, party.name) and not dish.is_edible_with(party.needs) {
+      if menu.has_reservation(dish_at, party.name) and not dish.is_edible_with(party.needs) {
         clashes.push(Clash { dish: dish_at, party: at })
       }
     }

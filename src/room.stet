@@ -198,8 +198,8 @@ fn find_room(
       and is_exact_room(result, diner, orders, dishes, appetites)
   }
 
-  servings = Course.all.map(course => menu.serving(course, diner))
-  if servings[Int(Course.main)].ways == 0 {
+  choices_by_course = Course.all.map(course => menu.choices(course, diner))
+  if choices_by_course[Int(Course.main)].ways == 0 {
     return Room { needs: diner.needs, joining, adults: 0, first_to_run_out: none }
   }
 
@@ -218,12 +218,12 @@ fn find_room(
     }
 
     course = order.dish.course
-    serving = servings[Int(course)]
-    if not menu.serves(at, diner, serving.is_reserved) { continue }
+    choices = choices_by_course[Int(course)]
+    if not menu.is_served(at, diner, choices.is_reserved) { continue }
     appetite = Appetite.units(times(appetites.of_adult(course).units, 100 * order.dish.popularity))
     capacity = times(order.trays, order.dish.serves)
-    adults = order.portions.room_in(capacity, appetite, serving.ways)
-    prove serving.ways == total_popularity(dishes, course, diner)
+    adults = order.portions.room_in(capacity, appetite, choices.ways)
+    prove choices.ways == total_popularity(dishes, course, diner)
     if first_to_run_out is none or adults < fewest {
       fewest = adults
       first_to_run_out = at

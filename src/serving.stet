@@ -1,4 +1,5 @@
-// Which of a course's dishes a guest is served.
+// Which of a course's dishes a guest is served. `Menu.choices` looks at the whole course, to see
+// whether they get reserved dishes or open ones. Given that, `Menu.is_served` answers for one dish.
 import ./amounts { Count }
 import ./diet { Need }
 import ./menu { Age, Course, Dish, is_for_age, is_reserved_for, is_safe }
@@ -68,7 +69,7 @@ pub fn Menu.new(dishes: [Dish]) -> Menu {
   Menu { dishes, names: dishes.map(dish => Set.of(dish.reserved_names())) }
 }
 
-pub fn Menu.reserves(self, at: Size, party: Str?) -> Bool {
+pub fn Menu.has_reservation(self, at: Size, party: Str?) -> Bool {
   require at < @dishes.size
   claim result == is_reserved_for(@dishes[at], party)
 
@@ -79,39 +80,41 @@ pub fn Menu.reserves(self, at: Size, party: Str?) -> Bool {
 pub fn Menu.offers(self, at: Size, party: Str?) -> Bool {
   require at < @dishes.size
 
-  @dishes[at].reserved_for is none or @reserves(at, party)
+  @dishes[at].reserved_for is none or @has_reservation(at, party)
 }
 
 // What a diner is served in one course.
-pub data Serving {
+pub data Choices {
   is_reserved: Bool,  // whether it's the dishes that are reserved for them, or the open ones
   ways: Count,        // the total popularity of those, which is 0 if they're served nothing
 }
 
-pub fn Menu.serving(self, course: Course, diner: Diner) -> Serving {
+pub fn Menu.choices(self, course: Course, diner: Diner) -> Choices {
   claim result.is_reserved == has_own_dish(@dishes, course, diner)
   claim result.ways == total_popularity(@dishes, course, diner)
 
   var reserved: Count = 0, open: Count = 0
   for at, dish in @dishes {
-    if dish.course != course or not @may_serve(at, diner) { continue }
+    if dish.course != course or not @is_allowed(at, diner) { continue }
     if dish.reserved_for is none { open += dish.popularity } else { reserved += dish.popularity }
   }
 
-  Serving { is_reserved: reserved > 0, ways: if reserved > 0 { reserved } else { open } }
+  Choices { is_reserved: reserved > 0, ways: if reserved > 0 { reserved } else { open } }
 }
 
-// `is_reserved` comes from the diner's serving in the dish's course.
-pub fn Menu.serves(self, at: Size, diner: Diner, is_reserved: Bool) -> Bool {
+// `is_reserved` comes from the diner's choices in the dish's course.
+pub fn Menu.is_served(self, at: Size, diner: Diner, is_reserved: Bool) -> Bool {
   require at < @dishes.size
   claim if is_reserved == has_own_dish(@dishes, @dishes[at].course, diner) {
     result == is_served(@dishes[at], @dishes, diner)
   }
 
-  (@dishes[at].reserved_for is not none) == is_reserved and @may_serve(at, diner)
+  (@dishes[at].reserved_for is not none) == is_reserved and @is_allowed(at, diner)
 }
 
-fn Menu.may_serve(self, at: Size, diner: Diner) -> Bool {
+// The dish suits the diner's age and needs, and isn't reserved only for others. An open dish that's
+// allowed still isn't served if a reserved one is.
+fn Menu.is_allowed(self, at: Size, diner: Diner) -> Bool {
   require at < @dishes.size
 
   dish = @dishes[at]

@@ -9,7 +9,7 @@ import ./ordinary {
   most_guests, most_per_guest, most_portions,
 }
 import ./portions { Portions, Share, fits_in, is_sum_of, total_appetite }
-import ./serving { Diner, Menu, Serving, has_own_dish, ignores_age, is_served, total_popularity }
+import ./serving { Diner, Menu, Choices, has_own_dish, ignores_age, is_served, total_popularity }
 
 // What's ordered of one dish, and for whom.
 pub type Order {
@@ -35,7 +35,7 @@ pub spec fn is_same_but_for_extras(order: Order, other: Order) -> Bool {
     and needed_trays(order) == needed_trays(other)
 }
 
-pub spec fn is_for(share: Share, party: Int, age: Age) -> Bool {
+pub spec fn is_share_of(share: Share, party: Int, age: Age) -> Bool {
   share.party == party and (share.age is none or share.age == age)
 }
 
@@ -79,7 +79,7 @@ pub spec fn are_dish_shares(
     and every at, party in parties {
       every age: Age {
         if count_of(party, age) > 0 {
-          shares.count(share => is_for(share, at, age))
+          shares.count(share => is_share_of(share, at, age))
             == if is_served(dish, dishes, party.diner(age)) { 1 } else { 0 }
         }
       }
@@ -99,7 +99,7 @@ pub spec fn is_fully_ordered(
   ways = orders.sum(order => ways_taken(order, at, age, course))
   ways > 0 and every order in orders {
     every share in order.shares {
-      if order.dish.course == course and is_for(share, at, age) {
+      if order.dish.course == course and is_share_of(share, at, age) {
         share.ways == ways
           and share.appetite.units == units_eaten(party, share.age, course, appetites)
       }
@@ -109,7 +109,7 @@ pub spec fn is_fully_ordered(
 
 spec fn ways_taken(order: Order, at: Int, age: Age, course: Course) -> Int {
   if order.dish.course != course { return 0 }
-  order.dish.popularity * order.shares.count(share => is_for(share, at, age))
+  order.dish.popularity * order.shares.count(share => is_share_of(share, at, age))
 }
 
 // The guests who are served anything in the course are each in one fair share, and nobody else is.
@@ -133,7 +133,7 @@ spec fn covers_party(
 ) -> Bool {
   every age: Age {
     if count_of(party, age) > 0 {
-      shares.count(share => is_for(share, at, age))
+      shares.count(share => is_share_of(share, at, age))
         == if total_popularity(dishes, course, party.diner(age)) > 0 { 1 } else { 0 }
     }
   }
@@ -213,7 +213,7 @@ fn shares_of(dish: Size, menu: Menu, in_course: [Share], parties: [Party]) -> Li
   }
 
   in_course.filter(
-    share => menu.serves(dish, parties[share.party].diner(share.age), share.is_reserved)
+    share => menu.is_served(dish, parties[share.party].diner(share.age), share.is_reserved)
   )
 }
 
@@ -296,7 +296,7 @@ fn shares_at_age(
   appetites: Appetites,
 ) -> List<Share> {
   if not party.has_any(age) { return [] }
-  Serving { is_reserved, ways } = menu.serving(course, party.diner(age))
+  Choices { is_reserved, ways } = menu.choices(course, party.diner(age))
   if ways == 0 { return [] }
   [Share { party: at, age, is_reserved, appetite: party.appetite(age, course, appetites), ways }]
 }

@@ -12,7 +12,7 @@ proof fn share_stands_for(
   appetites: Appetites,
 ) {
   require is_fair_share(share, dish.course, parties, dishes, appetites), dishes.has(dish)
-  require is_for(share, share.party, age)
+  require is_share_of(share, share.party, age)
 
   spec party = parties[share.party]
   claim share.ways == total_popularity(dishes, dish.course, party.diner(age))
@@ -37,11 +37,11 @@ proof fn one_more_covered(
 
   prove every done in 0..at + 1 {
     every age: Age {
-      (shares + added).count(share => is_for(share, done, age))
+      (shares + added).count(share => is_share_of(share, done, age))
         == if done < at {
-          shares.count(share => is_for(share, done, age))
+          shares.count(share => is_share_of(share, done, age))
         } else {
-          added.count(share => is_for(share, done, age))
+          added.count(share => is_share_of(share, done, age))
         }
     }
   }
@@ -64,13 +64,13 @@ proof fn kept_shares(
   prove every at, party in parties {
     every age: Age {
       if count_of(party, age) > 0 {
-        shares.count(share => is_for(share, at, age))
+        shares.count(share => is_share_of(share, at, age))
           == if is_served(dish, dishes, party.diner(age)) { 1 } else { 0 }
       }
     }
   } by {
     prove every share in in_course {
-      if is_for(share, at, age) {
+      if is_share_of(share, at, age) {
         is_served(dish, dishes, parties[share.party].diner(share.age))
           == is_served(dish, dishes, party.diner(age))
       }
@@ -110,7 +110,7 @@ pub proof fn served_guests_are_fully_ordered(
   prove orders.sum(order => ways_taken(order, at, age, course)) == ways
   prove every order in orders {
     every share in order.shares {
-      if order.dish.course == course and is_for(share, at, age) { share.ways == ways }
+      if order.dish.course == course and is_share_of(share, at, age) { share.ways == ways }
     }
   } by {
     share_stands_for(share, age, order.dish, parties, dishes, appetites)
@@ -220,8 +220,8 @@ proof fn first_parties(
     }
 
     one_more_party(order.shares, scale, at, of_adults, of_children)
-    prove of_adults == 0 or order.shares.count(share => is_for(share, at, :adults)) == 1
-    prove of_children == 0 or order.shares.count(share => is_for(share, at, :children)) == 1
+    prove of_adults == 0 or order.shares.count(share => is_share_of(share, at, :adults)) == 1
+    prove of_children == 0 or order.shares.count(share => is_share_of(share, at, :children)) == 1
   }
 }
 
@@ -273,8 +273,8 @@ proof fn one_more_party(shares: [Share], scale: Int, party: Int, of_adults: Int,
 
   claim crumbs_before(shares, scale, party + 1)
     == crumbs_before(shares, scale, party)
-      + of_adults * shares.count(share => is_for(share, party, :adults))
-      + of_children * shares.count(share => is_for(share, party, :children))
+      + of_adults * shares.count(share => is_share_of(share, party, :adults))
+      + of_children * shares.count(share => is_share_of(share, party, :children))
 }
 
 // Adults who are served the dish have a share of it, so their number of ways divides its scale.
@@ -292,7 +292,7 @@ pub proof fn ways_divide_scale(
   spec ways = total_popularity(dishes, order.dish.course, parties[at].diner(:adults))
   claim ways > 0 and scale_of(order) % ways == 0
 
-  share = order.shares.first_where(share => is_for(share, at, :adults)) else never
+  share = order.shares.first_where(share => is_share_of(share, at, :adults)) else never
   share_stands_for(share, :adults, order.dish, parties, dishes, appetites)
 }
 
