@@ -9,6 +9,7 @@ import ./src/diet { is_same_diet }
 import ./src/events
 import ./src/gaps { find_gaps, has_gap, is_gap_of }
 import ./src/guests
+import ./src/meals { Meal }
 import ./src/menu { is_safe }
 import ./src/ordinary {
   are_ordinary_rates, is_ordinary_meal, most_cents, most_dishes, most_portions, most_rentals,
@@ -17,7 +18,6 @@ import ./src/portions
 import ./src/rentals { is_rental_for }
 import ./src/reservations { are_valid_reservations, find_clashes, find_named, is_clash, is_named }
 import ./src/room { is_exact_room, list_room, newcomer }
-import ./src/serving { Menu }
 import ./src/staff { is_crew_for }
 import ./src/top_up { is_topped_up, spend_top_up }
 import ./src/trays { is_spread, order_trays }
@@ -258,8 +258,8 @@ pub fn quote(take event: Event) -> Quote fails TooLarge | BadReservation {
 
   named = find_named(event.guests, event.menu)
   headcount = Headcount.of(event.guests)
-  menu = Menu(event.menu)
-  var orders = order_trays(event.guests, menu, event.appetites)
+  meal = Meal(event.guests, event.menu, event.appetites)
+  var orders = order_trays(meal)
   spend_top_up(edit orders, event.rates.food_minimum, event.rates.rentals)
   spec is_ordinary =
     is_ordinary_meal(event.guests, event.menu, event.appetites) and are_ordinary_rates(event.rates)
@@ -289,9 +289,9 @@ pub fn quote(take event: Event) -> Quote fails TooLarge | BadReservation {
     rates: event.rates,
   )
 
-  gaps = find_gaps(event.guests, menu)
-  clashes = find_clashes(event.guests, menu)
-  room = list_room(event.guests, named, orders, menu, event.appetites)
+  gaps = find_gaps(event.guests, meal.menu)
+  clashes = find_clashes(event.guests, meal.menu)
+  room = list_room(event.guests, named, orders, meal.menu, event.appetites)
   Quote { event, headcount, orders, gaps, clashes, crew, rentals, bill, room }
 }
 

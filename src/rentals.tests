@@ -1,15 +1,12 @@
-import ./guests { Appetites }
 import ./menu { Dish }
-import ./samples { dish, party }
-import ./serving { Menu }
-import ./trays { order_trays }
+import ./samples { dish, orders_for, party }
 
 // Rents for 30 adults and 3 children, who need 4 hot trays and 2 cold ones.
 fn rent(per: Basis, covers: Positive = 1) -> Rental {
   parties = [party(30, 3)]
   dishes = [Dish { ..dish("Turkey", :main), is_hot: true }, dish("Pie", :dessert, serves: 16)]
   rate = RentalRate { name: "Item", price: 2.50, per, covers }
-  rate.rent_for(Headcount.of(parties), order_trays(parties, Menu(dishes), Appetites {}))
+  rate.rent_for(Headcount.of(parties), orders_for(parties, dishes))
 }
 
 test "an item is counted by guests, adults, children, trays, hot trays or the event" {

@@ -1,8 +1,7 @@
 import ../catering { Event }
 import ./generated { SmallEvent }
 import ./model
-import ./samples { dish, needs, party }
-import ./trays { order_trays }
+import ./samples { dish, needs, orders_for, party }
 
 // Twelve adults eat 6 of 10 portions of turkey, 6 of 12 of squash, and 12 of 24 of pie.
 fn room_for(diet: Str) -> (Int, Int?) {
@@ -11,12 +10,7 @@ fn room_for(diet: Str) -> (Int, Int?) {
     dish("Squash", :main, serves: 12, suits: "vegan"),
     dish("Pie", :dessert, serves: 24, suits: "vegan nut-free"),
   ]
-  room = room_for_diet(
-    needs(diet),
-    order_trays([party(12)], Menu(dishes), Appetites {}),
-    Menu(dishes),
-    Appetites {},
-  )
+  room = room_for_diet(needs(diet), orders_for([party(12)], dishes), Menu(dishes), Appetites {})
   (room.adults, room.first_to_run_out)
 }
 
@@ -32,19 +26,14 @@ test "there's no room for guests who would have no main course" {
 
 test "one full tray in any course leaves no room" {
   dishes = [dish("Turkey", :main, serves: 50), dish("Pie", :dessert)]
-  room = room_for_diet(
-    [],
-    order_trays([party(10)], Menu(dishes), Appetites {}),
-    Menu(dishes),
-    Appetites {},
-  )
+  room = room_for_diet([], orders_for([party(10)], dishes), Menu(dishes), Appetites {})
   expect (room.adults, room.first_to_run_out) == (0, 1)
 }
 
 test "a children's dish doesn't limit extra adults, or count as their main course" {
   macaroni = Dish { ..dish("Macaroni", :main, serves: 1), only_for: :children }
   dishes = [macaroni, dish("Turkey", :main)]
-  orders = order_trays([party(2, 4)], Menu(dishes), Appetites {})
+  orders = orders_for([party(2, 4)], dishes)
   room = room_for_diet([], orders, Menu(dishes), Appetites {})
   expect (room.adults, room.first_to_run_out) == (7, 1)
   expect room_for_diet([], orders[..1], Menu(dishes[..1]), Appetites {}).first_to_run_out is none

@@ -3,8 +3,10 @@ import ./amounts { Count, Positive, Price }
 import ./bill { Rates }
 import ./diet { Need }
 import ./events { Event, GuestList }
-import ./guests { Party }
+import ./guests { Appetites, Party }
+import ./meals { Meal }
 import ./menu { Course, Dish }
+import ./trays { Order, order_trays }
 
 pub const feast_json: [u8] = embed "../examples/feast.json"
 
@@ -32,6 +34,11 @@ pub const no_rates = Rates { staff: none }
 
 pub fn dinner(guests: GuestList, menu: [Dish], rates: Rates = no_rates) -> Event {
   Event { guests, menu, rates }
+}
+
+// Returns the trays that the portions need, with the usual appetites.
+pub fn orders_for(parties: [Party], dishes: [Dish]) -> List<Order> {
+  order_trays(Meal(parties, dishes, Appetites {}))
 }
 
 // The JSON of an event whose second dish has this setting, with a value that an Event might not

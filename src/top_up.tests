@@ -2,13 +2,10 @@ import ./amounts { Positive }
 import ./bill { Bill, Rates }
 import ../catering { Event }
 import ./generated { SmallEvent }
-import ./guests { Appetites }
 import ./menu { Dish, FillLimit }
 import ./model
 import ./pages { Page, page_for }
-import ./samples { dinner, dish, family, feast, no_rates, party }
-import ./serving { Menu }
-import ./trays { order_trays }
+import ./samples { dinner, dish, family, feast, no_rates, orders_for, party }
 
 fn side(price: Price, fill_to: FillLimit?) -> Dish {
   Dish { ..dish("Side", :side), price, fill_to }
@@ -16,7 +13,7 @@ fn side(price: Price, fill_to: FillLimit?) -> Dish {
 
 // Returns the extra trays of each dish, for 8 adults who need one tray of each.
 fn extras(dishes: [Dish], minimum: Price, rentals: [RentalRate] = []) -> List<Int> {
-  var orders = order_trays([party(8)], Menu(dishes), Appetites {})
+  var orders = orders_for([party(8)], dishes)
   spend_top_up(edit orders, minimum, rentals)
   orders.map(order => order.extra_trays)
 }

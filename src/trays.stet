@@ -1,15 +1,15 @@
-// Spreads each guest's appetite over the dishes that they're served, and orders whole trays.
+// Gives each dish the shares of the guests who are served it, and orders whole trays.
 part proofs/trays
 
 import ./amounts { Count, Price, cost_of, plus }
 import ./guests { Appetites, Party, count_of, units_eaten }
-import ./menu { Age, Course, Dish, without_fill_to }
-import ./ordinary {
-  are_ordinary_appetites, guest_count, is_ordinary_dish, is_ordinary_meal, is_ordinary_order,
-  most_guests, most_per_guest, most_portions,
+import ./meals {
+  Meal, are_course_shares, covers_party, is_fair_share, is_share_of, share_stands_for,
 }
+import ./menu { Age, Course, Dish, without_fill_to }
+import ./ordinary { is_ordinary_dish, is_ordinary_meal, is_ordinary_order, most_portions }
 import ./portions { Portions, Share, fits_in, is_sum_of, total_appetite }
-import ./serving { Diner, Menu, Choices, has_own_dish, ignores_age, is_served, total_popularity }
+import ./serving { Diner, Menu, has_own_dish, is_served, total_popularity }
 
 // What's ordered of one dish, and for whom.
 pub type Order {
@@ -33,26 +33,6 @@ pub spec fn is_same_but_for_extras(order: Order, other: Order) -> Bool {
   order.dish == other.dish
     and order.shares == other.shares
     and needed_trays(order) == needed_trays(other)
-}
-
-pub spec fn is_share_of(share: Share, party: Int, age: Age) -> Bool {
-  share.party == party and (share.age is none or share.age == age)
-}
-
-// The share is its guests' appetite for the course, spread by popularity over what they're served.
-pub spec fn is_fair_share(
-  share: Share,
-  course: Course,
-  parties: [Party],
-  dishes: [Dish],
-  appetites: Appetites,
-) -> Bool {
-  party = parties.get(share.party) else return false
-  count_of(party, share.age) > 0
-    and (share.age is not none or ignores_age(dishes, course))
-    and share.appetite.units == units_eaten(party, share.age, course, appetites)
-    and share.ways == total_popularity(dishes, course, party.diner(share.age))
-    and share.is_reserved == has_own_dish(dishes, course, party.diner(share.age))
 }
 
 // The guests who are served the dish are each in one fair share of it, and nobody else is in any.
@@ -112,36 +92,11 @@ spec fn ways_taken(order: Order, at: Int, age: Age, course: Course) -> Int {
   order.dish.popularity * order.shares.count(share => is_share_of(share, at, age))
 }
 
-// The guests who are served anything in the course are each in one fair share, and nobody else is.
-spec fn are_course_shares(
-  shares: [Share],
-  course: Course,
-  parties: [Party],
-  dishes: [Dish],
-  appetites: Appetites,
-) -> Bool {
-  (every share in shares { is_fair_share(share, course, parties, dishes, appetites) })
-    and every at, party in parties { covers_party(shares, at, party, course, dishes) }
-}
-
-spec fn covers_party(
-  shares: [Share],
-  at: Int,
-  party: Party,
-  course: Course,
-  dishes: [Dish],
-) -> Bool {
-  every age: Age {
-    if count_of(party, age) > 0 {
-      shares.count(share => is_share_of(share, at, age))
-        == if total_popularity(dishes, course, party.diner(age)) > 0 { 1 } else { 0 }
-    }
-  }
-}
-
 // Returns an order for each dish, in the menu's order. A dish that nobody is served gets no trays.
-pub fn order_trays(parties: [Party], menu: Menu, appetites: Appetites) -> List<Order> {
-  spec dishes = menu.dishes
+pub fn order_trays(meal: Meal) -> List<Order> {
+  spec parties = meal.parties
+  spec dishes = meal.menu.dishes
+  spec appetites = meal.appetites
   claim if is_ordinary_meal(parties, dishes, appetites) {
     succeeds and every order in result { is_ordinary_order(order) }
   }
@@ -153,12 +108,10 @@ pub fn order_trays(parties: [Party], menu: Menu, appetites: Appetites) -> List<O
     }
   }
 
-  shares_by_course = Course.all.map(course => course_shares(course, parties, menu, appetites))
   var orders = List<Order>()
-  for at, dish in menu.dishes {
-    in_course = shares_by_course[Int(dish.course)]
-    prove are_course_shares(in_course, dish.course, parties, dishes, appetites)
-    shares = shares_of(at, menu, in_course, parties)
+  for at, dish in meal.menu.dishes {
+    in_course = meal.shares_in(dish.course)
+    shares = shares_of(at, meal.menu, in_course, meal.parties)
     proof kept_shares(shares, in_course, dish, parties, dishes, appetites)
     orders.push(Order(dish, shares))
   }
@@ -215,88 +168,4 @@ fn shares_of(dish: Size, menu: Menu, in_course: [Share], parties: [Party]) -> Li
   in_course.filter(
     share => menu.is_served(dish, parties[share.party].diner(share.age), share.is_reserved)
   )
-}
-
-// Returns each party's appetite in a course, and how many ways it's split.
-fn course_shares(
-  course: Course,
-  parties: [Party],
-  menu: Menu,
-  appetites: Appetites,
-) -> List<Share> {
-  claim if guest_count(parties) <= most_guests and are_ordinary_appetites(appetites) {
-    succeeds and total_appetite(result) <= most_portions * 10_000
-  }
-
-  claim if succeeds {
-    are_course_shares(result, course, parties, menu.dishes, appetites)
-  }
-
-  // A party is only taken apart if that can matter, since it doubles the time and the memory.
-  is_split = menu.dishes.any(dish => dish.course == course and dish.only_for is not none)
-  var shares = List<Share>()
-  for at, party in parties {
-    invariant if are_ordinary_appetites(appetites) {
-      total_appetite(shares) <= guest_count(parties[..at]) * most_per_guest * 10_000
-    }
-
-    invariant every done in 0..at {
-      covers_party(shares, done, parties[done], course, menu.dishes)
-    }
-
-    prove party.adults + party.children <= guest_count(parties)
-    prove if are_ordinary_appetites(appetites) {
-      units_eaten(party, none, course, appetites)
-        <= (party.adults + party.children) * most_per_guest * 10_000
-    }
-
-    added = party_shares(at, is_split, course, parties, menu, appetites)
-    proof one_more_covered(shares, added, at, parties, course, menu.dishes)
-    shares.append(added)
-  }
-
-  shares
-}
-
-// Returns the shares of the party at this position, with its ages apart if `is_split`.
-fn party_shares(
-  at: Size,
-  is_split: Bool,
-  course: Course,
-  parties: [Party],
-  menu: Menu,
-  appetites: Appetites,
-) -> List<Share> {
-  require at < parties.size
-  proved require is_split or ignores_age(menu.dishes, course)
-
-  spec units = units_eaten(parties[at], none, course, appetites)
-  claim if units <= Int.max_value() { succeeds and total_appetite(result) <= units }
-  claim if succeeds {
-    covers_party(result, at, parties[at], course, menu.dishes) and every share in result {
-      share.party == at and is_fair_share(share, course, parties, menu.dishes, appetites)
-    }
-  }
-
-  if is_split {
-    return shares_at_age(at, parties[at], :adults, course, menu, appetites)
-      + shares_at_age(at, parties[at], :children, course, menu, appetites)
-  }
-
-  shares_at_age(at, parties[at], none, course, menu, appetites)
-}
-
-// Returns one share, or an empty list if there's nobody of this age or they're served nothing.
-fn shares_at_age(
-  at: Size,
-  party: Party,
-  age: Age?,
-  course: Course,
-  menu: Menu,
-  appetites: Appetites,
-) -> List<Share> {
-  if not party.has_any(age) { return [] }
-  Choices { is_reserved, ways } = menu.choices(course, party.diner(age))
-  if ways == 0 { return [] }
-  [Share { party: at, age, is_reserved, appetite: party.appetite(age, course, appetites), ways }]
 }

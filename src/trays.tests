@@ -2,10 +2,10 @@ import ../catering
 import ./generated { SmallEvent }
 import ./model
 import ./pages { page_for }
-import ./samples { dinner, dish, family, party }
+import ./samples { dinner, dish, family, orders_for, party }
 
 fn summary(parties: [Party], dishes: [Dish]) -> Text {
-  orders = order_trays(parties, Menu(dishes), Appetites {})
+  orders = orders_for(parties, dishes)
   orders.map(order => "{order.dish.name} {order.portions} in {order.trays}").join(", ")
 }
 
@@ -33,7 +33,7 @@ test "listing guests one at a time buys the same trays" {
 
 test "an order says whose shares it holds" {
   dishes = [dish("Turkey", :main), dish("Squash", :main, suits: "vegan")]
-  orders = order_trays([party(3, diet: "vegan"), party(8)], Menu(dishes), Appetites {})
+  orders = orders_for([party(3, diet: "vegan"), party(8)], dishes)
   expect orders[0].shares == [Share { party: 1, appetite: 8, ways: 2 }]
   expect orders[1].shares
     == [Share { party: 0, appetite: 3, ways: 1 }, Share { party: 1, appetite: 8, ways: 2 }]
@@ -41,7 +41,7 @@ test "an order says whose shares it holds" {
 
 test "adults and children each spread their appetite over their own dishes" {
   dishes = [dish("Turkey", :main), Dish { ..dish("Macaroni", :main), only_for: :children }]
-  orders = order_trays([party(3, 4), party(1)], Menu(dishes), Appetites {})
+  orders = orders_for([party(3, 4), party(1)], dishes)
   children = Share { party: 0, age: :children, appetite: 2, ways: 2 }
   expect orders[1].shares == [children]
   expect orders[0].shares == [
