@@ -289,7 +289,7 @@ pub fn quote(take event: Event) -> Quote fails TooLarge | BadReservation {
     rates: event.rates,
   )
 
-  gaps = find_gaps(event.guests, meal.menu)
+  gaps = find_gaps(meal)
   clashes = find_clashes(event.guests, meal.menu)
   room = list_room(event.guests, named, orders, meal.menu, event.appetites)
   Quote { event, headcount, orders, gaps, clashes, crew, rentals, bill, room }

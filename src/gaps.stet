@@ -1,8 +1,12 @@
 // Finds the guests whom the menu leaves out.
+part proofs/gaps
+
 import ./amounts { Count }
-import ./guests { Party, count_of }
+import ./guests { Headcount, Party, count_of }
+import ./meals { Meal, covers_party, is_share_of }
 import ./menu { Age, Course, Dish }
-import ./serving { Menu, is_offered_any, is_served }
+import ./portions { Share }
+import ./serving { is_served }
 
 // A course in which some or all of a party are served nothing.
 pub data Gap {
@@ -40,8 +44,9 @@ pub spec fn is_gap_of(gap: Gap, party: Party, dishes: [Dish]) -> Bool {
 }
 
 // Returns the gaps in the order of the guest list.
-pub fn find_gaps(parties: [Party], menu: Menu) -> List<Gap> {
-  spec dishes = menu.dishes
+pub fn find_gaps(meal: Meal) -> List<Gap> {
+  spec parties = meal.parties
+  spec dishes = meal.menu.dishes
   claim every gap in result {
     gap.party < parties.size and is_gap_of(gap, parties[gap.party], dishes)
   }
@@ -54,65 +59,55 @@ pub fn find_gaps(parties: [Party], menu: Menu) -> List<Gap> {
     }
   }
 
+  unserved = Course.all.map(course => count_unserved(meal, course))
   var gaps = List<Gap>()
-  for at, party in parties { gaps.append(gaps_of(at, party, menu)) }
+  for at in 0..meal.parties.size {
+    for course in Course.all {
+      Headcount { adults, children } = unserved[Int(course)][at]
+      if adults > 0 or children > 0 { gaps.push(Gap { party: at, course, adults, children }) }
+    }
+  }
 
   gaps
 }
 
-fn gaps_of(at: Size, party: Party, menu: Menu) -> List<Gap> {
-  claim every gap in result { gap.party == at and is_gap_of(gap, party, menu.dishes) }
-  claim every course: Course {
-    if has_gap(party, course, menu.dishes) {
-      any gap in result { gap.course == course }
+spec fn counts_unserved(count: Headcount, party: Party, course: Course, dishes: [Dish]) -> Bool {
+  count.adults == (if goes_without(party, :adults, course, dishes) { party.adults } else { 0 })
+    and count.children
+      == if goes_without(party, :children, course, dishes) { party.children } else { 0 }
+}
+
+// Returns how many of each party go without the course, which is those who have no share in it.
+fn count_unserved(meal: Meal, course: Course) -> List<Headcount> {
+  claim result.size == meal.parties.size
+  claim every at, party in meal.parties {
+    counts_unserved(result[at], party, course, meal.menu.dishes)
+  }
+
+  if course != :main and not meal.menu.dishes.any(dish => dish.course == course) {
+    return List.filled(meal.parties.size, Headcount { adults: 0, children: 0 })
+  }
+
+  shares = meal.shares_in(course)
+  var unserved =
+    meal.parties.map(party => Headcount { adults: party.adults, children: party.children })
+  for done, share in shares {
+    invariant unserved.size == meal.parties.size
+    invariant every at, party in meal.parties {
+      unserved[at].adults == (if has_share(shares[..done], at, :adults) { 0 } else { party.adults })
+        and unserved[at].children
+          == if has_share(shares[..done], at, :children) { 0 } else { party.children }
     }
+
+    if share.age != :children { unserved[share.party].adults = 0 }
+    if share.age != :adults { unserved[share.party].children = 0 }
   }
 
-  Course.all.filter_map(course => find_gap(at, party, course, menu))
-}
-
-fn find_gap(at: Size, party: Party, course: Course, menu: Menu) -> Gap? {
-  claim (result is not none) == has_gap(party, course, menu.dishes)
-  claim if result is some(gap) {
-    gap.party == at and gap.course == course and is_gap_of(gap, party, menu.dishes)
+  prove every at, party in meal.parties {
+    counts_unserved(unserved[at], party, course, meal.menu.dishes)
+  } by {
+    served_guests_have_a_share(shares, at, party, course, meal.menu.dishes)
   }
 
-  if course != :main and not menu.dishes.any(dish => dish.course == course) { return none }
-  (adults, children) = count_unserved(party, course, menu)
-  if adults == 0 and children == 0 { none } else { Gap { party: at, course, adults, children } }
-}
-
-// Returns how many of the party's adults, and how many of its children, are served nothing.
-fn count_unserved(party: Party, course: Course, menu: Menu) -> (Count, Count) {
-  claim result.0
-    == if is_served_any(party, :adults, course, menu.dishes) { 0 } else { party.adults }
-  claim result.1
-    == if is_served_any(party, :children, course, menu.dishes) { 0 } else { party.children }
-
-  var adults = party.adults, children = party.children
-  for at, dish in menu.dishes {
-    // Each count drops to 0 once a dish is offered to that age, which means that they're served
-    // one.
-    invariant adults
-      == if is_offered_any(menu.dishes[..at], course, party.diner(:adults)) {
-        0
-      } else {
-        party.adults
-      }
-
-    invariant children
-      == if is_offered_any(menu.dishes[..at], course, party.diner(:children)) {
-        0
-      } else {
-        party.children
-      }
-
-    if dish.course != course or not dish.is_edible_with(party.needs) { continue }
-    if not menu.offers(at, party.name) { continue }
-    if dish.is_for(:adults) { adults = 0 }
-    if dish.is_for(:children) { children = 0 }
-    if adults == 0 and children == 0 { break }
-  }
-
-  (adults, children)
+  unserved
 }

@@ -1,20 +1,25 @@
+import ./guests { Appetites }
 import ./pages { page_for }
 import ./samples { dinner, dish, party }
 
+fn gaps_for(parties: [Party], dishes: [Dish]) -> List<Gap> {
+  find_gaps(Meal(parties, dishes, Appetites {}))
+}
+
 test "a guest who can eat no main is flagged, whatever else they can eat" {
   dishes = [dish("Turkey", :main), dish("Beans", :side, suits: "vegan")]
-  expect find_gaps([party(9), party(0, 1, diet: "vegan")], Menu(dishes))
+  expect gaps_for([party(9), party(0, 1, diet: "vegan")], dishes)
     == [Gap { party: 1, course: :main, adults: 0, children: 1 }]
 }
 
 test "two mains that each meet one of two needs leave the guest without" {
   dishes = [dish("Lasagna", :main, suits: "vegetarian"), dish("Ham", :main, suits: "gluten-free")]
-  expect find_gaps([party(1, diet: "vegetarian gluten-free")], Menu(dishes))
+  expect gaps_for([party(1, diet: "vegetarian gluten-free")], dishes)
     == [Gap { party: 0, course: :main, adults: 1, children: 0 }]
 }
 
 test "an empty menu leaves everyone without a main, and misses no other course" {
-  expect find_gaps([party(1), party(2)], Menu([])) == [
+  expect gaps_for([party(1), party(2)], []) == [
     Gap { party: 0, course: :main, adults: 1, children: 0 },
     Gap { party: 1, course: :main, adults: 2, children: 0 },
   ]
@@ -22,15 +27,15 @@ test "an empty menu leaves everyone without a main, and misses no other course" 
 
 test "a course that's served to others is a gap too" {
   dishes = [dish("Squash", :main, suits: "vegan"), dish("Pie", :dessert)]
-  expect find_gaps([party(2, diet: "vegan")], Menu(dishes))
+  expect gaps_for([party(2, diet: "vegan")], dishes)
     == [Gap { party: 0, course: :dessert, adults: 2, children: 0 }]
 }
 
 test "a party is never flagged for an age that it has nobody of" {
   dishes = [Dish { ..dish("Lobster", :main), only_for: :adults }]
-  expect find_gaps([party(2), party(2, 3)], Menu(dishes))
+  expect gaps_for([party(2), party(2, 3)], dishes)
     == [Gap { party: 1, course: :main, adults: 0, children: 3 }]
-  expect find_gaps([party(0, 3)], Menu([Dish { ..dishes[0], only_for: :children }])) == []
+  expect gaps_for([party(0, 3)], [Dish { ..dishes[0], only_for: :children }]) == []
 }
 
 test "a warning or a note counts only those who go without" {

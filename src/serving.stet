@@ -32,16 +32,6 @@ pub spec fn is_served(dish: Dish, dishes: [Dish], diner: Diner) -> Bool {
     }
 }
 
-// Some suitable dish in the course is either open or reserved for the diner's party. That holds
-// just when they're served something, whichever kind it turns out to be.
-pub spec fn is_offered_any(dishes: [Dish], course: Course, diner: Diner) -> Bool {
-  any dish in dishes {
-    dish.course == course
-      and is_suitable(dish, diner)
-      and (dish.reserved_for is none or is_reserved_for(dish, diner.party))
-  }
-}
-
 // No dish in the course is for just one age, so a party's adults and children are served alike.
 pub spec fn ignores_age(dishes: [Dish], course: Course) -> Bool {
   every dish in dishes { dish.course != course or dish.only_for is none }
@@ -74,13 +64,6 @@ pub fn Menu.has_reservation(self, at: Size, party: Str?) -> Bool {
   claim result == is_reserved_for(@dishes[at], party)
 
   @dishes[at].reserved_for is not none and party is some(name) and @names[at].has(name)
-}
-
-// Returns false if the dish is reserved only for others.
-pub fn Menu.offers(self, at: Size, party: Str?) -> Bool {
-  require at < @dishes.size
-
-  @dishes[at].reserved_for is none or @has_reservation(at, party)
 }
 
 // What a diner is served in one course.
@@ -118,5 +101,7 @@ fn Menu.is_allowed(self, at: Size, diner: Diner) -> Bool {
   require at < @dishes.size
 
   dish = @dishes[at]
-  dish.is_for(diner.age) and @offers(at, diner.party) and dish.is_edible_with(diner.needs)
+  dish.is_for(diner.age)
+    and (dish.reserved_for is none or @has_reservation(at, diner.party))
+    and dish.is_edible_with(diner.needs)
 }
