@@ -6,13 +6,15 @@ import ./diet { Need, is_same_diet }
 import ./guests { Appetites, Party, list_diets }
 import ./menu { Age, Course, Dish, is_reserved_for }
 import ./ordinary { are_ordinary_appetites, is_ordinary_order, most_dishes }
-import ./portions { Appetite, Portions, fits_in, shares_that_fit }
+import ./portions {
+  Appetite, Portions, fits_in, fits_when_scaled, multiple_divides, shares_that_fit,
+}
 import ./rentals { RentalRate }
 import ./serving { Diner, Menu, is_served, total_popularity }
 import ./top_up { extras_are_paid_for, grows_within, is_topped_up, same_trays_are_bought }
 import ./trays {
-  Order, crumbs_eaten, fits_when_scaled, is_spread, multiple_divides, needed_trays,
-  portions_by_party, scale_of, served_dishes_need_trays, trays_are_fewest, ways_divide_scale,
+  Order, crumbs_eaten, is_spread, needed_trays, portions_by_party, scale_of,
+  served_dishes_need_trays, trays_are_fewest, ways_divide_scale,
 }
 
 // How many more adults with these needs could come before any dish needs another tray.

@@ -1,12 +1,12 @@
 // Gives each dish the shares of the guests who are served it, and orders whole trays.
-part proofs/trays
+part proofs/trays, proofs/crumbs, proofs/fill_to
 
 import ./amounts { Count, Price, cost_of, plus }
 import ./guests { Appetites, Party, count_of, units_eaten }
 import ./meals {
   Meal, are_course_shares, covers_party, is_fair_share, is_share_of, share_stands_for,
 }
-import ./menu { Age, Course, Dish, without_fill_to }
+import ./menu { Age, Course, Dish }
 import ./ordinary { is_ordinary_dish, is_ordinary_meal, is_ordinary_order, most_portions }
 import ./portions { Portions, Share, fits_in, is_sum_of, total_appetite }
 import ./serving { Diner, Menu, has_own_dish, is_served, total_popularity }
