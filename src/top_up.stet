@@ -2,11 +2,12 @@
 part proofs/top_up
 
 import ./amounts { Count, Price, total }
-import ./menu { Dish }
 import ./ordinary { is_ordinary_order, most_cents, most_dishes, most_portions }
-import ./rentals {
-  Basis, RentalRate, extras_for, is_fewest_left, needed_for, places_left, spare_places,
+import ./places {
+  Limit, are_limits, extras_fit_rentals, extras_for, find_limits, is_stopped, needed_for,
+  spare_places, take_places, trays_that_fit,
 }
+import ./rentals { Basis, RentalRate }
 import ./trays { Order, is_same_but_for_extras, needed_trays }
 
 spec fn needed_cents(order: Order) -> Int { needed_trays(order) * order.dish.price.units }
@@ -22,25 +23,10 @@ spec fn has_its_extras(order: Order, cents_left: Int, was_stopped: Bool) -> Bool
     and (order.trays >= limit or cents_left - extra_cents(order) < price or was_stopped)
 }
 
-// Once the dish has had its turn, as the last of `done`, one more tray of it would need another of
-// an item that isn't free.
-spec fn is_stopped(dish: Dish, done: [Order], rentals: [RentalRate], orders: [Order]) -> Bool {
-  any rate in rentals {
-    rate.price > 0
-      and rate.per.counts_trays_of(dish)
-      and extras_for(rate.per, done) == spare_places(rate, orders)
-  }
-}
-
-// The extra trays need no more of any item, unless it's free.
-spec fn extras_fit_rentals(orders: [Order], rentals: [RentalRate]) -> Bool {
-  every rate in rentals {
-    if rate.price > 0 { extras_for(rate.per, orders) <= spare_places(rate, orders) }
-  }
-}
-
 // Each dish in turn has taken its extra trays from what the earlier ones left of the top-up, and of
-// the places on the rentals.
+// the places on the rentals. `done` is the start of the menu, as far as the turns have got.
+// `orders` is all of it, since the trays that later dishes need also decide how many places are
+// spare.
 spec fn took_turns(done: [Order], top_up: Int, rentals: [RentalRate], orders: [Order]) -> Bool {
   every at, order in done {
     has_its_extras(
@@ -90,32 +76,20 @@ pub fn spend_top_up(edit orders: List<Order>, minimum: Price, rentals: [RentalRa
 
   top_up = minimum.units - total(orders, order => order.cost.units)
   var cents_left = top_up
-  var places = places_left(:tray, rentals, orders)
-  var hot_places = places_left(:hot_tray, rentals, orders)
+  var limits = find_limits(rentals, orders)
   for at, edit order in orders {
     invariant orders.size == before.size and orders[at..] == before[at..]
     invariant every done in 0..at { is_same_but_for_extras(orders[done], before[done]) }
     invariant cents_left == top_up - orders[..at].sum(done => extra_cents(done))
     invariant cents_left <= top_up
     invariant cents_left >= 0 or every done in orders[..at] { done.extra_trays == 0 }
-    invariant is_fewest_left(places, extras_for(:tray, orders[..at]), :tray, rentals, before)
-    invariant is_fewest_left(
-      hot_places,
-      extras_for(:hot_tray, orders[..at]),
-      :hot_tray,
-      rentals,
-      before,
-    )
+    invariant are_limits(limits, orders[..at], rentals, before)
     invariant took_turns(orders[..at], top_up, rentals, before)
 
-    var extra = trays_to_add(order, cents_left)
-    if places is some(left) { extra = min(extra, left) }
-    if order.dish.is_hot and hot_places is some(left) { extra = min(extra, left) }
-
+    extra = trays_to_add(order, cents_left, limits)
     order.add_extra_trays(extra)
     cents_left -= extra * order.dish.price.units
-    if places is some(left) { places = left - extra }
-    if order.dish.is_hot and hot_places is some(left) { hot_places = left - extra }
+    take_places(edit limits, order.dish, extra)
   }
 
   proof extras_add_to_cost(before, orders)
@@ -124,13 +98,14 @@ pub fn spend_top_up(edit orders: List<Order>, minimum: Price, rentals: [RentalRa
   }
 }
 
-// `cents_left` is negative if the food is over the minimum.
-fn trays_to_add(order: Order, cents_left: Int) -> Count {
-  limit = order.dish.fill_to else return 0
+// Returns as many trays as the dish's `fill_to`, the money and the rentals all allow. `cents_left`
+// is negative if the food is over the minimum.
+fn trays_to_add(order: Order, cents_left: Int, limits: [Limit]) -> Count {
+  fill_to = order.dish.fill_to else return 0
   price = order.dish.price.units
-  if order.shares.is_empty() or price == 0 or order.trays >= limit or cents_left < price {
+  if order.shares.is_empty() or price == 0 or order.trays >= fill_to or cents_left < price {
     return 0
   }
 
-  min(limit - order.trays, cents_left / price)
+  trays_that_fit(limits, order.dish, wanted: min(fill_to - order.trays, cents_left / price))
 }

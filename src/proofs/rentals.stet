@@ -1,6 +1,9 @@
 // Shows that extra trays that fit in an item's spare places don't change what it costs.
 part of rentals
 
+import ../places { extras_for, needed_for, spare_places }
+import ../trays { needed_trays }
+
 // `plain` has just the trays that `orders` needs.
 pub proof fn spare_places_are_free(
   rate: RentalRate,
