@@ -5,7 +5,7 @@ import ./guests { count_of }
 import ./menu { without_fill_to }
 import ./rentals { spare_places_are_free }
 import ./room { extra_adults, only_adds_adults, room_is_just_what_fits }
-import ./top_up { extras_only_add_cost }
+import ./top_up { cost_is_needed_plus_extra, extra_cents, needed_cost_is_plain_cost }
 import ./trays {
   is_fully_ordered, needed_trays, needs_ignore_fill_to, served_guests_are_fully_ordered,
 }
@@ -75,7 +75,17 @@ pub proof fn fill_to_never_changes_the_total(event: Event, plain: Event) {
     prove filled.bill.rentals == unfilled.bill.rentals
     prove filled.crew.servers == unfilled.crew.servers
     prove filled.bill.staff == unfilled.bill.staff
-    extras_only_add_cost(unfilled.orders, filled.orders)
+
+    // Extra trays only add to the food's cost while it's within the minimum.
+    prove filled.bill.food == unfilled.bill.food
+        or unfilled.bill.food <= filled.bill.food <= event.rates.food_minimum by {
+      needed_cost_is_plain_cost(unfilled.orders, filled.orders)
+      cost_is_needed_plus_extra(filled.orders)
+      prove every order in filled.orders { extra_cents(order) >= 0 }
+      prove (any order in filled.orders { order.extra_trays > 0 })
+        or filled.orders.sum(order => extra_cents(order)) == 0
+    }
+
     prove filled.bill.food + filled.bill.top_up == unfilled.bill.food + unfilled.bill.top_up
     prove filled.bill.service == unfilled.bill.service
     prove filled.bill.tax == unfilled.bill.tax

@@ -1,5 +1,5 @@
 // Spends the top-up to the food minimum on extra trays.
-part proofs/top_up
+part proofs/top_up, proofs/same_trays
 
 import ./amounts { Count, Price, total }
 import ./ordinary { is_ordinary_order, most_cents, most_dishes, most_portions }
@@ -10,8 +10,8 @@ import ./places {
 import ./rentals { Basis, RentalRate }
 import ./trays { Order, is_same_but_for_extras, needed_trays }
 
-spec fn needed_cents(order: Order) -> Int { needed_trays(order) * order.dish.price.units }
-spec fn extra_cents(order: Order) -> Int { order.extra_trays * order.dish.price.units }
+pub spec fn needed_cents(order: Order) -> Int { needed_trays(order) * order.dish.price.units }
+pub spec fn extra_cents(order: Order) -> Int { order.extra_trays * order.dish.price.units }
 
 // The dish has as many extra trays as its `fill_to` allows and `cents_left` pays for in full. It
 // only has fewer if a rental stopped it.
@@ -92,7 +92,8 @@ pub fn spend_top_up(edit orders: List<Order>, minimum: Price, rentals: [RentalRa
     take_places(edit limits, order.dish, extra)
   }
 
-  proof extras_add_to_cost(before, orders)
+  proof needed_cost_is_plain_cost(before, orders)
+  proof cost_is_needed_plus_extra(orders)
   prove every rate in rentals { spare_places(rate, orders) == spare_places(rate, before) } by {
     same_trays_are_needed(rate.per, before, orders)
   }
