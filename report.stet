@@ -20,7 +20,8 @@ pub fn render(quote: Quote) -> Text {
     result.contains(gap_line(quote.event.guests[gap.party], gap))
   }
 
-  claim result.contains(bill_table(bill_lines(quote.event.rates, quote.bill)))
+  spec bill = bill_table(bill_lines(quote.event.rates, quote.bill))
+  claim result.contains(bill)
 
   sections = [
     "Catering quote for {people(quote.headcount)}\n",
@@ -32,9 +33,12 @@ pub fn render(quote: Quote) -> Text {
   ]
   shown = sections.filter(section => not section.is_empty())
   page = shown.join("\n")
-  prove page.contains(sections[4]) by {
+
+  // The prover doesn't know that a table is never empty. An empty bill would be left out, but every
+  // page contains the empty text.
+  prove page.contains(bill) by {
     prove appears_at(page, "", 0)
-    if not sections[4].is_empty() { joined_contains(shown, "\n", sections[4], sections[4]) }
+    if not bill.is_empty() { joined_contains(shown, "\n", bill, bill) }
   }
 
   page
@@ -86,8 +90,8 @@ spec fn note_about(party: Party, course: Course) -> [u8] {
   "Note: no " + course.name + " for " + printable(party.name) + " ("
 }
 
-// Those who have no main course come first, then other missed courses, then reserved dishes that
-// can't be eaten, and extra trays last.
+// The warnings come first, which are the gaps in the main course. Then come the notes, about the
+// other gaps, the reserved dishes that can't be eaten, and the extra trays.
 fn notes_section(quote: Quote) -> Text {
   claim every gap in quote.gaps {
     result.contains(gap_line(quote.event.guests[gap.party], gap))
@@ -95,10 +99,11 @@ fn notes_section(quote: Quote) -> Text {
 
   event = quote.event
   gaps = quote.gaps.sorted_by(gap => gap.course != :main)
-  lines = gaps.map(gap => gap_line(event.guests[gap.party], gap))
-  notes = quote.clashes.map(clash => clash_line(event.menu[clash.dish], event.guests[clash.party]))
-  extras = quote.orders.filter_map(order => extra_trays_line(order))
-  lines.join("") + notes.join("") + extras.join("")
+  gap_lines = gaps.map(gap => gap_line(event.guests[gap.party], gap))
+  clash_lines =
+    quote.clashes.map(clash => clash_line(event.menu[clash.dish], event.guests[clash.party]))
+  extra_trays_lines = quote.orders.filter_map(order => extra_trays_line(order))
+  gap_lines.join("") + clash_lines.join("") + extra_trays_lines.join("")
 }
 
 fn extra_trays_line(order: Order) -> Text? {
@@ -128,6 +133,8 @@ fn gap_line(party: Party, gap: Gap) -> Text {
 
 // Returns the text as a table would show it, where it can't add a line.
 fn printable(text: Str) -> Text {
+  // Most text has nothing to change, and rebuilding it is slow. This test finds direction marks
+  // too, since they count as unsafe to print.
   if not text.chars.any(c => c.is_unsafe_to_print()) { return text }
   printf.replace_control_chars(without_direction_marks(text))
 }
