@@ -1,17 +1,76 @@
 # Holiday feast catering quote
 
-A Stet library, with a small command, that works out what catering a large dinner will really cost. It spreads each guest's appetite over the dishes that they're served, rounds up to whole trays, and derives servers and rentals. Then it adds the food minimum, delivery, service and tax, and says how many more guests the trays would feed.
+This Stet library and its small command tell the host of a large dinner what the catering will really cost. You give it your guests, your menu and the caterer's rates. It spreads each guest's appetite over the dishes that they're served, rounds up to whole trays, and works out the servers and rentals. Then it adds the food minimum, delivery, service and tax. It also warns you about anyone who has no main course, and says how many more guests the trays would feed.
 
-## The command
+## Getting a quote
 
-    stet build src/feast/main.stet -o tmp/feast
-    tmp/feast examples/feast.json
+Save this event as dinner.json.
 
-That reads [examples/feast.json](examples/feast.json) and prints [examples/feast.txt](examples/feast.txt), which warns that Theo has no main course. With no file, it reads standard input.
+```json
+{
+  "guests": [
+    {"name": "Family", "adults": 14, "children": 4},
+    {"name": "Theo", "adults": 1, "needs": ["vegan"]}
+  ],
+  "menu": [
+    {"name": "Turkey", "course": "main", "serves": 10, "price": 110},
+    {"name": "Squash", "course": "main", "serves": 12, "price": 70, "suits": ["vegan"]},
+    {"name": "Pie", "course": "dessert", "serves": 10, "price": 28}
+  ],
+  "rates": {
+    "food_minimum": 250,
+    "service_percent": 18,
+    "tax_percent": 8,
+    "staff": {"guests_per_server": 25, "hours": 4, "hourly_rate": 30},
+    "rentals": [{"name": "Place setting", "price": 3, "per": "guest"}]
+  }
+}
+```
 
-It exits with 0 for a quote, 1 for a quote that leaves someone without a main course, 2 for input that it can't use, and 3 if the quote couldn't be written. A closed pipe ends it at once, which a shell reports as 141.
+Then build the command in this folder, and run it on that file.
 
-## An event
+```sh
+stet build src/feast/main.stet -o tmp/feast
+tmp/feast dinner.json
+```
+
+It prints this quote.
+
+```text
+Catering quote for 15 adults and 4 children
+
+Note: no dessert for Theo (1 adult; vegan)
+
+Course   Dish    Portions  Per tray  Trays     Cost
+main     Turkey      8.00        10      1  $110.00
+main     Squash      9.00        12      1   $70.00
+dessert  Pie        16.00        10      2   $56.00
+
+Staff and rentals  Count     Cost
+Server, 4 h            1  $120.00
+Place setting         19   $57.00
+
+Food                                $236.00
+Top-up to the $250.00 food minimum   $14.00
+Staff                               $120.00
+Rentals                              $57.00
+Delivery                              $0.00
+Service at 18%                       $45.00
+Tax at 8%                            $37.76
+Total                               $509.76
+
+Room for more guests (any one row)  Adults  Limited by
+no dietary needs                         4  Turkey
+vegan                                    3  Squash
+```
+
+The family shares both main courses, and each child eats half as much as an adult. Theo is only served the squash, since no other dish is labeled vegan. The food comes to $14.00 less than the caterer's minimum, so the bill has a *top-up* for the difference. The last table says that 4 more adults could come before you'd need another tray of turkey.
+
+[examples/feast.json](examples/feast.json) is a larger event, and [its quote](examples/feast.txt) warns that a guest has no main course.
+
+If you name no file, the command reads standard input. It exits with 0 for a quote, 1 for a quote that leaves someone without a main course, 2 for input that it can't use, and 3 if the quote couldn't be written. A closed pipe ends it at once, which a shell reports as 141.
+
+## Describing an event
 
 An event has `guests`, a `menu`, `rates` and, if you like, `appetites`. Fields in bold are required, and a misspelled field is refused.
 
@@ -23,6 +82,8 @@ An event has `guests`, a `menu`, `rates` and, if you like, `appetites`. Fields i
 | `rates` | `food_minimum`, `delivery`, `service_percent`, `tax_percent`, `staff` and `rentals`. `service_on` and `tax_on` list what those are charged on, from `food`, `staff`, `rentals`, `delivery` and, for tax, `service`. Unless you set them, service is on food, and tax is on everything. |
 | `rates.staff` | **`guests_per_server`**, **`hours`**, **`hourly_rate`** and `minimum_servers` |
 | Each item in `rates.rentals` | **`name`**, **`price`**, **`per`** (`guest`, `adult`, `child`, `tray`, `hot_tray` or `event`) and `covers`, such as 8 for a table that seats 8 |
+
+### Dietary needs
 
 A need can be any words. **A guest can eat a dish only if its `suits` lists every one of their needs.** The one exception is that a `vegan` dish also suits a `vegetarian`.
 
@@ -37,6 +98,8 @@ A need and a label match despite these differences, and the quote prints a need 
 
 ### Whom a dish is for
 
+Three settings on a dish say who is served it, and how much of it they take.
+
 | Setting | Value | If it's left out |
 |-|-|-|
 | `popularity` | A whole number from 1 to 100 | 1 |
@@ -49,7 +112,7 @@ A reservation never overrides a need, and the quote has a note if a dish is rese
 
 ### Extra trays
 
-If the food falls short of the minimum, the top-up can buy more of it. Give a dish `fill_to`, a whole number from 1 to 1,000, which is the most trays in all that the top-up may bring it up to.
+If the food falls short of the minimum, the top-up can buy more of it. To allow that, give a dish `fill_to`. It's a whole number from 1 to 1,000, and is the most trays in all that the top-up may bring it up to.
 
 Once the portions have their trays, each dish with `fill_to`, in the menu's order, takes as many extra trays as that allows and what's left of the top-up pays for in full. A dish that nobody is served, or that's priced at $0, takes none, and `fill_to` never takes a tray away. The quote has a note for each dish that takes any, such as `Note: the top-up buys 2 extra trays of Pumpkin pie`.
 
@@ -57,9 +120,9 @@ Once the portions have their trays, each dish with `fill_to`, in the menu's orde
 
 Portions don't change, and an extra tray counts as any other does, so it makes room for more guests.
 
-## The library
+## Calling the library
 
-Add it to your own project with `stet add DIR feast/catering`, where DIR is this folder. `quote` does the whole job, and `render` in `feast/catering/report` lays its answer out. This program prints `2 trays, $270.00, room for 3 more`.
+Add the library to your own project with `stet add DIR feast/catering`, where DIR is this folder. `quote` does the whole job, and `render` in `feast/catering/report` lays its answer out. This program prints `2 trays, $270.00, room for 3 more`.
 
 ```stet
 import feast/catering { Dish, Event, Need, Party, Rates }
@@ -85,34 +148,39 @@ In a quote, each of `orders` has a dish's `trays` in all, and `extra_trays` says
 
 ## What's proved
 
-These rules hold for every quote that the library returns. They start from an `Event`, so reading one from JSON, and deciding whether two spellings are the same need, are only tested. Much of the printing is only tested too.
+The compiler proves these rules for every quote that the library returns. They start from an `Event`, so reading one from JSON, and deciding whether two spellings are the same need, are only tested. Much of the printing is only tested too.
 
-Who eats what:
+### Who eats what
+
 - No guest has a share of a dish that doesn't suit all of their needs, that isn't for their age, or that's reserved only for others. That goes by the dish's labels, where `vegan` also suits a `vegetarian`.
 - The guests who are flagged as having no main course are exactly those who are served none, with a party's adults and children taken separately. The same goes for each other course on the menu.
 - Each guest's appetite for a course is divided among the dishes that they're served in it, in proportion to popularity, with nothing lost to rounding.
 - So in each course on the menu, and always in the main, every guest either has their whole appetite ordered for or is reported as going without.
 - `clashes` lists exactly the dishes that are reserved for a party whose needs they don't meet.
 
-Trays:
+### Trays
+
 - Apart from its extra trays, each dish has the fewest trays that cover its portions.
 - In the menu's order, each dish takes just as many extra trays as its `fill_to` allows and what's left of the top-up pays for in full, but stops before the first that would need another of a rental that isn't free. It takes none if it has no `fill_to`, is priced at $0 or is served to nobody.
 - Extra trays never take the food's cost above the minimum, or a dish above its `fill_to`.
 - The total is the same as if no dish had `fill_to`.
 
-The bill:
+### The bill
+
 - Every guest is counted. The servers are the fewest that meet the caterer's ratio and minimum, and their wages are right to the nearest cent.
 - Each rental in the rates is on the quote, in the smallest number that covers its guests or trays, and at its price.
 - The top-up is just what the trays' cost falls short of the food minimum by, so rentals and tax never count toward it.
 - Service and tax are right to the nearest cent, and the total is the sum of the bill's lines.
 
-Room for more guests:
+### Room for more guests
+
 - There's a row for adults with no needs, for every diet on the guest list, for joining each party that a dish names, and for nothing else.
 - A row's number is the most adults who fit in the spare portions of every dish that they'd be served, or 0 if they'd be served no main course.
 - If you invite up to that many, and change nothing else, a new quote orders the same trays, counting the extra ones. If you invite more, it needs another tray of the dish that the row names.
 - That's for one row at a time, and for trays alone, so you may need more servers or rentals. For a diet's row, the adults join parties of that diet or come in new ones at the list's end, and no dish may name those parties. For a party's row, they join that party.
 
-When `quote` fails:
+### When `quote` fails
+
 - It fails with `BadReservation` exactly when a dish is reserved for a name that matches no party, or more than one.
 - It always ends, and doesn't crash, short of running out of memory or stack. If a number would overflow, it fails with `TooLarge`.
 - An event of ordinary size is never too large, whatever its dishes' settings. That's one with at most:
@@ -121,30 +189,37 @@ When `quote` fails:
   - $100,000 for a tray, a rented item or a server's hour, 1,000 hours, and a minimum of 100,000 servers
   - $1,000,000,000 each for the food minimum and delivery
 
-The printed quote:
+### The printed quote
+
 - A quote holds the event that it was made from, and its warnings and bill are printed from that.
 - It has a warning that names each party in which anyone has no main course. For each other course that anyone misses, it has a note that names the party and the course. How a name's characters are printed is only tested.
 - The bill's last row is the quote's total, and the rows above add up to that, in exact dollars and cents. Which amount goes on which of those rows, and lining them up, are only tested.
 
-The command:
+### The command
+
 - It prints exactly what `render` makes of the quote for the event that it read, and exits with 1 if anyone has no main course and 0 if not. If the writing fails, other than by a closed pipe, it exits with 3.
 - It exits with 2 if it refuses the event's JSON or a name in `reserved_for`, or if the numbers are too large.
 
+### What the proofs leave out
+
 The proofs don't rule out a crash in `render` or the command. All of them rely on the claims of Stet's own libraries, such as its big integers.
 
-Time and memory aren't proved, and grow with the number of parties times the number of dishes. 2,000 parties and 40 dishes are quoted at once. 100,000 and 500 can take half a minute and 2 GB, or 4 GB if each party's adults and children are served apart. Many different diets and popularities are slower still: 100,000 parties who nearly all differ in diet, with 500 mains of mixed popularity, took 4 minutes.
+Time and memory aren't proved, and grow with the number of parties times the number of dishes. An event with 2,000 parties and 40 dishes is quoted at once. One with 100,000 parties and 500 dishes can take half a minute and 2 GB, or 4 GB if each party's adults and children are served apart. It's slower still with many different diets and popularities. If those parties nearly all differ in diet, and the dishes are all mains of mixed popularity, it can take 4 minutes.
 
 ## What's only tested
 
-- Reading JSON, with its defaults, and matching a need's spellings.
-- That every way to read an event refuses a misspelled field, and that a saved event reads back the same.
-- Which name a `BadReservation` gives, and its place.
-- That no gap, clash or row of room is listed twice, and the order that they're in.
-- That the printed quote has a note for each clash, and then one for each dish with extra trays, after the other notes.
-- That an event without `fill_to` prints what it did before there were extra trays.
-- That the printed quote warns about nobody else, and puts warnings before notes.
-- That each row of the printed bill has the right label and amount, and that the rows still add up once the table is laid out.
-- The rest of the printed quote: the heading, the headcount and needs in a warning or note, and the tables of trays, staff, rentals and room. Tests read the tables back for generated events, and check that their costs come to the bill's lines.
-- That a name reads the same in warnings, notes and tables, and can't add a line to the printed quote. Its words aren't checked, so a rental may be called "Total".
-- That another project can add the library and call it.
-- The command's arguments, and its error messages.
+Tests check these rules, but no proof covers them.
+
+- JSON is read with the right defaults, and a need matches its other spellings.
+- Every way to read an event refuses a misspelled field, and a saved event reads back the same.
+- A `BadReservation` gives the right name and its place.
+- Gaps, clashes and rows of room are each listed once, and in order.
+- The printed quote warns about nobody who has a main course, and puts warnings before notes. After the notes about missed courses, it has one for each clash, and then one for each dish with extra trays.
+- Each row of the printed bill has the right label and amount, and the rows still add up once the table is laid out.
+- The heading is right, and so are the headcount and needs in a warning or a note.
+- The tables of trays, staff, rentals and room have the quote's numbers, and their costs come to the bill's lines.
+- A name reads the same in warnings, notes and tables, and can't add a line to the printed quote. Its words aren't checked, so a rental may be called "Total".
+- The command takes its arguments, and words its errors, correctly.
+- Another project can add the library and call it, and the event and the program on this page print what's shown here.
+
+To check all of this yourself, run `stet prove --thorough` and then `stet test --thorough --scripts`.

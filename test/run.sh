@@ -1,10 +1,17 @@
 #!/bin/sh
-# Runs the built program, $PROGRAM, on a very large dinner and a full disk.
+# Runs the built program, $PROGRAM, on README.md's event, a very large dinner and a full disk.
 set -eu
 
+readme=$(cd "$(dirname "$0")/.." && pwd)/README.md
 work=$(mktemp -d)
 trap 'rm -rf "$work"' EXIT
 cd "$work"
+
+# The event in README.md has to get the quote that's shown there.
+readme_block() { sed -n '/^```'"$1"'$/,/^```$/p' "$readme" | sed '1d;$d'; }
+readme_block json > dinner.json
+"$PROGRAM" dinner.json > out
+readme_block text | diff - out
 
 # 60,000 guests are listed one by one. The 30,000 with no needs share 30 mains, and the vegans
 # share the first 3 of them. So those 3 need 11,000 portions each, and the rest need 1,000.
