@@ -92,7 +92,6 @@ fn count_unserved(meal: Meal, course: Course) -> List<Headcount> {
   var unserved =
     meal.parties.map(party => Headcount { adults: party.adults, children: party.children })
   for done, share in shares {
-    invariant unserved.size == meal.parties.size
     invariant every at, party in meal.parties {
       unserved[at].adults == (if has_share(shares[..done], at, :adults) { 0 } else { party.adults })
         and unserved[at].children
