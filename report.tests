@@ -207,15 +207,11 @@ test "a name can't forge a line of the quote" {
 
 test "the names in a reservation can't forge a line of the quote" {
   name = "A\nTotal $1\u{1b}"
-  expect_no_forgery(
-    dinner(
-      [family, party(1, diet: "nut-free", name: name)],
-      [
-        dish("Turkey", :main, suits: "nut-free"),
-        Dish { ..dish("B\nTotal $1", :main), reserved_for: [name] },
-      ],
-    )
-  )
+  menu = [
+    dish("Turkey", :main, suits: "nut-free"),
+    Dish { ..dish("B\nTotal $1", :main), reserved_for: [name] },
+  ]
+  expect_no_forgery(dinner([family, party(1, diet: "nut-free", name: name)], menu))
 }
 
 test money {

@@ -39,15 +39,11 @@ test "a party is never flagged for an age that it has nobody of" {
 }
 
 test "a warning or a note counts only those who go without" {
-  page = page_for(
-    dinner(
-      [party(2, 3, name: "Lees")],
-      [
-        Dish { ..dish("Macaroni", :main, price: 45), only_for: :children },
-        Dish { ..dish("Rum cake", :dessert, serves: 8, price: 30), only_for: :adults },
-      ],
-    )
-  )
+  menu = [
+    Dish { ..dish("Macaroni", :main, price: 45), only_for: :children },
+    Dish { ..dish("Rum cake", :dessert, serves: 8, price: 30), only_for: :adults },
+  ]
+  page = page_for(dinner([party(2, 3, name: "Lees")], menu))
   expect page.notes == [
     "WARNING: no main course for Lees (2 adults; no dietary needs)",
     "Note: no dessert for Lees (3 children; no dietary needs)",

@@ -4,7 +4,7 @@ part proofs/room
 import ./amounts { Count, Price, times }
 import ./diet { Need, is_same_diet }
 import ./guests { Appetites, Party, list_diets }
-import ./menu { Age, Course, Dish, is_reserved_for }
+import ./menu { Course, Dish, is_reserved_for }
 import ./ordinary { are_ordinary_appetites, is_ordinary_order, most_dishes }
 import ./portions {
   Appetite, Portions, fits_in, fits_when_scaled, multiple_divides, shares_that_fit,

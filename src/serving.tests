@@ -48,16 +48,12 @@ test "guests who can have none of their reserved dishes are served the open ones
 }
 
 test "a popular dish takes more of each appetite" {
-  page = page_for(
-    dinner(
-      [party(30), party(5, diet: "vegetarian")],
-      [
-        Dish { ..dish("Turkey", :main), popularity: 4 },
-        dish("Ham", :main, price: 80),
-        dish("Lasagna", :main, price: 60, suits: "vegetarian"),
-      ],
-    )
-  )
+  menu = [
+    Dish { ..dish("Turkey", :main), popularity: 4 },
+    dish("Ham", :main, price: 80),
+    dish("Lasagna", :main, price: 60, suits: "vegetarian"),
+  ]
+  page = page_for(dinner([party(30), party(5, diet: "vegetarian")], menu))
   expect page.notes == []
   expect page.trays == [
     "main | Turkey | 20.00 | 10 | 2 | $200.00",
@@ -71,16 +67,12 @@ test "a popular dish takes more of each appetite" {
 test "a party's adults are served their reserved dishes, and its children an open one" {
   lobster = dish("Lobster", :main, serves: 5, price: 150)
   duck = dish("Duck", :main, serves: 2, price: 50)
-  page = page_for(
-    dinner(
-      [party(4, 2, name: "Head table"), party(20)],
-      [
-        dish("Turkey", :main, serves: 12),
-        Dish { ..lobster, reserved_for: ["Head table"], only_for: :adults, popularity: 3 },
-        Dish { ..duck, reserved_for: ["Head table"], only_for: :adults },
-      ],
-    )
-  )
+  menu = [
+    dish("Turkey", :main, serves: 12),
+    Dish { ..lobster, reserved_for: ["Head table"], only_for: :adults, popularity: 3 },
+    Dish { ..duck, reserved_for: ["Head table"], only_for: :adults },
+  ]
+  page = page_for(dinner([party(4, 2, name: "Head table"), party(20)], menu))
   expect page.notes == []
   expect page.trays == [
     "main | Turkey | 21.00 | 12 | 2 | $200.00",
