@@ -102,6 +102,8 @@ pub fn spend_top_up(edit orders: List<Order>, minimum: Price, rentals: [RentalRa
 // Returns as many trays as the dish's `fill_to`, the money and the rentals all allow. `cents_left`
 // is negative if the food is over the minimum.
 fn trays_to_add(order: Order, cents_left: Int, limits: [Limit]) -> Count {
+  claim result == 0 or result * order.dish.price.units <= cents_left
+
   fill_to = order.dish.fill_to else return 0
   price = order.dish.price.units
   if order.shares.is_empty() or price == 0 or order.trays >= fill_to or cents_left < price {
